@@ -1,0 +1,18 @@
+# Notes
+
+## Open questions about the spec
+- **Can a pairing of two equal records be forbidden, or cost something?** We say no. Leaving a
+  record alone is free, and `change_cost` is only asked about records that aren't equal. A user who
+  wants to keep two records apart makes the equality test tell them apart.
+- **Must equal records be paired?** We say no, since the spec asks for the least total. If A to B
+  and B to C are cheap and A to C is dear, then [A, B] becomes [B, C] by two modifications.
+
+## Rules that must always hold
+1. Applying the report to my old collection gives my new one, duplicates included and order aside.
+2. No permitted pairing is cheaper than the report, and its total is what its entries add up to.
+3. A pairing that I forbade never appears, and nor does a modification that costs more than
+   removing and adding.
+4. Every record of either collection is in the report exactly once.
+5. Shuffling either collection doesn't change the total.
+6. I never get a wrong total from overflow, and I'm refused only if the least total doesn't fit.
+7. Time is at most cubic in the number of records, and memory at most quadratic.
