@@ -1,0 +1,223 @@
+import random
+import ./model { Score, best_score }
+
+// Adding and removing each cost `price`, and a change costs the square of the difference.
+fn diff_numbers(old_numbers: [Int], new_numbers: [Int], price: Cost) -> Report<Int> {
+  diff(old_numbers, new_numbers, (a, b) => a == b, _ => price, _ => price, (a, b) => (a - b).pow(2))
+}
+
+test "a report names each record, its position and its cost" {
+  expect diff_numbers([10, 50, 20], [21, 90, 10], 5) == Report {
+    added: [Addition { new_index: 1, record: 90, cost: 5 }],
+    removed: [Removal { old_index: 1, record: 50, cost: 5 }],
+    modified: [
+      Modification { old_index: 2, new_index: 0, old_record: 20, new_record: 21, cost: 1 },
+    ],
+    unchanged: [Unchanged { old_index: 0, new_index: 2 }],
+    total_cost: 11,
+  }
+}
+
+test "either collection may be empty" {
+  expect diff_numbers([], [], 5).is_empty()
+  expect diff_numbers([], [1, 1], 5).added.size == 2
+  expect diff_numbers([1, 1], [], 5).removed.size == 2
+}
+
+test "duplicates are counted" {
+  report = diff_numbers([7, 7, 7], [7], 5)
+  expect report.unchanged.size == 1 and report.removed.size == 2 and report.total_cost == 10
+}
+
+test "equal records aren't paired when two modifications are cheaper" {
+  report = diff_numbers([1, 2], [2, 3], 100)
+  expect report.modified.size == 2 and report.total_cost == 2
+}
+
+test "a modification wins a tie with removing and adding, and loses if it's dearer" {
+  expect diff_numbers([0], [4], 8).modified.size == 1
+  expect diff_numbers([0], [4], 7).modified.is_empty()
+}
+
+test "a free edit is still an edit" {
+  expect not diff_numbers([1], [], 0).is_empty()
+  expect not diff_numbers([], [1], 0).is_empty()
+  expect not diff([1], [2], (a, b) => a == b, _ => 0, _ => 0, (_, _) => 0).is_empty()
+}
+
+test "a forbidden pairing isn't used, however dear the alternative" {
+  report = diff([1], [2], (a, b) => a == b, _ => 1 << 61, _ => 1 << 61, (_, _) => none)
+  expect report.modified.is_empty() and report.total_cost == 1 << 62
+}
+
+test "only a least total that doesn't fit is refused" {
+  most = Int.max_value()
+  expect diff_numbers([1], [], most).total_cost == most
+  expect diff_numbers([1, 2, 3], [2, 3, 4], most).total_cost == 3
+  expect diff_numbers([1], [1, 1], most).total_cost == most
+  expect diff_numbers([1], [2, 2], most) fails TotalTooLarge { least_total: 9223372036854775808 }
+  expect "{TotalTooLarge { least_total: 1 << 63 }}"
+    == "the least total cost is 9223372036854775808, which doesn't fit in an Int"
+}
+
+test "no question is asked twice, and nobody asks the cost of changing an equal record" {
+  var compared = List<(Int, Int)>(), changed = List<(Int, Int)>()
+  var added = List<Int>(), removed = List<Int>()
+  _ = diff(
+    [1, 2],
+    [2, 3],
+    (a, b) => {
+      compared.push((a, b))
+      a == b
+    },
+    number => {
+      added.push(number)
+      1
+    },
+    number => {
+      removed.push(number)
+      1
+    },
+    (a, b) => {
+      changed.push((a, b))
+      1
+    },
+  )
+
+  expect compared == [(1, 2), (1, 3), (2, 2), (2, 3)] and changed == [(1, 2), (1, 3), (2, 3)]
+  expect added == [2, 3] and removed == [1, 2]
+}
+
+test "a record may borrow, and equality may be loose" {
+  text = "Ann bob"
+  report = diff(
+    text.words().list(),
+    ["BOB", "ann"],
+    (a, b) => a.equals_no_case_ascii(b),
+    _ => 1,
+    _ => 1,
+    (_, _) => 1,
+  )
+
+  expect report.is_empty()
+}
+
+// With only four kinds of record, duplicates and ties are common. The prices follow no pattern, so
+// they needn't be symmetric or obey the triangle inequality.
+type Kind = Int where 0 <= it < 4
+type Records = List<Kind> where it.size <= 5
+type Prices { add: [Cost; 4], remove: [Cost; 4], change: [[Cost?; 4]; 4] }
+
+fn Prices.diff(self, old_records: [Kind], new_records: [Kind]) -> Report<Kind> {
+  diff(
+    old_records,
+    new_records,
+    is_equal: (a, b) => a == b,
+    add_cost: kind => @add[kind],
+    remove_cost: kind => @remove[kind],
+    change_cost: (from, to) => @change[from][to],
+  )
+}
+
+fn Prices.best_score(self, old_records: [Kind], new_records: [Kind]) -> Score {
+  links = old_records.map(from => new_records.map(to => match @change[from][to] {
+    _ if from == to => Link.equal
+    some(cost) => Link.changed(cost)
+    none => Link.forbidden
+  }))
+
+  removals = old_records.map(kind => @remove[kind])
+  best_score(Costs { removals, additions: new_records.map(kind => @add[kind]), links })
+}
+
+fn small_prices(seed: Int) -> Prices {
+  var rng = random.new(seed)
+  var prices = Prices { add: [0; 4], remove: [0; 4], change: [[none; 4]; 4] }
+  for from in 0..4 {
+    prices.add[from] = rng.below(5)
+    prices.remove[from] = rng.below(5)
+    for to in 0..4 {
+      if rng.below(4) > 0 { prices.change[from][to] = rng.below(8) }
+    }
+  }
+
+  prices
+}
+
+fn shuffled(records: [Kind], seed: Int) -> List<Kind> {
+  var rng = random.new(seed), result = copy records
+  rng.shuffle(edit result)
+  result
+}
+
+fn expect_sound(report: Report<Kind>, prices: Prices, old_records: [Kind], new_records: [Kind]) {
+  var old_indexes = List<Int>(), new_indexes = List<Int>(), total = 0
+  for Addition { new_index, record, cost } in report.added {
+    expect record == new_records[new_index] and cost == prices.add[record]
+    new_indexes.push(new_index)
+    total += cost
+  }
+
+  for Removal { old_index, record, cost } in report.removed {
+    expect record == old_records[old_index] and cost == prices.remove[record]
+    old_indexes.push(old_index)
+    total += cost
+  }
+
+  for Modification { old_index, new_index, old_record, new_record, cost } in report.modified {
+    expect old_record == old_records[old_index] and new_record == new_records[new_index]
+    expect old_record != new_record and prices.change[old_record][new_record] == cost
+    expect cost - prices.remove[old_record] <= prices.add[new_record]
+    old_indexes.push(old_index)
+    new_indexes.push(new_index)
+    total += cost
+  }
+
+  for Unchanged { old_index, new_index } in report.unchanged {
+    expect old_records[old_index] == new_records[new_index]
+    old_indexes.push(old_index)
+    new_indexes.push(new_index)
+  }
+
+  expect report.total_cost == total
+  expect old_indexes.sorted() == List.filled_by(old_records.size, index => index)
+  expect new_indexes.sorted() == List.filled_by(new_records.size, index => index)
+  expect report.added.map(entry => entry.new_index).is_sorted()
+  expect report.removed.map(entry => entry.old_index).is_sorted()
+  expect report.modified.map(entry => entry.old_index).is_sorted()
+  expect report.unchanged.map(entry => entry.old_index).is_sorted()
+}
+
+test "a report is as good as the best of every permitted pairing" (
+  any_prices: Prices,
+  seed: Int,
+  old_records: Records,
+  new_records: Records,
+) {
+  for prices in [any_prices, small_prices(seed)] {
+    best = prices.best_score(old_records, new_records)
+    report = prices.diff(old_records, new_records) catch refusal {
+      expect best.cost > Int.max_value() and refusal.least_total == best.cost
+      continue
+    }
+
+    expect report.total_cost == best.cost
+    expect report.added.size + report.removed.size + report.modified.size == best.edits
+    expect_sound(report, prices, old_records, new_records)
+  }
+}
+
+test "shuffling either collection leaves the total unchanged" (
+  seed: Int,
+  old_records: List<Kind>,
+  new_records: List<Kind>,
+) {
+  prices = small_prices(seed)
+  total = prices.diff(old_records, new_records).total_cost
+  expect prices.diff(shuffled(old_records, seed), new_records).total_cost == total
+  expect prices.diff(old_records, shuffled(new_records, seed)).total_cost == total
+}
+
+test "a shuffled copy needs no edits, even where they're free" (seed: Int, records: List<Kind>) {
+  expect small_prices(seed).diff(records, shuffled(records, seed)).is_empty()
+}
