@@ -43,6 +43,15 @@ TotalTooLarge is Shown {
   }
 }
 
+// A report removes or modifies a record that the collection doesn't have, or has too few times.
+pub data RecordNotFound { old_index: Size }
+
+RecordNotFound is Shown {
+  fn text(self) -> Text {
+    "the collection has no match left for old record {@old_index}"
+  }
+}
+
 // Returns the cheapest report, and of those that are equally cheap, one with the fewest edits.
 //
 // `is_equal` and `change_cost` take an old record and then a new one. Equal records may be left
@@ -71,6 +80,51 @@ pub fn diff<T: Copy>(
 // can be free.
 pub fn Report.is_empty(self) -> Bool {
   @added.is_empty() and @removed.is_empty() and @modified.is_empty()
+}
+
+// Returns the new collection, given the old one in any order. The records that are left alone come
+// first, then the modified ones, and then the added ones.
+//
+// It takes linear time if the order is the one that `diff` saw, and at most quadratic time if not.
+pub fn Report.apply<T: Copy>(self, records: [T], is_equal: fn(T, T) -> Bool) -> List<T>
+    fails RecordNotFound {
+  var is_gone = List.filled(records.size, false)
+  for removal in @removed {
+    is_gone[locate(records, is_gone, removal.record, removal.old_index, is_equal)] = true
+  }
+
+  for change in @modified {
+    is_gone[locate(records, is_gone, change.old_record, change.old_index, is_equal)] = true
+  }
+
+  var kept = List<T>()
+  for index, record in records {
+    if not is_gone[index] { kept.push(record) }
+  }
+
+  kept + @modified.map(change => change.new_record) + @added.map(addition => addition.record)
+}
+
+// Finds a record that's equal to the wanted one and isn't gone yet. Its old position is tried
+// first, so that where equality is loose, the very record that `diff` chose is the one to go.
+fn locate<T>(
+  records: [T],
+  is_gone: [Bool],
+  wanted: T,
+  old_index: Size,
+  is_equal: fn(T, T) -> Bool,
+) -> Size fails RecordNotFound {
+  require is_gone.size == records.size
+
+  if old_index < records.size and not is_gone[old_index] and is_equal(records[old_index], wanted) {
+    return old_index
+  }
+
+  for index, record in records {
+    if not is_gone[index] and is_equal(record, wanted) { return index }
+  }
+
+  fail RecordNotFound { old_index }
 }
 
 fn link<T>(from: T, to: T, is_equal: fn(T, T) -> Bool, change_cost: fn(T, T) -> Cost?) -> Link {

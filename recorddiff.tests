@@ -221,3 +221,36 @@ test "shuffling either collection leaves the total unchanged" (
 test "a shuffled copy needs no edits, even where they're free" (seed: Int, records: List<Kind>) {
   expect small_prices(seed).diff(records, shuffled(records, seed)).is_empty()
 }
+
+test "applying a report to the old collection, in any order, gives the new one" (
+  seed: Int,
+  old_records: List<Kind>,
+  new_records: List<Kind>,
+) {
+  report = small_prices(seed).diff(old_records, new_records)
+  for records in [old_records, shuffled(old_records, seed)] {
+    expect report.apply(records, (a, b) => a == b).sorted() == new_records.sorted()
+  }
+}
+
+test "apply lists the records that are left alone, then the modified, then the added" {
+  report = diff_numbers([20, 50, 10], [90, 21, 10], 5)
+  expect report.apply([20, 50, 10], (a, b) => a == b) == [10, 21, 90]
+  expect report.apply([33, 20, 50, 10], (a, b) => a == b) == [33, 10, 21, 90]
+}
+
+test "apply refuses a collection that lacks a record, or has too few of it" {
+  report = diff_numbers([7, 7, 20], [21], 5)
+  expect report.apply([7, 20], (a, b) => a == b) fails RecordNotFound { old_index: 1 }
+  expect report.apply([7, 7, 21], (a, b) => a == b) fails RecordNotFound { old_index: 2 }
+  expect report.apply([], (a, b) => a == b) fails RecordNotFound { old_index: 0 }
+  expect "{RecordNotFound { old_index: 2 }}" == "the collection has no match left for old record 2"
+}
+
+fn is_near(a: Int, b: Int) -> Bool { (a - b).abs() <= 1 }
+
+test "in the original order, apply removes the very record that diff chose" {
+  // 11 is near both of the others, but only 11 can stand for 12.
+  report = diff([11, 10], [12], is_near, _ => 1, _ => 1, (_, _) => none)
+  expect report.apply([11, 10], is_near) == [11]
+}
