@@ -33,3 +33,51 @@ pub fn Link.weight(self) -> i128 {
     :forbidden => forbidden_weight
   }
 }
+
+// The rest of this file says what a pairing is and what it costs, for the claims. It's never built.
+
+// Whether every row has an entry, and each column that's named exists and is named only once.
+pub spec fn Costs.is_pairing(self, pairing: [Size?]) -> Bool {
+  pairing.size == @removals.size and every row, partner in pairing {
+    if partner is some(column) {
+      column < @additions.size and every other in 0..row { pairing[other] != partner }
+    }
+  }
+}
+
+pub spec fn Costs.permits(self, pairing: [Size?]) -> Bool {
+  @is_pairing(pairing) and every row, partner in pairing {
+    if partner is some(column) { @links[row][column] is not :forbidden }
+  }
+}
+
+pub spec fn is_taken(pairing: [Size?], column: Int) -> Bool {
+  any partner in pairing { partner is some(taken) and taken == column }
+}
+
+// The cost of the edit that a pairing makes to a row, or none if it makes no edit.
+pub spec fn Costs.row_edit(self, pairing: [Size?], row: Int) -> Cost? {
+  partner = try pairing.get(row)
+  column = partner else return try @removals.get(row)
+  if @links.get(row)?.get(column) is some(:changed(cost)) { cost } else { none }
+}
+
+pub spec fn Costs.column_edit(self, pairing: [Size?], column: Int) -> Cost? {
+  if is_taken(pairing, column) { none } else { try @additions.get(column) }
+}
+
+pub spec fn Costs.total(self, pairing: [Size?]) -> Int {
+  range_list(0, @removals.size).sum(row => @row_edit(pairing, row) else 0)
+    + range_list(0, @additions.size).sum(column => @column_edit(pairing, column) else 0)
+}
+
+pub spec fn Costs.edit_count(self, pairing: [Size?]) -> Int {
+  range_list(0, @removals.size).count(row => @row_edit(pairing, row) is not none)
+    + range_list(0, @additions.size).count(column => @column_edit(pairing, column) is not none)
+}
+
+// Whether a pairing is cheaper than another, or as cheap with no more edits.
+pub spec fn Costs.is_as_good(self, pairing: [Size?], other: [Size?]) -> Bool {
+  @total(pairing) < @total(other)
+    or (@total(pairing) == @total(other) and @edit_count(pairing) <= @edit_count(other))
+}
