@@ -9,7 +9,10 @@
 // A row can end its search by being removed, and a column that no row takes is added, so the table
 // needs no padding to make it square.
 
+part proofs/invariants
+
 import ./costs { Costs, Pairing, edit_weight, weight_limit }
+import ./proofs/duality
 
 // Longer than any path.
 const unreached: i128 = 16 * weight_limit
@@ -41,13 +44,40 @@ type PathEnd = free_column(Size) | removed_row(Size)
 
 // Takes O(rows × columns × min(rows, columns)) time, and O(rows + columns) memory.
 pub fn lightest_pairing(costs: Costs) -> Pairing {
+  claim never panics
+  claim terminates
+  claim costs.permits(result)
+  claim every other: Pairing {
+    if costs.permits(other) { costs.is_as_good(result, other) }
+  }
+
+  claim every row, partner in result {
+    if partner is some(column) and costs.links[row][column] is :changed(cost) {
+      cost <= costs.removals[row] + costs.additions[column]
+    }
+  }
+
   var solver = Solver.new(costs)
-  for row in 0..costs.removals.size { solver.place(costs, row) }
+  for row in 0..costs.removals.size {
+    invariant solver.has_placed(costs, row, vacant: none)
+
+    solver.place(costs, row)
+  }
+
+  prove duality.is_tight(costs, solver.column_of, solver.row_prices, solver.column_prices)
+  proof duality.tight_is_permitted(costs, solver.column_of, solver.row_prices, solver.column_prices)
+  prove every other: Pairing {
+    if costs.permits(other) { costs.is_as_good(solver.column_of, other) }
+  } by {
+    duality.tight_is_best(costs, solver.column_of, solver.row_prices, solver.column_prices, other)
+  }
 
   solver.column_of
 }
 
 fn Solver.new(costs: Costs) -> Solver {
+  claim result.has_placed(costs, 0, vacant: none)
+
   Solver {
     column_of: List.filled(costs.removals.size, none),
     row_of: List.filled(costs.additions.size, none),
@@ -57,33 +87,87 @@ fn Solver.new(costs: Costs) -> Solver {
 }
 
 fn Solver.place(edit self, costs: Costs, root: Size) {
+  proved require root < costs.removals.size, @has_placed(costs, root, vacant: none)
+  claim @has_placed(costs, root + 1, vacant: none)
+
   var search = Search.new(root, costs.additions.size)
   end = search.run(costs, self)
-  @reprice(search, search.length_to(end))
-  @shift_along(search, end)
+  @reprice(costs, search, end)
+  @shift_along(costs, search, end)
 }
 
 // Moves the prices so that every link on the shortest path weighs exactly its prices.
-fn Solver.reprice(edit self, search: Search, length: i128) {
+fn Solver.reprice(edit self, costs: Costs, search: Search, end: PathEnd) {
+  proved require search.is_over(costs, self, end)
+  claim search.has_tight_path(costs, self, end)
+
+  length = search.length_to(end)
   @row_prices[search.root] += length
   for column, holder in @row_of {
+    invariant @row_prices.size == old @row_prices.size
+      and @column_prices.size == old @column_prices.size
+    invariant every each, price in @column_prices {
+      price
+        == (old @column_prices)[each]
+          - if each < column and search.ranks[each] > 0 {
+            length - search.distances[each]
+          } else {
+            0
+          }
+    }
+
+    invariant every row, price in @row_prices {
+      price
+        == (old @row_prices)[row] + match @column_of[row] {
+          some(held) => if held < column and search.ranks[held] > 0 {
+            length - search.distances[held]
+          } else {
+            0
+          }
+          none => if row == search.root { length } else { 0 }
+        }
+    }
+
     if search.ranks[column] > 0 and holder is some(row) {
       shortfall = length - search.distances[column]
       @row_prices[row] += shortfall
       @column_prices[column] -= shortfall
     }
   }
+
+  prove duality.are_fair(costs, @row_prices, @column_prices)
+  prove @fits(costs)
+  prove @has_placed(costs, search.root, vacant: none)
 }
 
 // Walks the path backward. Each row on it moves to the column that has just become vacant, until
 // the root, which had none to leave.
-fn Solver.shift_along(edit self, search: Search, end: PathEnd) {
+fn Solver.shift_along(edit self, costs: Costs, search: Search, end: PathEnd) {
+  proved require search.has_tight_path(costs, self, end)
+  claim @has_placed(costs, search.root + 1, vacant: none)
+
   var vacant: Size? = match end {
     :free_column(column) => column
     :removed_row(row) => @column_of[row].take()
   }
 
   while vacant is some(column) {
+    invariant @row_prices == old @row_prices and @column_prices == old @column_prices
+    invariant @has_placed(costs, search.root + Int(vacant is none), vacant)
+    invariant if vacant is some(next) {
+      search.enters_tightly(costs, old self, next) and every row in 0..@column_of.size {
+        if search.rank_of(old @column_of, row) <= search.rank_of(old @column_of, search.via[next]) {
+          @column_of[row] == (old @column_of)[row]
+        }
+      }
+    }
+
+    decreases if vacant is some(next) {
+      1 + search.rank_of(old @column_of, search.via[next])
+    } else {
+      0
+    }
+
     row = search.via[column]
     @row_of[column] = row
     vacant = replace(edit @column_of[row], column)
@@ -103,9 +187,23 @@ fn Search.new(root: Size, column_count: Size) -> Search {
 }
 
 fn Search.run(edit self, costs: Costs, solver: Solver) -> PathEnd {
+  proved require @has_real_paths(costs, solver, 0), @has_tried_all(costs, solver, pending: @root)
+  proved require @settled_count == 0
+  claim @is_over(costs, solver, result) and @root == old @root
+
   var row = @root, distance: i128 = 0
   loop {
+    invariant @root == old @root
+    invariant @has_real_paths(costs, solver, distance)
+      and @has_tried_all(costs, solver, pending: row)
+    invariant @has_reached(solver.column_of, row)
+      and distance == @distance_of(solver.column_of, row)
+    invariant @settled_count == @ranks.count(rank => rank > 0)
+    decreases @ranks.size - @settled_count
+
     @extend_from(costs, solver, row, distance)
+    prove @has_reached(solver.column_of, @root) and @distance_of(solver.column_of, @root) == 0
+    prove @removal_distance <= solver.removal_slack(costs, @root)
     column = @nearest_column(solver) else return :removed_row(@removed_row)
     row = solver.row_of[column] else return :free_column(column)
     distance = @distances[column]
@@ -116,6 +214,14 @@ fn Search.run(edit self, costs: Costs, solver: Solver) -> PathEnd {
 
 // Tries each way to go on from a row that has been reached at this distance.
 fn Search.extend_from(edit self, costs: Costs, solver: Solver, row: Size, distance: i128) {
+  proved require @has_real_paths(costs, solver, distance),
+    @has_tried_all(costs, solver, pending: row)
+  proved require @has_reached(solver.column_of, row),
+    distance == @distance_of(solver.column_of, row)
+  claim @has_real_paths(costs, solver, distance)
+  claim @has_tried_all(costs, solver, pending: none)
+  claim @ranks == old @ranks and @root == old @root and @settled_count == old @settled_count
+
   start = distance - solver.row_prices[row]
   by_removal = start + edit_weight(costs.removals[row])
   if by_removal < @removal_distance {
@@ -124,10 +230,31 @@ fn Search.extend_from(edit self, costs: Costs, solver: Solver, row: Size, distan
   }
 
   for column, link in costs.links[row] {
+    invariant @distances.size == old @distances.size and @via.size == old @via.size
+    invariant every each in 0..@distances.size {
+      if each < column and distance + solver.slack(costs, row, each) < (old @distances)[each] {
+        @distances[each] == distance + solver.slack(costs, row, each) and @via[each] == row
+      } else {
+        @distances[each] == (old @distances)[each] and @via[each] == (old @via)[each]
+      }
+    }
+
     by_link = start + link.weight() - solver.column_prices[column]
     if by_link < @distances[column] {
       @distances[column] = by_link
       @via[column] = row
+    }
+  }
+
+  prove every column, rank in @ranks {
+    if rank > 0 {
+      @distances[column] == (old @distances)[column] and @via[column] == (old @via)[column]
+    }
+  }
+
+  prove every each in 0..costs.removals.size {
+    if @has_reached(solver.column_of, each) {
+      @distance_of(solver.column_of, each) == (old self).distance_of(solver.column_of, each)
     }
   }
 }
@@ -135,8 +262,28 @@ fn Search.extend_from(edit self, costs: Costs, solver: Solver, row: Size, distan
 // The nearest column that isn't settled, or none if a removal is as near. A free column wins a tie,
 // since it ends the search. Without that, many equal records would take the full cubic time.
 fn Search.nearest_column(self, solver: Solver) -> Size? {
+  proved require @ranks.size == @distances.size, solver.row_of.size == @distances.size
+  claim if result is some(column) {
+    column < @ranks.size and @ranks[column] == 0 and @distances[column] < @removal_distance
+  }
+
+  claim every other, distance in @distances {
+    @ranks[other] > 0
+      or distance >= if result is some(column) { @distances[column] } else { @removal_distance }
+  }
+
   var nearest: Size? = none, least = @removal_distance, can_end = true
   for column, distance in @distances {
+    invariant match nearest {
+      some(best) => best < column
+        and @ranks[best] == 0
+        and least == @distances[best]
+        and least < @removal_distance
+      none => least == @removal_distance and can_end
+    }
+
+    invariant every other in 0..column { @ranks[other] > 0 or @distances[other] >= least }
+
     if distance > least or @ranks[column] > 0 { continue }
     is_free = solver.row_of[column] is none
     if distance < least or (is_free and not can_end) {

@@ -1,0 +1,147 @@
+// What's true of the solver between rows, and of a search between its steps.
+
+part of hungarian
+
+// The lists have the table's sizes, and the prices are fair.
+spec fn Solver.fits(self, costs: Costs) -> Bool {
+  @column_of.size == costs.removals.size
+    and @row_of.size == costs.additions.size
+    and duality.are_fair(costs, @row_prices, @column_prices)
+    and (every price in @row_prices { price >= -weight_limit })
+    and every price in @column_prices { price >= -weight_limit }
+}
+
+// How much a link weighs over its prices.
+spec fn Solver.slack(self, costs: Costs, row: Size, column: Size) -> Int {
+  require @fits(costs), row < @column_of.size, column < @row_of.size
+
+  costs.links[row][column].weight() - @row_prices[row] - @column_prices[column]
+}
+
+spec fn Solver.removal_slack(self, costs: Costs, row: Size) -> Int {
+  require @fits(costs), row < @column_of.size
+
+  edit_weight(costs.removals[row]) - @row_prices[row]
+}
+
+// The first `count` rows are placed, and all that's been chosen for them has no slack. While rows
+// are being shifted, one column is vacant, and nothing is known about that.
+spec fn Solver.has_placed(self, costs: Costs, count: Int, vacant: Size?) -> Bool {
+  @fits(costs)
+    and (every row, partner in @column_of {
+      match partner {
+        some(column) => row < count
+          and column < @row_of.size
+          and partner != vacant
+          and @row_of[column] == row
+          and @slack(costs, row, column) == 0
+        none => row >= count or @removal_slack(costs, row) == 0
+      }
+    })
+    and every column, holder in @row_of {
+      vacant == column or match holder {
+        some(row) => row < @column_of.size and @column_of[row] == column
+        none => @column_prices[column] == edit_weight(costs.additions[column])
+      }
+    }
+}
+
+// A row is reached when its column is settled, and it has that column's rank and distance.
+spec fn Search.rank_of(self, column_of: [Size?], row: Size) -> Int {
+  if column_of.get(row) is some(some(column)) and column < @ranks.size { @ranks[column] } else { 0 }
+}
+
+spec fn Search.distance_of(self, column_of: [Size?], row: Size) -> Int {
+  if column_of.get(row) is some(some(column)) and column < @distances.size {
+    @distances[column]
+  } else {
+    0
+  }
+}
+
+spec fn Search.has_reached(self, column_of: [Size?], row: Size) -> Bool {
+  row < column_of.size and (row == @root or @rank_of(column_of, row) > 0)
+}
+
+spec fn Search.fits(self, costs: Costs, solver: Solver) -> Bool {
+  solver.has_placed(costs, @root, vacant: none)
+    and @root < costs.removals.size
+    and @distances.size == costs.additions.size
+    and @via.size == costs.additions.size
+    and @ranks.size == costs.additions.size
+}
+
+// Each distance is the length of a real path, and the columns are settled up to this distance.
+spec fn Search.has_real_paths(self, costs: Costs, solver: Solver, level: Int) -> Bool {
+  @fits(costs, solver)
+    and 0 <= level <= @removal_distance <= unreached
+    and @has_reached(solver.column_of, @removed_row)
+    and (@removal_distance == unreached
+      or @removal_distance
+        == @distance_of(solver.column_of, @removed_row) + solver.removal_slack(costs, @removed_row))
+    and every column in 0..@ranks.size {
+      @has_reached(solver.column_of, @via[column])
+        and @distances[column] <= unreached
+        and (@distances[column] == unreached
+          or @distances[column]
+            == @distance_of(solver.column_of, @via[column])
+              + solver.slack(costs, @via[column], column))
+        and if @ranks[column] > 0 {
+          solver.row_of[column] is not none
+            and 0 <= @distances[column] <= level
+            and @rank_of(solver.column_of, @via[column]) < @ranks[column] <= @settled_count
+        } else {
+          @distances[column] >= level
+        }
+    }
+}
+
+// No path that goes on from a row that has been reached is shorter than those that are known,
+// unless it's from the row that's pending.
+spec fn Search.has_tried_all(self, costs: Costs, solver: Solver, pending: Size?) -> Bool {
+  @fits(costs, solver) and every row in 0..costs.removals.size {
+    if @has_reached(solver.column_of, row) and pending != row {
+      @removal_distance <= @distance_of(solver.column_of, row) + solver.removal_slack(costs, row)
+        and every column in 0..@distances.size {
+          @distances[column]
+            <= @distance_of(solver.column_of, row) + solver.slack(costs, row, column)
+        }
+    }
+  }
+}
+
+// The path to this end is a shortest one.
+spec fn Search.is_over(self, costs: Costs, solver: Solver, end: PathEnd) -> Bool {
+  @has_tried_all(costs, solver, pending: none)
+    and @removal_distance <= 2 * weight_limit
+    and match end {
+      :free_column(column) => column < @distances.size
+        and solver.row_of[column] is none
+        and @has_real_paths(costs, solver, @distances[column])
+      :removed_row(row) => row == @removed_row and @has_real_paths(costs, solver, @removal_distance)
+    }
+}
+
+// The path's last link into this column has no slack.
+spec fn Search.enters_tightly(self, costs: Costs, solver: Solver, column: Size) -> Bool {
+  @fits(costs, solver)
+    and column < @via.size
+    and @has_reached(solver.column_of, @via[column])
+    and solver.slack(costs, @via[column], column) == 0
+}
+
+// The path back from this end has no slack, and its ranks fall until it comes to the root.
+spec fn Search.has_tight_path(self, costs: Costs, solver: Solver, end: PathEnd) -> Bool {
+  @fits(costs, solver)
+    and (every column, rank in @ranks {
+      if rank > 0 {
+        @enters_tightly(costs, solver, column) and @rank_of(solver.column_of, @via[column]) < rank
+      }
+    })
+    and match end {
+      :free_column(column) =>
+        @enters_tightly(costs, solver, column) and solver.row_of[column] is none
+      :removed_row(row) =>
+        @has_reached(solver.column_of, row) and solver.removal_slack(costs, row) == 0
+    }
+}
