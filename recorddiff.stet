@@ -3,7 +3,7 @@
 
 pub module
 
-import ./costs { Costs, Link, Pairing }
+import ./costs { Costs, Link, Pairing, is_taken }
 import ./hungarian
 
 // A whole number that's 0 or more. `Cost.of(n)` returns none for a negative one.
@@ -67,12 +67,35 @@ pub fn diff<T: Copy>(
   remove_cost: fn(T) -> Cost,
   change_cost: fn(T, T) -> Cost?,
 ) -> Report<T> fails TotalTooLarge {
-  table = Costs {
-    removals: old_records.map(remove_cost),
-    additions: new_records.map(add_cost),
-    links: old_records.map(from => new_records.map(to => link(from, to, is_equal, change_cost))),
+  spec asked = tabulate(old_records, new_records, is_equal, add_cost, remove_cost, change_cost)
+
+  // The report is of a permitted pairing, and no other is better.
+  claim if succeeds { result.accounts_for(old_records, new_records, asked) }
+  claim if succeeds {
+    every other: Pairing {
+      if asked.permits(other) {
+        result.total_cost < asked.total(other)
+          or (result.total_cost == asked.total(other)
+            and result.edit_count() <= asked.edit_count(other))
+      }
+    }
   }
 
+  // A modification never costs more than removing and adding.
+  claim if succeeds {
+    every change in result.modified {
+      change.cost <= remove_cost(change.old_record) + add_cost(change.new_record)
+    }
+  }
+
+  // It only refuses if no permitted pairing has a total that fits.
+  claim if fails {
+    every other: Pairing {
+      if asked.permits(other) { asked.total(other) > Int.max_value() }
+    }
+  }
+
+  table = tabulate(old_records, new_records, is_equal, add_cost, remove_cost, change_cost)
   report_of(old_records, new_records, table, hungarian.lightest_pairing(table))
 }
 
@@ -127,6 +150,35 @@ fn locate<T>(
   fail RecordNotFound { old_index }
 }
 
+// Puts every question to the user's functions.
+fn tabulate<T>(
+  old_records: [T],
+  new_records: [T],
+  is_equal: fn(T, T) -> Bool,
+  add_cost: fn(T) -> Cost,
+  remove_cost: fn(T) -> Cost,
+  change_cost: fn(T, T) -> Cost?,
+) -> Costs {
+  claim result.removals.size == old_records.size and result.additions.size == new_records.size
+  claim every row, record in old_records { result.removals[row] == remove_cost(record) }
+  claim every column, record in new_records { result.additions[column] == add_cost(record) }
+  claim every row, from in old_records {
+    every column, to in new_records {
+      match result.links[row][column] {
+        :equal => is_equal(from, to)
+        :changed(cost) => not is_equal(from, to) and change_cost(from, to) == cost
+        :forbidden => not is_equal(from, to) and change_cost(from, to) is none
+      }
+    }
+  }
+
+  Costs {
+    removals: old_records.map(remove_cost),
+    additions: new_records.map(add_cost),
+    links: old_records.map(from => new_records.map(to => link(from, to, is_equal, change_cost))),
+  }
+}
+
 fn link<T>(from: T, to: T, is_equal: fn(T, T) -> Bool, change_cost: fn(T, T) -> Cost?) -> Link {
   if is_equal(from, to) { return :equal }
   if change_cost(from, to) is some(cost) { :changed(cost) } else { :forbidden }
@@ -138,9 +190,35 @@ fn report_of<T: Copy>(
   table: Costs,
   pairing: Pairing,
 ) -> Report<T> fails TotalTooLarge {
+  proved require table.permits(pairing)
+  proved require table.removals.size == old_records.size, table.additions.size == new_records.size
+  claim fails == (table.total(pairing) > Int.max_value())
+  claim if succeeds { result.total_cost == table.total(pairing) }
+  claim if succeeds { result.edit_count() == table.edit_count(pairing) }
+  claim if succeeds { result.accounts_for(old_records, new_records, table) }
+  claim if succeeds {
+    every change in result.modified { pairing[change.old_index] == change.new_index }
+  }
+
   var report = Report<T> { added: [], removed: [], modified: [], unchanged: [], total_cost: 0 }
   var is_paired = List.filled(new_records.size, false), total: i128 = 0
   for old_index, old_record in old_records {
+    invariant report.added.is_empty() and is_paired.size == new_records.size
+    invariant report.has_true_entries(old_records, new_records, table)
+    invariant every change in report.modified { pairing[change.old_index] == change.new_index }
+    invariant total == report.sum_of_costs()
+    invariant total == range_list(0, old_index).sum(row => table.row_edit(pairing, row) else 0)
+    invariant report.edit_count()
+      == range_list(0, old_index).count(row => table.row_edit(pairing, row) is not none)
+    invariant every row in 0..old_records.size { report.uses_of_old(row) == Int(row < old_index) }
+    invariant every column in 0..new_records.size {
+      is_paired[column] == is_taken(pairing[..old_index], column)
+    }
+
+    invariant every column in 0..new_records.size {
+      report.uses_of_new(column) == Int(is_paired[column])
+    }
+
     new_index = pairing[old_index] else {
       cost = table.removals[old_index]
       report.removed.push(Removal { old_index, record: old_record, cost })
@@ -160,7 +238,21 @@ fn report_of<T: Copy>(
     }
   }
 
+  spec row_total = total
+  spec row_edits = report.edit_count()
   for new_index, record in new_records {
+    invariant report.has_true_entries(old_records, new_records, table)
+    invariant total == report.sum_of_costs()
+    invariant total
+      == row_total
+        + range_list(0, new_index).sum(column => table.column_edit(pairing, column) else 0)
+    invariant report.edit_count()
+      == row_edits
+        + range_list(0, new_index).count(column => table.column_edit(pairing, column) is not none)
+    invariant every column in 0..new_records.size {
+      report.uses_of_new(column) == Int(is_paired[column] or column < new_index)
+    }
+
     if is_paired[new_index] { continue }
     cost = table.additions[new_index]
     report.added.push(Addition { new_index, record, cost })
@@ -171,3 +263,61 @@ fn report_of<T: Copy>(
   report.total_cost = Int(total)
   report
 }
+
+// The claims above are written in terms of these definitions, which are never built.
+
+// Every record is in the report exactly once, and the report says nothing false.
+spec fn Report.accounts_for(self, old_records: [T], new_records: [T], table: Costs) -> Bool {
+  @has_true_entries(old_records, new_records, table)
+    and (every index in 0..old_records.size { @uses_of_old(index) == 1 })
+    and (every index in 0..new_records.size { @uses_of_new(index) == 1 })
+    and @total_cost == @sum_of_costs()
+}
+
+// Each entry has the records that are at its indexes, and the cost that the table gives for them.
+spec fn Report.has_true_entries(self, old_records: [T], new_records: [T], table: Costs) -> Bool {
+  table.removals.size == old_records.size
+    and table.additions.size == new_records.size
+    and (every entry in @added {
+      entry.new_index < new_records.size
+        and identical(entry.record, new_records[entry.new_index])
+        and entry.cost == table.additions[entry.new_index]
+    })
+    and (every entry in @removed {
+      entry.old_index < old_records.size
+        and identical(entry.record, old_records[entry.old_index])
+        and entry.cost == table.removals[entry.old_index]
+    })
+    and (every entry in @modified {
+      entry.old_index < old_records.size
+        and entry.new_index < new_records.size
+        and identical(entry.old_record, old_records[entry.old_index])
+        and identical(entry.new_record, new_records[entry.new_index])
+        and table.links[entry.old_index][entry.new_index] == :changed(entry.cost)
+    })
+    and every entry in @unchanged {
+      entry.old_index < old_records.size
+        and entry.new_index < new_records.size
+        and table.links[entry.old_index][entry.new_index] == :equal
+    }
+}
+
+spec fn Report.uses_of_old(self, index: Int) -> Int {
+  @removed.count(entry => entry.old_index == index)
+    + @modified.count(entry => entry.old_index == index)
+    + @unchanged.count(entry => entry.old_index == index)
+}
+
+spec fn Report.uses_of_new(self, index: Int) -> Int {
+  @added.count(entry => entry.new_index == index)
+    + @modified.count(entry => entry.new_index == index)
+    + @unchanged.count(entry => entry.new_index == index)
+}
+
+spec fn Report.sum_of_costs(self) -> Int {
+  @added.sum(entry => entry.cost)
+    + @removed.sum(entry => entry.cost)
+    + @modified.sum(entry => entry.cost)
+}
+
+spec fn Report.edit_count(self) -> Int { @added.size + @removed.size + @modified.size }

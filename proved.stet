@@ -1,0 +1,28 @@
+// This file is only here for its proofs, and the package's users can't import it.
+//
+// A generic function is proved for the types and functions that it's given. So these rules look
+// their answers up in maps, which can hold any answers at all.
+
+import ./recorddiff { Cost, Report }
+
+// Records are equal if they have the same key, so equal records needn't be identical.
+pub data Record { key: Int, detail: Int }
+
+pub data Rules {
+  add_costs: Map<Record, Cost>,
+  remove_costs: Map<Record, Cost>,
+  change_costs: Map<(Record, Record), Cost>,
+}
+
+fn has_same_key(a: Record, b: Record) -> Bool { a.key == b.key }
+
+pub fn Rules.diff(self, old_records: [Record], new_records: [Record]) -> Report<Record> {
+  recorddiff.diff(
+    old_records,
+    new_records,
+    is_equal: has_same_key,
+    add_cost: record => @add_costs.get(record) else 0,
+    remove_cost: record => @remove_costs.get(record) else 0,
+    change_cost: (from, to) => try @change_costs.get((from, to)),
+  )
+}
