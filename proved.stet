@@ -3,7 +3,7 @@
 // A generic function is proved for the types and functions that it's given. So these rules look
 // their answers up in maps, which can hold any answers at all.
 
-import ./recorddiff { Cost, Report }
+import ./recorddiff { Cost, RecordNotFound, Report }
 
 // Records are equal if they have the same key, so equal records needn't be identical.
 pub data Record { key: Int, detail: Int }
@@ -25,4 +25,23 @@ pub fn Rules.diff(self, old_records: [Record], new_records: [Record]) -> Report<
     remove_cost: record => @remove_costs.get(record) else 0,
     change_cost: (from, to) => try @change_costs.get((from, to)),
   )
+}
+
+// Applying the report to the old collection, in any order, gives the new one.
+pub fn Rules.round_trip(
+  self,
+  old_records: [Record],
+  new_records: [Record],
+  shuffled: [Record],
+) -> List<Record> {
+  proved require is_permutation(shuffled, old_records)
+  claim never fails RecordNotFound
+  claim if succeeds {
+    every kind: Record {
+      result.count(record => has_same_key(record, kind))
+        == new_records.count(record => has_same_key(record, kind))
+    }
+  }
+
+  @diff(old_records, new_records).apply(shuffled, has_same_key)
 }

@@ -3,6 +3,8 @@
 
 pub module
 
+part proofs/counting
+
 import ./costs { Costs, Link, Pairing, is_taken }
 import ./hungarian
 
@@ -88,6 +90,11 @@ pub fn diff<T: Copy>(
     }
   }
 
+  // This is what `apply` needs in order to give the new collection.
+  claim if succeeds and is_equivalence(is_equal) {
+    every kind: T { result.balances(old_records, new_records, kind, is_equal) }
+  }
+
   // It only refuses if no permitted pairing has a total that fits.
   claim if fails {
     every other: Pairing {
@@ -96,7 +103,14 @@ pub fn diff<T: Copy>(
   }
 
   table = tabulate(old_records, new_records, is_equal, add_cost, remove_cost, change_cost)
-  report_of(old_records, new_records, table, hungarian.lightest_pairing(table))
+  report = report_of(old_records, new_records, table, hungarian.lightest_pairing(table))
+  prove every kind: T {
+    if is_equivalence(is_equal) { report.balances(old_records, new_records, kind, is_equal) }
+  } by {
+    counts_balance(report, old_records, new_records, table, kind, is_equal)
+  }
+
+  report
 }
 
 // Whether there's nothing to add, remove or modify. A total of 0 doesn't say that, since an edit
@@ -111,43 +125,90 @@ pub fn Report.is_empty(self) -> Bool {
 // It takes linear time if the order is the one that `diff` saw, and at most quadratic time if not.
 pub fn Report.apply<T: Copy>(self, records: [T], is_equal: fn(T, T) -> Bool) -> List<T>
     fails RecordNotFound {
-  var is_gone = List.filled(records.size, false)
-  for removal in @removed {
-    is_gone[locate(records, is_gone, removal.record, removal.old_index, is_equal)] = true
+  claim if is_equivalence(is_equal) {
+    succeeds == every kind: T {
+      @outgoing(kind, is_equal) <= count_kind(records, kind, is_equal)
+    }
   }
 
-  for change in @modified {
-    is_gone[locate(records, is_gone, change.old_record, change.old_index, is_equal)] = true
+  claim if succeeds and is_equivalence(is_equal) {
+    every kind: T {
+      count_kind(result, kind, is_equal)
+        == count_kind(records, kind, is_equal)
+          - @outgoing(kind, is_equal)
+          + @incoming(kind, is_equal)
+    }
   }
 
-  var kept = List<T>()
-  for index, record in records {
-    if not is_gone[index] { kept.push(record) }
+  var slots = records.map(record => some(record))
+  for done, removal in @removed {
+    invariant if is_equivalence(is_equal) {
+      every kind: T {
+        count_left(slots, kind, is_equal)
+          == count_kind(records, kind, is_equal)
+            - @removed[..done].count(entry => is_equal(entry.record, kind))
+      }
+    }
+
+    take_out(edit slots, removal.record, removal.old_index, is_equal)
   }
 
-  kept + @modified.map(change => change.new_record) + @added.map(addition => addition.record)
+  for done, change in @modified {
+    invariant if is_equivalence(is_equal) {
+      every kind: T {
+        count_left(slots, kind, is_equal)
+          == count_kind(records, kind, is_equal)
+            - @removed.count(entry => is_equal(entry.record, kind))
+            - @modified[..done].count(entry => is_equal(entry.old_record, kind))
+      }
+    }
+
+    take_out(edit slots, change.old_record, change.old_index, is_equal)
+  }
+
+  kept = slots.filter_map(slot => slot)
+  prove every kind: T {
+    count_kind(kept, kind, is_equal) == count_left(slots, kind, is_equal)
+  } by {
+    filled_slots_count(slots, kind, is_equal)
+  }
+
+  incoming = @modified.map(change => change.new_record) + @added.map(addition => addition.record)
+  prove every kind: T {
+    count_kind(incoming, kind, is_equal) == @incoming(kind, is_equal)
+  }
+
+  prove every kind: T {
+    count_kind(kept + incoming, kind, is_equal)
+      == count_kind(kept, kind, is_equal) + count_kind(incoming, kind, is_equal)
+  }
+
+  kept + incoming
 }
 
-// Finds a record that's equal to the wanted one and isn't gone yet. Its old position is tried
-// first, so that where equality is loose, the very record that `diff` chose is the one to go.
-fn locate<T>(
-  records: [T],
-  is_gone: [Bool],
-  wanted: T,
-  old_index: Size,
-  is_equal: fn(T, T) -> Bool,
-) -> Size fails RecordNotFound {
-  require is_gone.size == records.size
-
-  if old_index < records.size and not is_gone[old_index] and is_equal(records[old_index], wanted) {
-    return old_index
+// Empties a slot whose record is equal to the wanted one. Its old position is tried first, so that
+// where equality is loose, the very record that `diff` chose is the one to go.
+fn take_out<T>(edit slots: List<T?>, wanted: T, old_index: Size, is_equal: fn(T, T) -> Bool)
+    fails RecordNotFound {
+  claim fails == (count_left(old slots, wanted, is_equal) == 0)
+  claim if succeeds and is_equivalence(is_equal) {
+    every kind: T {
+      count_left(slots, kind, is_equal)
+        == count_left(old slots, kind, is_equal) - Int(is_equal(wanted, kind))
+    }
   }
 
-  for index, record in records {
-    if not is_gone[index] and is_equal(record, wanted) { return index }
+  index = if old_index < slots.size and holds(slots[old_index], wanted, is_equal) {
+    old_index
+  } else {
+    slots.find_where(slot => holds(slot, wanted, is_equal)) else fail RecordNotFound { old_index }
   }
 
-  fail RecordNotFound { old_index }
+  slots[index] = none
+}
+
+fn holds<T>(slot: T?, wanted: T, is_equal: fn(T, T) -> Bool) -> Bool {
+  slot is some(record) and is_equal(record, wanted)
 }
 
 // Puts every question to the user's functions.
@@ -321,3 +382,47 @@ spec fn Report.sum_of_costs(self) -> Int {
 }
 
 spec fn Report.edit_count(self) -> Int { @added.size + @removed.size + @modified.size }
+
+// Every record is equal to itself, and records that are equal are equal to the same others.
+spec fn is_equivalence<T>(is_equal: fn(T, T) -> Bool) -> Bool {
+  every a: T {
+    is_equal(a, a) and every b: T {
+      if is_equal(a, b) {
+        every c: T { is_equal(a, c) == is_equal(b, c) }
+      }
+    }
+  }
+}
+
+spec fn count_kind<T: Exact>(records: [T], kind: T, is_equal: fn(T, T) -> Bool) -> Int {
+  records.count(record => is_equal(record, kind))
+}
+
+spec fn count_left<T: Exact>(slots: [T?], kind: T, is_equal: fn(T, T) -> Bool) -> Int {
+  slots.count(slot => slot is some(record) and is_equal(record, kind))
+}
+
+// How many records of this kind the report takes out.
+spec fn Report.outgoing(self, kind: T, is_equal: fn(T, T) -> Bool) -> Int {
+  @removed.count(entry => is_equal(entry.record, kind))
+    + @modified.count(entry => is_equal(entry.old_record, kind))
+}
+
+// How many records of this kind the report puts in.
+spec fn Report.incoming(self, kind: T, is_equal: fn(T, T) -> Bool) -> Int {
+  @added.count(entry => is_equal(entry.record, kind))
+    + @modified.count(entry => is_equal(entry.new_record, kind))
+}
+
+// The old collection has all of this kind that the report takes out. What's left of them, with
+// those that it puts in, are as many as the new collection has.
+spec fn Report.balances(
+  self,
+  old_records: [T],
+  new_records: [T],
+  kind: T,
+  is_equal: fn(T, T) -> Bool,
+) -> Bool {
+  left = count_kind(old_records, kind, is_equal) - @outgoing(kind, is_equal)
+  left >= 0 and left + @incoming(kind, is_equal) == count_kind(new_records, kind, is_equal)
+}
