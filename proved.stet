@@ -17,6 +17,9 @@ pub data Rules {
 fn has_same_key(a: Record, b: Record) -> Bool { a.key == b.key }
 
 pub fn Rules.diff(self, old_records: [Record], new_records: [Record]) -> Report<Record> {
+  claim never panics
+  claim terminates
+
   recorddiff.diff(
     old_records,
     new_records,
@@ -35,6 +38,8 @@ pub fn Rules.round_trip(
   shuffled: [Record],
 ) -> List<Record> {
   proved require is_permutation(shuffled, old_records)
+  claim never panics
+  claim terminates
   claim never fails RecordNotFound
   claim if succeeds {
     every kind: Record {
