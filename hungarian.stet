@@ -62,13 +62,13 @@ pub fn lightest_pairing(costs: Costs) -> Pairing {
 
   var solver = Solver.new(costs)
   for row in 0..costs.removals.size {
+    // The prices are fair, and the rows so far meet theirs exactly.
     invariant solver.has_placed(costs, row, vacant: none)
 
     solver.place(costs, row)
   }
 
   prove duality.is_tight(costs, solver.column_of, solver.row_prices, solver.column_prices)
-  proof duality.tight_is_permitted(costs, solver.column_of, solver.row_prices, solver.column_prices)
   prove every other: Pairing {
     if costs.permits(other) { costs.is_as_good(solver.column_of, other) }
   } by {
@@ -109,8 +109,6 @@ fn Solver.reprice(edit self, costs: Costs, search: Search, end: PathEnd) {
   length = search.length_to(end)
   @row_prices[search.root] += length
   for column, holder in @row_of {
-    invariant @row_prices.size == old @row_prices.size
-      and @column_prices.size == old @column_prices.size
     invariant every each, price in @column_prices {
       price
         == (old @column_prices)[each]
@@ -158,7 +156,6 @@ fn Solver.shift_along(edit self, costs: Costs, search: Search, end: PathEnd) {
   }
 
   while vacant is some(column) {
-    invariant @row_prices == old @row_prices and @column_prices == old @column_prices
     invariant @has_placed(costs, search.root + Int(vacant is none), vacant)
     invariant if vacant is some(next) {
       search.enters_tightly(costs, old self, next) and every row in 0..@column_of.size {
@@ -208,7 +205,7 @@ fn Search.run(edit self, costs: Costs, solver: Solver) -> PathEnd {
 
   var row = @root, distance: i128 = 0
   loop {
-    invariant @root == old @root
+    // This is Dijkstra's invariant, with one row reached but not yet extended.
     invariant @has_real_paths(costs, solver, distance)
       and @has_tried_all(costs, solver, pending: row)
     invariant @has_reached(solver.column_of, row)
@@ -247,31 +244,10 @@ fn Search.extend_from(edit self, costs: Costs, solver: Solver, row: Size, distan
   }
 
   for column, link in costs.links[row] {
-    invariant @distances.size == old @distances.size and @via.size == old @via.size
-    invariant every each in 0..@distances.size {
-      if each < column and distance + solver.slack(costs, row, each) < (old @distances)[each] {
-        @distances[each] == distance + solver.slack(costs, row, each) and @via[each] == row
-      } else {
-        @distances[each] == (old @distances)[each] and @via[each] == (old @via)[each]
-      }
-    }
-
     by_link = start + link.weight() - solver.column_prices[column]
     if by_link < @distances[column] {
       @distances[column] = by_link
       @via[column] = row
-    }
-  }
-
-  prove every column, rank in @ranks {
-    if rank > 0 {
-      @distances[column] == (old @distances)[column] and @via[column] == (old @via)[column]
-    }
-  }
-
-  prove every each in 0..costs.removals.size {
-    if @has_reached(solver.column_of, each) {
-      @distance_of(solver.column_of, each) == (old self).distance_of(solver.column_of, each)
     }
   }
 }
@@ -299,8 +275,6 @@ fn Search.nearest_column(self, solver: Solver) -> Size? {
         and least < @removal_distance
       none => least == @removal_distance and can_end
     }
-
-    invariant every other in 0..column { @ranks[other] > 0 or @distances[other] >= least }
 
     if distance > least or @ranks[column] > 0 { continue }
     is_free = solver.row_of[column] is none

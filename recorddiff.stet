@@ -264,9 +264,7 @@ fn report_of<T: Copy>(
   var report = Report<T> { added: [], removed: [], modified: [], unchanged: [], total_cost: 0 }
   var is_paired = List.filled(new_records.size, false), total: i128 = 0
   for old_index, old_record in old_records {
-    invariant report.added.is_empty() and is_paired.size == new_records.size
     invariant report.has_true_entries(old_records, new_records, table)
-    invariant every change in report.modified { pairing[change.old_index] == change.new_index }
     invariant total == report.sum_of_costs()
     invariant total == range_list(0, old_index).sum(row => table.row_edit(pairing, row) else 0)
     invariant report.edit_count()

@@ -20,11 +20,6 @@ proof fn counts_balance<T: Copy>(
 
   old_records_are_counted(report, old_records, record => is_equal(record, kind))
   new_records_are_counted(report, new_records, record => is_equal(record, kind))
-  count_same(
-    report.unchanged,
-    entry => is_kind_at(old_records, entry.old_index, record => is_equal(record, kind)),
-    entry => is_kind_at(new_records, entry.new_index, record => is_equal(record, kind)),
-  )
 }
 
 proof fn old_records_are_counted<T: Copy>(report: Report<T>, records: [T], is_kind: fn(T) -> Bool) {
@@ -46,16 +41,6 @@ proof fn old_records_are_counted<T: Copy>(report: Report<T>, records: [T], is_ki
     + report.modified.map(entry => entry.old_index)
     + report.unchanged.map(entry => entry.old_index)
   count_by_index(records, indexes, is_kind)
-  count_same(
-    report.removed,
-    entry => is_kind(entry.record),
-    entry => is_kind_at(records, entry.old_index, is_kind),
-  )
-  count_same(
-    report.modified,
-    entry => is_kind(entry.old_record),
-    entry => is_kind_at(records, entry.old_index, is_kind),
-  )
 }
 
 proof fn new_records_are_counted<T: Copy>(report: Report<T>, records: [T], is_kind: fn(T) -> Bool) {
@@ -77,16 +62,6 @@ proof fn new_records_are_counted<T: Copy>(report: Report<T>, records: [T], is_ki
     + report.modified.map(entry => entry.new_index)
     + report.unchanged.map(entry => entry.new_index)
   count_by_index(records, indexes, is_kind)
-  count_same(
-    report.added,
-    entry => is_kind(entry.record),
-    entry => is_kind_at(records, entry.new_index, is_kind),
-  )
-  count_same(
-    report.modified,
-    entry => is_kind(entry.new_record),
-    entry => is_kind_at(records, entry.new_index, is_kind),
-  )
 }
 
 spec fn is_kind_at<T: Exact>(records: [T], index: Int, is_kind: fn(T) -> Bool) -> Bool {

@@ -47,21 +47,10 @@ pub proof fn tight_is_best(
   require is_tight(costs, pairing, row_prices, column_prices), costs.permits(other)
   claim costs.is_as_good(pairing, other)
 
-  tight_is_permitted(costs, pairing, row_prices, column_prices)
   prices_bound_weight(costs, pairing, row_prices, column_prices)
   prices_bound_weight(costs, other, row_prices, column_prices)
   weight_orders_by_cost(costs, pairing)
   weight_orders_by_cost(costs, other)
-}
-
-pub proof fn tight_is_permitted(
-  costs: Costs,
-  pairing: [Size?],
-  row_prices: [i128],
-  column_prices: [i128],
-) {
-  require is_tight(costs, pairing, row_prices, column_prices)
-  claim costs.permits(pairing)
 }
 
 spec fn weight_of(edit_cost: Cost?) -> Int {
