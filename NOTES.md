@@ -16,3 +16,10 @@
 5. Shuffling either collection doesn't change the total.
 6. I never get a wrong total from overflow, and I'm refused only if the least total doesn't fit.
 7. Time is at most cubic in the number of records, and memory at most quadratic.
+
+## Other rules that a user would notice
+- A report's lists are in order of `old_index`, apart from `added`, which is in order of `new_index`.
+- `apply` returns the records that are left alone, then the modified ones, and then the added ones.
+- `apply` only looks for the records that it removes or modifies. It keeps any others, even ones that
+  `diff` never saw, and doesn't notice if an unchanged one is missing.
+- If equal records aren't identical, `apply` keeps the old version of one that's unchanged.
