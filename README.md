@@ -97,11 +97,10 @@ inequality. No function is asked the same question twice.
 - Applying the report to the old collection, in any order, succeeds and gives as many of each record
   as the new collection has, counting equal records as the same.
 - `diff` and `apply` end and don't panic, if your functions do the same and memory lasts.
-- Finding the pairing takes at most 20 × (n + 1) × (m + 1)² steps.
 
 The solver's proofs cover any table of costs. The rest are checked for a record type that's compared
 by a key, with arbitrary costs and forbidden pairings (proved.stet).
 
 Only tested: that shuffling leaves the total unchanged, the order of the entries, that no question is
 asked twice, and `is_empty`. The tests also compare reports with trying every pairing, and with
-another solver. Memory and the tighter bound on time are only measured, on test/large.stet's inputs.
+another solver. Time and memory are only measured, on test/large.stet's inputs.

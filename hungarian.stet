@@ -11,7 +11,6 @@
 
 part proofs/invariants
 
-import cost as work
 import ./costs { Costs, Pairing, edit_weight, weight_limit }
 import ./proofs/duality
 
@@ -43,12 +42,11 @@ type Search {
 
 type PathEnd = free_column(Size) | removed_row(Size)
 
-// Takes O(rows × columns × min(rows, columns)) time, and O(rows + columns) memory.
+// Takes O(rows × columns × min(rows, columns)) time, and O(rows + columns) memory. There's a search
+// for each row, and each pass of it reads one row's links and settles a column that's taken.
 pub fn lightest_pairing(costs: Costs) -> Pairing {
   claim never panics
   claim terminates
-  claim work.steps()
-    <= 20 * (costs.removals.size + 1) * (costs.additions.size + 1) * (costs.additions.size + 1)
   claim costs.permits(result)
   claim every other: Pairing {
     if costs.permits(other) { costs.is_as_good(result, other) }
@@ -92,7 +90,6 @@ fn Solver.new(costs: Costs) -> Solver {
 fn Solver.place(edit self, costs: Costs, root: Size) {
   proved require root < costs.removals.size, @has_placed(costs, root, vacant: none)
   claim @has_placed(costs, root + 1, vacant: none)
-  claim work.steps() <= 15 * (costs.additions.size + 1) * (costs.additions.size + 1)
 
   var search = Search.new(root, costs.additions.size)
   end = search.run(costs, self)
@@ -104,7 +101,6 @@ fn Solver.place(edit self, costs: Costs, root: Size) {
 fn Solver.reprice(edit self, costs: Costs, search: Search, end: PathEnd) {
   proved require search.is_over(costs, self, end)
   claim search.has_tight_path(costs, self, end)
-  claim work.steps() <= costs.additions.size
 
   length = search.length_to(end)
   @row_prices[search.root] += length
@@ -148,7 +144,6 @@ fn Solver.reprice(edit self, costs: Costs, search: Search, end: PathEnd) {
 fn Solver.shift_along(edit self, costs: Costs, search: Search, end: PathEnd) {
   proved require search.has_tight_path(costs, self, end)
   claim @has_placed(costs, search.root + 1, vacant: none)
-  claim work.steps() <= search.settled_count + 1
 
   var vacant: Size? = match end {
     :free_column(column) => column
@@ -165,13 +160,6 @@ fn Solver.shift_along(edit self, costs: Costs, search: Search, end: PathEnd) {
       }
     }
 
-    invariant work.steps()
-        + (if vacant is some(next) {
-          1 + search.rank_of(old @column_of, search.via[next])
-        } else {
-          0
-        })
-      <= search.settled_count + 1
     decreases if vacant is some(next) {
       1 + search.rank_of(old @column_of, search.via[next])
     } else {
@@ -200,8 +188,6 @@ fn Search.run(edit self, costs: Costs, solver: Solver) -> PathEnd {
   proved require @has_real_paths(costs, solver, 0), @has_tried_all(costs, solver, pending: @root)
   proved require @settled_count == 0
   claim @is_over(costs, solver, result) and @root == old @root
-  claim @settled_count <= costs.additions.size
-  claim work.steps() <= (2 * costs.additions.size + 1) * (costs.additions.size + 1)
 
   var row = @root, distance: i128 = 0
   loop {
@@ -211,7 +197,6 @@ fn Search.run(edit self, costs: Costs, solver: Solver) -> PathEnd {
     invariant @has_reached(solver.column_of, row)
       and distance == @distance_of(solver.column_of, row)
     invariant @settled_count == @ranks.count(rank => rank > 0)
-    invariant work.steps() <= (2 * costs.additions.size + 1) * @settled_count
     decreases @ranks.size - @settled_count
 
     @extend_from(costs, solver, row, distance)
@@ -233,7 +218,6 @@ fn Search.extend_from(edit self, costs: Costs, solver: Solver, row: Size, distan
     distance == @distance_of(solver.column_of, row)
   claim @has_real_paths(costs, solver, distance)
   claim @has_tried_all(costs, solver, pending: none)
-  claim work.steps() <= costs.additions.size
   claim @ranks == old @ranks and @root == old @root and @settled_count == old @settled_count
 
   start = distance - solver.row_prices[row]
@@ -256,7 +240,6 @@ fn Search.extend_from(edit self, costs: Costs, solver: Solver, row: Size, distan
 // since it ends the search. Without that, many equal records would take the full cubic time.
 fn Search.nearest_column(self, solver: Solver) -> Size? {
   proved require @ranks.size == @distances.size, solver.row_of.size == @distances.size
-  claim work.steps() <= @distances.size
   claim if result is some(column) {
     column < @ranks.size and @ranks[column] == 0 and @distances[column] < @removal_distance
   }

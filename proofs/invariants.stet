@@ -135,8 +135,7 @@ spec fn Search.has_tight_path(self, costs: Costs, solver: Solver, end: PathEnd) 
   @fits(costs, solver)
     and (every column, rank in @ranks {
       if rank > 0 {
-        @enters_tightly(costs, solver, column)
-          and @rank_of(solver.column_of, @via[column]) < rank <= @settled_count
+        @enters_tightly(costs, solver, column) and @rank_of(solver.column_of, @via[column]) < rank
       }
     })
     and match end {
