@@ -45,4 +45,7 @@ fn main() {
   }
 
   Console.print("{report.unchanged.size} unchanged, total cost {report.total_cost}")
+
+  rebuilt = report.apply(january, (a, b) => a == b)
+  Console.print("June's names: {rebuilt.map(contact => contact.name).sorted().join(", ")}")
 }

@@ -10,5 +10,6 @@ test "the demo finds a duplicate, a new contact and two edits" {
     "~ Ann Lee, 555-0101, ann@example.com -> Ann Roy, 555-0101, roy@example.com",
     "~ Cy Diaz, 555-0103, cy@example.com -> Cy Diaz, 555-0199, cy@example.com",
     "1 unchanged, total cost 9",
+    "June's names: Ann Roy, Bo Chen, Cy Diaz, Di Egan",
   ]
 }
