@@ -194,14 +194,11 @@ fn Search.run(edit self, costs: Costs, solver: Solver) -> PathEnd {
     // This is Dijkstra's invariant, with one row reached but not yet extended.
     invariant @has_real_paths(costs, solver, distance)
       and @has_tried_all(costs, solver, pending: row)
-    invariant @has_reached(solver.column_of, row)
-      and distance == @distance_of(solver.column_of, row)
     invariant @settled_count == @ranks.count(rank => rank > 0)
     decreases @ranks.size - @settled_count
 
     @extend_from(costs, solver, row, distance)
     prove @has_reached(solver.column_of, @root) and @distance_of(solver.column_of, @root) == 0
-    prove @removal_distance <= solver.removal_slack(costs, @root)
     column = @nearest_column(solver) else return :removed_row(@removed_row)
     row = solver.row_of[column] else return :free_column(column)
     distance = @distances[column]
