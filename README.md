@@ -102,5 +102,6 @@ The solver's proofs cover any table of costs. The rest are checked for a record 
 by a key, with arbitrary costs and forbidden pairings (proved.stet).
 
 Only tested: that shuffling leaves the total unchanged, the order of the entries, that no question is
-asked twice, and `is_empty`. The tests also compare reports with trying every pairing, and with
-another solver. Time and memory are only measured, on test/large.stet's inputs.
+asked twice, the figure in `TotalTooLarge`, and `is_empty`. The tests also compare reports with trying
+every pairing, and with another solver. Time and memory are only measured, on inputs like those in
+test/large.stet.
