@@ -1,0 +1,122 @@
+// Checks how time and memory grow. The test runner counts a call's steps and the bytes that it asks
+// for, and both are the same on every run, however busy the machine is.
+
+import random
+import runtime
+import sim
+import ./recorddiff { Cost, Report, diff }
+
+data Usage { steps: Int, bytes: Int }
+
+fn steps_so_far() -> Int {
+  runtime.read(:test_steps) else panic("a test counts its steps")
+}
+
+fn usage_of<E>(work: fn() fails E) -> Usage fails E {
+  start = steps_so_far()
+  bytes = sim.bytes_allocated(work)
+  Usage { steps: steps_so_far() - start, bytes }
+}
+
+// The larger input has four times the records. A quarter is allowed on top, for lists that grow in
+// jumps and for luck, while the next power up would be four times as much.
+fn expect_growth(small: Int, large: Int, power: Size) {
+  expect 0 < small < large
+  expect large <= small * 4.pow(power) * 5 / 4
+}
+
+// In `rising` and `falling`, which are Machol and Wien's table either way up, a new row moves all
+// the others. The first takes the full time on a wide table, and the second on a tall one.
+type Pattern = rising | falling | scattered | tied | forbidden | equal | moved_a_little
+
+const edit_cost = 1_000_000_000
+
+fn Pattern.change_cost(self, row: Size, column: Size, rows: Size) -> Cost? {
+  match self {
+    :rising => (row + 1) * (column + 1)
+    :falling => (rows - row) * (column + 1)
+    :scattered => {
+      var rng = random.new(row << 32 | column)
+      rng.below(1000)
+    }
+    :tied | :equal => 1
+    :forbidden => none
+    :moved_a_little => (10 * row - 10 * column - 1).abs()
+  }
+}
+
+fn positions(count: Size) -> List<Size> { List.filled_by(count, index => index) }
+
+fn diff_usage(pattern: Pattern, rows: Size, columns: Size) -> Usage {
+  old_records = positions(rows)
+  new_records = positions(columns)
+  usage_of(() => {
+    _ = diff(
+      old_records,
+      new_records,
+      is_equal: (_, _) => pattern == :equal,
+      add_cost: _ => edit_cost,
+      remove_cost: _ => edit_cost,
+      change_cost: (row, column) => pattern.change_cost(row, column, rows),
+    )
+  })
+}
+
+test "diff's time is at most cubic, and its memory at most quadratic" {
+  pattern = each(Pattern.all)
+  small = diff_usage(pattern, 25, 25)
+  large = diff_usage(pattern, 100, 100)
+  expect_growth(small.steps, large.steps, power: 3)
+  expect_growth(small.bytes, large.bytes, power: 2)
+}
+
+test "where one collection is small, diff is linear in the other" {
+  pattern = each(Pattern.all)
+  few = each(0, 1, 8)
+  (small, large) = if each(true, false) {
+    (diff_usage(pattern, 100, few), diff_usage(pattern, 400, few))
+  } else {
+    (diff_usage(pattern, few, 100), diff_usage(pattern, few, 400))
+  }
+
+  expect_growth(small.steps, large.steps, power: 1)
+  expect_growth(small.bytes, large.bytes, power: 1)
+}
+
+test "duplicates, ties and small moves take only quadratic time" {
+  pattern = each(Pattern.equal, :tied, :forbidden, :moved_a_little)
+  expect_growth(diff_usage(pattern, 25, 25).steps, diff_usage(pattern, 100, 100).steps, power: 2)
+}
+
+// A quarter of the old records are unchanged, a quarter are modified and half are removed. As many
+// are added as are removed.
+fn mixed_report(count: Size) -> Report<Size> {
+  diff(
+    positions(count),
+    positions(count),
+    is_equal: (from, to) => from == to and from % 4 == 0,
+    add_cost: _ => 1,
+    remove_cost: _ => 1,
+    change_cost: (from, to) => if from == to and from % 4 == 1 { 1 } else { none },
+  )
+}
+
+fn apply_usage(records: [Size]) -> Usage {
+  report = mixed_report(records.size)
+  expect report.modified.size == records.size / 4 and report.removed.size == records.size / 2
+  usage_of(() => { _ = report.apply(records, (a, b) => a == b) })
+}
+
+test "apply is linear in the order that diff saw" {
+  small = apply_usage(positions(100))
+  large = apply_usage(positions(400))
+  expect_growth(small.steps, large.steps, power: 1)
+  expect_growth(small.bytes, large.bytes, power: 1)
+}
+
+test "in another order, apply's time is at most quadratic, and its memory is still linear" {
+  small = apply_usage(positions(100).reversed())
+  large = apply_usage(positions(400).reversed())
+  expect_growth(small.steps, large.steps, power: 2)
+  expect_growth(small.bytes, large.bytes, power: 1)
+}
