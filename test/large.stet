@@ -1,20 +1,37 @@
-// Runs large inputs whose least totals are known, and prints how long each takes.
+// Runs large inputs whose least totals are known, and checks the time and memory that they really
+// take. growth.tests checks how those grow, and large_optimized.sh runs this as it would ship.
 
+import io
 import random
 import recorddiff { Cost }
+import runtime
+import unix
 
 data WrongAnswer { name: Text }
+data TooSlow { name: Text, limit: Duration }
+data TooMuchMemory { peak_bytes: Int, limit: Int }
 
 const edit_cost = 1_000_000_000
 
+fn cpu_time() -> Duration { unix.Process.read_clock(:thread) / 1000 * 1us }
+
+// `resource_usage` has a peak too, but that can include the program that started this one.
+fn peak_memory() -> Int {
+  status = io.read_text("/proc/self/status")
+  kilobytes = status.cut_text("VmHWM:").1?.words().first()?.to_int()
+  1024 * (kilobytes else panic("Linux reports a process's peak memory"))
+}
+
+// Returns the CPU time that it took to diff and apply.
 fn check(
   name: Str,
   old_numbers: [Int],
   new_numbers: [Int],
   least: Int,
+  limit: Duration,
   change_cost: fn(Int, Int) -> Cost?,
-) {
-  start = Clock.monotonic()
+) -> Duration {
+  start = cpu_time()
   report = recorddiff.diff(
     old_numbers,
     new_numbers,
@@ -23,34 +40,55 @@ fn check(
     _ => edit_cost,
     change_cost,
   )
-  Console.print("{name}, {old_numbers.size} by {new_numbers.size}: {Clock.monotonic() - start}")
 
   applied = report.apply(old_numbers, (a, b) => a == b)
+  taken = cpu_time() - start
+  Console.print("{name}, {old_numbers.size} by {new_numbers.size}: {taken}")
+
   if report.total_cost != least or applied.sorted() != new_numbers.sorted() {
     fail WrongAnswer { name }
   }
+
+  if taken > limit { fail TooSlow { name, limit } }
+  taken
+}
+
+// A pair takes 8 bytes, or 16 in a development build, and the allocator rounds each row up.
+fn check_memory(most_pairs: Int) {
+  bytes_per_pair = if runtime.read(:development_build) == 1 { 20 } else { 12 }
+  limit = bytes_per_pair * most_pairs + (8 << 20)
+  peak_bytes = peak_memory()
+  Console.print("at most {peak_bytes.with_commas()} bytes, for {most_pairs.with_commas()} pairs")
+  if peak_bytes > limit { fail TooMuchMemory { peak_bytes, limit } }
 }
 
 fn main() {
-  size = 2000
-  numbers = List.filled_by(size, index => 10 * index)
-  var moved = numbers.map(number => number + 1), rng = random.new(1)
-  rng.shuffle(edit moved)
-  check("each record moves a little", numbers, moved, size, (a, b) => (a - b).abs())
-
-  copies = List.filled(size, 7)
-  check("all are equal", copies, copies, 0, (_, _) => 1)
-  check("all are forbidden", numbers, moved, 2 * size * edit_cost, (_, _) => none)
-
-  // Memory goes by the product of the two sizes, and not by the square of their sum.
-  many = List.filled_by(100_000, index => index)
-  check("most are removed", many, [5, 6], 99_998 * edit_cost, (_, _) => 1)
-  check("most are added", [5, 6], many, 99_998 * edit_cost, (_, _) => 1)
-
   // Machol and Wien's table takes the full cubic time, since each new row moves all the others.
   // Its best pairing matches the smallest factors with the largest.
   side = 500
   factors = List.filled_by(side, index => index + 1)
+  negated = factors.map(factor => -factor)
   least = side * (side + 1) * (side + 2) / 6
-  check("the worst case", factors, factors.map(factor => -factor), least, (a, b) => a * -b)
+  worst = check("the worst case", factors, negated, least, 60s, (a, b) => a * -b)
+
+  // That shows how fast this machine is. Each of the rest should take less, and would take tens of
+  // times as long if it grew by one more power.
+  limit = worst * 5
+
+  size = 2000
+  numbers = List.filled_by(size, index => 10 * index)
+  var moved = numbers.map(number => number + 1), rng = random.new(1)
+  rng.shuffle(edit moved)
+  _ = check("each record moves a little", numbers, moved, size, limit, (a, b) => (a - b).abs())
+
+  copies = List.filled(size, 7)
+  _ = check("all are equal", copies, copies, 0, limit, (_, _) => 1)
+  _ = check("all are forbidden", numbers, moved, 2 * size * edit_cost, limit, (_, _) => none)
+
+  // Memory goes by the product of the two sizes, and not by the square of their sum.
+  many = List.filled_by(100_000, index => index)
+  _ = check("most are removed", many, [5, 6], 99_998 * edit_cost, limit, (_, _) => 1)
+  _ = check("most are added", [5, 6], many, 99_998 * edit_cost, limit, (_, _) => 1)
+
+  if unix.Process.system() == :linux { check_memory(most_pairs: size * size) }
 }
