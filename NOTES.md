@@ -23,3 +23,5 @@
 - `apply` only looks for the records that it removes or modifies. It keeps any others, even ones that
   `diff` never saw, and doesn't notice if an unchanged one is missing.
 - If equal records aren't identical, `apply` keeps the old version of one that's unchanged.
+- A record that isn't equal to itself, such as one that holds a NaN, is always removed or modified
+  under `==`, even if it's in both collections. `apply` takes any one such record for any other.

@@ -81,7 +81,7 @@ inequality. No function is asked the same question twice.
   single cost may be as large as an Int allows.
 - **`report.apply(old, is_equal)`** returns the new collection, given the old one in any order. It
   fails with `RecordNotFound` if a record that it has to remove or modify isn't there. It needs
-  `is_equal` to be an equivalence, as `==` is on records that hold no NaN.
+  `is_equal` to be symmetric and transitive, as `==` is, even on records that hold a NaN.
 - **Size.** For n old records and m new ones, time is O(n × m × min(n, m)), and memory is about 8
   bytes for each of the n × m pairs. On our machine, 10,000 by 10,000 records that each moved a
   little took 1 s and 900 MB. The classic worst case took 10 s at 2,000 by 2,000.

@@ -5,8 +5,9 @@
 
 import ./recorddiff { Cost, RecordNotFound, Report }
 
-// Records are equal if they have the same key, so equal records needn't be identical.
-pub data Record { key: Int, detail: Int }
+// Records are equal if they have the same key, so equal records needn't be identical. One with no
+// key is equal to nothing, like one that holds a NaN.
+pub data Record { key: Int?, detail: Int }
 
 pub data Rules {
   add_costs: Map<Record, Cost>,
@@ -14,7 +15,7 @@ pub data Rules {
   change_costs: Map<(Record, Record), Cost>,
 }
 
-fn has_same_key(a: Record, b: Record) -> Bool { a.key == b.key }
+fn has_same_key(a: Record, b: Record) -> Bool { a.key is not none and a.key == b.key }
 
 pub fn Rules.diff(self, old_records: [Record], new_records: [Record]) -> Report<Record> {
   claim never panics
@@ -45,6 +46,16 @@ pub fn Rules.round_trip(
     every kind: Record {
       result.count(record => has_same_key(record, kind))
         == new_records.count(record => has_same_key(record, kind))
+    }
+  }
+
+  // Records that are equal to nothing come out exactly as they are in the new collection.
+  claim if succeeds {
+    every kind: Record {
+      if kind.key is none {
+        result.count(record => identical(record, kind))
+          == new_records.count(record => identical(record, kind))
+      }
     }
   }
 

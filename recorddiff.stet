@@ -91,7 +91,7 @@ pub fn diff<T: Copy>(
   }
 
   // This is what `apply` needs in order to give the new collection.
-  claim if succeeds and is_equivalence(is_equal) {
+  claim if succeeds and is_partial_equivalence(is_equal) {
     every kind: T { result.balances(old_records, new_records, kind, is_equal) }
   }
 
@@ -105,7 +105,9 @@ pub fn diff<T: Copy>(
   table = tabulate(old_records, new_records, is_equal, add_cost, remove_cost, change_cost)
   report = report_of(old_records, new_records, table, hungarian.lightest_pairing(table))
   prove every kind: T {
-    if is_equivalence(is_equal) { report.balances(old_records, new_records, kind, is_equal) }
+    if is_partial_equivalence(is_equal) {
+      report.balances(old_records, new_records, kind, is_equal)
+    }
   } by {
     counts_balance(report, old_records, new_records, table, kind, is_equal)
   }
@@ -122,16 +124,19 @@ pub fn Report.is_empty(self) -> Bool {
 // Returns the new collection, given the old one in any order. The records that are left alone come
 // first, then the modified ones, and then the added ones.
 //
+// A record that isn't equal to itself, as one that holds a NaN isn't under `==`, matches any other
+// such record. That loses nothing, since `diff` never leaves one of them unchanged.
+//
 // It takes linear time if the order is the one that `diff` saw, and at most quadratic time if not.
 pub fn Report.apply<T: Copy>(self, records: [T], is_equal: fn(T, T) -> Bool) -> List<T>
     fails RecordNotFound {
-  claim if is_equivalence(is_equal) {
+  claim if is_partial_equivalence(is_equal) {
     succeeds == every kind: T {
       @outgoing(kind, is_equal) <= count_kind(records, kind, is_equal)
     }
   }
 
-  claim if succeeds and is_equivalence(is_equal) {
+  claim if succeeds and is_partial_equivalence(is_equal) {
     every kind: T {
       count_kind(result, kind, is_equal)
         == count_kind(records, kind, is_equal)
@@ -140,13 +145,22 @@ pub fn Report.apply<T: Copy>(self, records: [T], is_equal: fn(T, T) -> Bool) -> 
     }
   }
 
+  // If it takes out all of a kind, only those that it puts in are left.
+  claim if succeeds and is_partial_equivalence(is_equal) {
+    every kind: T {
+      if @outgoing(kind, is_equal) == count_kind(records, kind, is_equal) {
+        count_copies(result, kind) == @copies_put_in(kind)
+      }
+    }
+  }
+
   var slots = records.map(record => some(record))
   for done, removal in @removed {
-    invariant if is_equivalence(is_equal) {
+    invariant if is_partial_equivalence(is_equal) {
       every kind: T {
         count_left(slots, kind, is_equal)
           == count_kind(records, kind, is_equal)
-            - @removed[..done].count(entry => is_equal(entry.record, kind))
+            - @removed[..done].count(entry => is_kind(entry.record, kind, is_equal))
       }
     }
 
@@ -154,12 +168,12 @@ pub fn Report.apply<T: Copy>(self, records: [T], is_equal: fn(T, T) -> Bool) -> 
   }
 
   for done, change in @modified {
-    invariant if is_equivalence(is_equal) {
+    invariant if is_partial_equivalence(is_equal) {
       every kind: T {
         count_left(slots, kind, is_equal)
           == count_kind(records, kind, is_equal)
-            - @removed.count(entry => is_equal(entry.record, kind))
-            - @modified[..done].count(entry => is_equal(entry.old_record, kind))
+            - @removed.count(entry => is_kind(entry.record, kind, is_equal))
+            - @modified[..done].count(entry => is_kind(entry.old_record, kind, is_equal))
       }
     }
 
@@ -183,32 +197,44 @@ pub fn Report.apply<T: Copy>(self, records: [T], is_equal: fn(T, T) -> Bool) -> 
       == count_kind(kept, kind, is_equal) + count_kind(incoming, kind, is_equal)
   }
 
+  prove every kind: T { count_copies(incoming, kind) == @copies_put_in(kind) }
+  prove every kind: T {
+    count_copies(kept + incoming, kind) == count_copies(kept, kind) + count_copies(incoming, kind)
+  }
+
+  prove every kind: T { count_copies(kept, kind) <= count_kind(kept, kind, is_equal) }
+
   kept + incoming
 }
 
-// Empties a slot whose record is equal to the wanted one. Its old position is tried first, so that
+// Empties a slot whose record matches the wanted one. Its old position is tried first, so that
 // where equality is loose, the very record that `diff` chose is the one to go.
 fn take_out<T>(edit slots: List<T?>, wanted: T, old_index: Size, is_equal: fn(T, T) -> Bool)
     fails RecordNotFound {
   claim fails == (count_left(old slots, wanted, is_equal) == 0)
-  claim if succeeds and is_equivalence(is_equal) {
+  claim if succeeds and is_partial_equivalence(is_equal) {
     every kind: T {
       count_left(slots, kind, is_equal)
-        == count_left(old slots, kind, is_equal) - Int(is_equal(wanted, kind))
+        == count_left(old slots, kind, is_equal) - Int(is_kind(wanted, kind, is_equal))
     }
   }
 
-  index = if old_index < slots.size and holds(slots[old_index], wanted, is_equal) {
-    old_index
+  found = if is_equal(wanted, wanted) {
+    find_slot(slots, old_index, record => is_equal(record, wanted))
   } else {
-    slots.find_where(slot => holds(slot, wanted, is_equal)) else fail RecordNotFound { old_index }
+    find_slot(slots, old_index, record => not is_equal(record, record))
   }
 
+  index = found else fail RecordNotFound { old_index }
   slots[index] = none
 }
 
-fn holds<T>(slot: T?, wanted: T, is_equal: fn(T, T) -> Bool) -> Bool {
-  slot is some(record) and is_equal(record, wanted)
+fn find_slot<T>(slots: [T?], first_try: Size, is_match: fn(T) -> Bool) -> Size? {
+  if first_try < slots.size and slots[first_try] is some(record) and is_match(record) {
+    return first_try
+  }
+
+  slots.find_where(slot => slot is some(record) and is_match(record))
 }
 
 // Puts every question to the user's functions.
@@ -381,39 +407,56 @@ spec fn Report.sum_of_costs(self) -> Int {
 
 spec fn Report.edit_count(self) -> Int { @added.size + @removed.size + @modified.size }
 
-// Every record is equal to itself, and records that are equal are equal to the same others.
-spec fn is_equivalence<T>(is_equal: fn(T, T) -> Bool) -> Bool {
+// Equality goes both ways, and records that are equal are equal to the same others. A record may be
+// equal to nothing at all, so `==` is like this even on floats, but a tolerance isn't.
+spec fn is_partial_equivalence<T>(is_equal: fn(T, T) -> Bool) -> Bool {
   every a: T {
-    is_equal(a, a) and every b: T {
+    every b: T {
       if is_equal(a, b) {
-        every c: T { is_equal(a, c) == is_equal(b, c) }
+        is_equal(b, a) and every c: T { is_equal(a, c) == is_equal(b, c) }
       }
     }
   }
 }
 
+// Equal records are of one kind, and all those that aren't equal to themselves are of another.
+spec fn is_kind<T: Exact>(record: T, kind: T, is_equal: fn(T, T) -> Bool) -> Bool {
+  if is_equal(kind, kind) { is_equal(record, kind) } else { not is_equal(record, record) }
+}
+
 spec fn count_kind<T: Exact>(records: [T], kind: T, is_equal: fn(T, T) -> Bool) -> Int {
-  records.count(record => is_equal(record, kind))
+  records.count(record => is_kind(record, kind, is_equal))
+}
+
+spec fn count_copies<T: Exact>(records: [T], record: T) -> Int {
+  records.count(each => identical(each, record))
 }
 
 spec fn count_left<T: Exact>(slots: [T?], kind: T, is_equal: fn(T, T) -> Bool) -> Int {
-  slots.count(slot => slot is some(record) and is_equal(record, kind))
+  slots.count(slot => slot is some(record) and is_kind(record, kind, is_equal))
 }
 
 // How many records of this kind the report takes out.
 spec fn Report.outgoing(self, kind: T, is_equal: fn(T, T) -> Bool) -> Int {
-  @removed.count(entry => is_equal(entry.record, kind))
-    + @modified.count(entry => is_equal(entry.old_record, kind))
+  @removed.count(entry => is_kind(entry.record, kind, is_equal))
+    + @modified.count(entry => is_kind(entry.old_record, kind, is_equal))
 }
 
 // How many records of this kind the report puts in.
 spec fn Report.incoming(self, kind: T, is_equal: fn(T, T) -> Bool) -> Int {
-  @added.count(entry => is_equal(entry.record, kind))
-    + @modified.count(entry => is_equal(entry.new_record, kind))
+  @added.count(entry => is_kind(entry.record, kind, is_equal))
+    + @modified.count(entry => is_kind(entry.new_record, kind, is_equal))
+}
+
+// How many times the report puts in this very record.
+spec fn Report.copies_put_in(self, record: T) -> Int {
+  @added.count(entry => identical(entry.record, record))
+    + @modified.count(entry => identical(entry.new_record, record))
 }
 
 // The old collection has all of this kind that the report takes out. What's left of them, with
-// those that it puts in, are as many as the new collection has.
+// those that it puts in, are as many as the new collection has. Records that are equal to nothing
+// all go, and the new collection's own come in their place.
 spec fn Report.balances(
   self,
   old_records: [T],
@@ -422,5 +465,8 @@ spec fn Report.balances(
   is_equal: fn(T, T) -> Bool,
 ) -> Bool {
   left = count_kind(old_records, kind, is_equal) - @outgoing(kind, is_equal)
-  left >= 0 and left + @incoming(kind, is_equal) == count_kind(new_records, kind, is_equal)
+  left >= 0
+    and left + @incoming(kind, is_equal) == count_kind(new_records, kind, is_equal)
+    and (is_equal(kind, kind)
+      or (left == 0 and @copies_put_in(kind) == count_copies(new_records, kind)))
 }

@@ -144,7 +144,7 @@ fn small_prices(seed: Int) -> Prices {
   prices
 }
 
-fn shuffled(records: [Kind], seed: Int) -> List<Kind> {
+fn shuffled<T: Copy>(records: [T], seed: Int) -> List<T> {
   var rng = random.new(seed), result = copy records
   rng.shuffle(edit result)
   result
@@ -253,4 +253,54 @@ test "in the original order, apply removes the very record that diff chose" {
   // 11 is near both of the others, but only 11 can stand for 12.
   report = diff([11, 10], [12], is_near, _ => 1, _ => 1, (_, _) => none)
   expect report.apply([11, 10], is_near) == [11]
+}
+
+// Under `==`, a reading whose value is NaN isn't equal to anything, not even itself.
+data Reading { sensor: Kind, value: F64 }
+
+const nan = 0.0 / 0.0
+
+// Unlike the readings themselves, these can be compared.
+fn sorted_texts(readings: [Reading]) -> List<Text> {
+  readings.map(reading => "{reading.sensor}: {reading.value}").sorted()
+}
+
+fn Prices.diff_readings(self, old_readings: [Reading], new_readings: [Reading]) -> Report<Reading> {
+  diff(
+    old_readings,
+    new_readings,
+    is_equal: (a, b) => a == b,
+    add_cost: reading => @add[reading.sensor],
+    remove_cost: reading => @remove[reading.sensor],
+    change_cost: (from, to) => @change[from.sensor][to.sensor],
+  )
+}
+
+test "a record that holds a NaN can be removed or modified" {
+  removal = diff([nan, 1.0], [1.0], (a, b) => a == b, _ => 1, _ => 1, (_, _) => none)
+  expect removal.apply([nan, 1.0], (a, b) => a == b) == [1.0]
+  expect removal.apply([1.0, nan], (a, b) => a == b) == [1.0]
+
+  change = diff([nan], [2.0], (a, b) => a == b, _ => 1, _ => 1, (_, _) => 1)
+  expect change.modified.size == 1 and change.apply([nan], (a, b) => a == b) == [2.0]
+}
+
+test "apply never takes an ordinary record for one that holds a NaN, or the other way round" {
+  report = diff([nan, 1.0], [], (a, b) => a == b, _ => 1, _ => 1, (_, _) => none)
+  expect report.apply([1.0, 1.0], (a, b) => a == b) fails RecordNotFound { old_index: 0 }
+  expect report.apply([nan, nan], (a, b) => a == b) fails RecordNotFound { old_index: 1 }
+}
+
+test "a report on records that may hold a NaN gives the new collection, from any order" (
+  seed: Int,
+  old_draws: List<(Kind, Kind)>,
+  new_draws: List<(Kind, Kind)>,
+) {
+  values = [1.0, 2.0, nan, nan]
+  old_readings = old_draws.map(((sensor, at)) => Reading { sensor, value: values[at] })
+  new_readings = new_draws.map(((sensor, at)) => Reading { sensor, value: values[at] })
+  report = small_prices(seed).diff_readings(old_readings, new_readings)
+  for readings in [old_readings, shuffled(old_readings, seed)] {
+    expect sorted_texts(report.apply(readings, (a, b) => a == b)) == sorted_texts(new_readings)
+  }
 }
