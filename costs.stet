@@ -81,3 +81,11 @@ pub spec fn Costs.is_as_good(self, pairing: [Size?], other: [Size?]) -> Bool {
   @total(pairing) < @total(other)
     or (@total(pairing) == @total(other) and @edit_count(pairing) <= @edit_count(other))
 }
+
+// Whether some permitted pairing has this total, and none has a smaller one.
+pub spec fn Costs.is_least_total(self, total: Int) -> Bool {
+  (any pairing: Pairing { @permits(pairing) and @total(pairing) == total })
+    and every other: Pairing {
+      if @permits(other) { total <= @total(other) }
+    }
+}

@@ -83,6 +83,12 @@ pub fn diff<T: Copy>(
     }
   }
 
+  // Whether it's in a report or a refusal, the total is the one that trying every pairing finds.
+  claim if succeeds { asked.is_least_total(result.total_cost) }
+  claim if fails TotalTooLarge { least_total } { asked.is_least_total(least_total) }
+
+  claim if succeeds { result.is_in_order() }
+
   // A modification never costs more than removing and adding.
   claim if succeeds {
     every change in result.modified {
@@ -118,6 +124,8 @@ pub fn diff<T: Copy>(
 // Whether there's nothing to add, remove or modify. A total of 0 doesn't say that, since an edit
 // can be free.
 pub fn Report.is_empty(self) -> Bool {
+  claim result == (@edit_count() == 0)
+
   @added.is_empty() and @removed.is_empty() and @modified.is_empty()
 }
 
@@ -280,9 +288,11 @@ fn report_of<T: Copy>(
   proved require table.permits(pairing)
   proved require table.removals.size == old_records.size, table.additions.size == new_records.size
   claim fails == (table.total(pairing) > Int.max_value())
+  claim if fails TotalTooLarge { least_total } { least_total == table.total(pairing) }
   claim if succeeds { result.total_cost == table.total(pairing) }
   claim if succeeds { result.edit_count() == table.edit_count(pairing) }
   claim if succeeds { result.accounts_for(old_records, new_records, table) }
+  claim if succeeds { result.is_in_order() }
   claim if succeeds {
     every change in result.modified { pairing[change.old_index] == change.new_index }
   }
@@ -291,6 +301,10 @@ fn report_of<T: Copy>(
   var is_paired = List.filled(new_records.size, false), total: i128 = 0
   for old_index, old_record in old_records {
     invariant report.has_true_entries(old_records, new_records, table)
+    invariant report.is_in_order()
+    invariant every entry in report.removed { entry.old_index < old_index }
+    invariant every entry in report.modified { entry.old_index < old_index }
+    invariant every entry in report.unchanged { entry.old_index < old_index }
     invariant total == report.sum_of_costs()
     invariant total == range_list(0, old_index).sum(row => table.row_edit(pairing, row) else 0)
     invariant report.edit_count()
@@ -327,6 +341,8 @@ fn report_of<T: Copy>(
   spec row_edits = report.edit_count()
   for new_index, record in new_records {
     invariant report.has_true_entries(old_records, new_records, table)
+    invariant report.is_in_order()
+    invariant every entry in report.added { entry.new_index < new_index }
     invariant total == report.sum_of_costs()
     invariant total
       == row_total
@@ -385,6 +401,19 @@ spec fn Report.has_true_entries(self, old_records: [T], new_records: [T], table:
         and entry.new_index < new_records.size
         and table.links[entry.old_index][entry.new_index] == :equal
     }
+}
+
+spec fn Report.is_in_order(self) -> Bool {
+  is_rising(@added, entry => entry.new_index)
+    and is_rising(@removed, entry => entry.old_index)
+    and is_rising(@modified, entry => entry.old_index)
+    and is_rising(@unchanged, entry => entry.old_index)
+}
+
+spec fn is_rising<E: Exact>(entries: [E], index_of: fn(E) -> Int) -> Bool {
+  every later in 0..entries.size {
+    every earlier in 0..later { index_of(entries[earlier]) < index_of(entries[later]) }
+  }
 }
 
 spec fn Report.uses_of_old(self, index: Int) -> Int {
