@@ -10,6 +10,7 @@ import ./recorddiff { Cost, RecordNotFound, Report }
 pub data Record { key: Int?, detail: Int }
 
 pub data Rules {
+  near_pairs: Set<(Record, Record)>,
   add_costs: Map<Record, Cost>,
   remove_costs: Map<Record, Cost>,
   change_costs: Map<(Record, Record), Cost>,
@@ -17,14 +18,22 @@ pub data Rules {
 
 fn has_same_key(a: Record, b: Record) -> Bool { a.key is not none and a.key == b.key }
 
-pub fn Rules.diff(self, old_records: [Record], new_records: [Record]) -> Report<Record> {
+// This stands for any test at all, such as a tolerance.
+fn Rules.is_near(self, a: Record, b: Record) -> Bool { @near_pairs.has((a, b)) }
+
+fn Rules.diff(
+  self,
+  old_records: [Record],
+  new_records: [Record],
+  is_equal: fn(Record, Record) -> Bool,
+) -> Report<Record> {
   claim never panics
   claim terminates
 
   recorddiff.diff(
     old_records,
     new_records,
-    is_equal: has_same_key,
+    is_equal,
     add_cost: record => @add_costs.get(record) else 0,
     remove_cost: record => @remove_costs.get(record) else 0,
     change_cost: (from, to) => try @change_costs.get((from, to)),
@@ -59,5 +68,35 @@ pub fn Rules.round_trip(
     }
   }
 
-  @diff(old_records, new_records).apply(shuffled, has_same_key)
+  @diff(old_records, new_records, has_same_key).apply(shuffled, has_same_key)
+}
+
+// What applying a report gave, and for each record of it, a position in the new collection.
+pub data Applied { records: List<Record>, new_indexes: List<Size> }
+
+// Whatever the test is, applying the report to the old collection gives one record for each new
+// one, which is that very record or else passes the test against it.
+pub fn Rules.loose_round_trip(self, old_records: [Record], new_records: [Record]) -> Applied {
+  claim never panics
+  claim terminates
+  claim never fails RecordNotFound
+  claim if succeeds {
+    every index in 0..new_records.size { result.new_indexes.count(each => each == index) == 1 }
+  }
+
+  claim if succeeds {
+    result.records.size == result.new_indexes.size and every at, index in result.new_indexes {
+      index < new_records.size
+        and (identical(result.records[at], new_records[index])
+          or @is_near(result.records[at], new_records[index]))
+    }
+  }
+
+  report = @diff(old_records, new_records, (a, b) => @is_near(a, b))
+  Applied {
+    records: report.apply(old_records, (a, b) => @is_near(a, b)),
+    new_indexes: report.unchanged.map(entry => entry.new_index)
+      + report.modified.map(entry => entry.new_index)
+      + report.added.map(entry => entry.new_index),
+  }
 }

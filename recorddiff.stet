@@ -3,7 +3,7 @@
 
 pub module
 
-part proofs/counting
+part proofs/counting, proofs/slots
 
 import ./costs { Costs, Link, Pairing, is_taken }
 import ./hungarian
@@ -138,6 +138,9 @@ pub fn Report.is_empty(self) -> Bool {
 // It takes linear time if the order is the one that `diff` saw, and at most quadratic time if not.
 pub fn Report.apply<T: Copy>(self, records: [T], is_equal: fn(T, T) -> Bool) -> List<T>
     fails RecordNotFound {
+  // In the order that `diff` saw, the equality test makes no difference.
+  claim if @was_made_from(records) { succeeds and @is_rebuilt(result, records) }
+
   claim if is_partial_equivalence(is_equal) {
     succeeds == every kind: T {
       @outgoing(kind, is_equal) <= count_kind(records, kind, is_equal)
@@ -164,6 +167,14 @@ pub fn Report.apply<T: Copy>(self, records: [T], is_equal: fn(T, T) -> Bool) -> 
 
   var slots = records.map(record => some(record))
   for done, removal in @removed {
+    invariant if @was_made_from(records) {
+      are_emptied(
+        slots,
+        records,
+        index => @removed[..done].count(entry => entry.old_index == index),
+      )
+    }
+
     invariant if is_partial_equivalence(is_equal) {
       every kind: T {
         count_left(slots, kind, is_equal)
@@ -176,6 +187,15 @@ pub fn Report.apply<T: Copy>(self, records: [T], is_equal: fn(T, T) -> Bool) -> 
   }
 
   for done, change in @modified {
+    invariant if @was_made_from(records) {
+      are_emptied(
+        slots,
+        records,
+        index => @removed.count(entry => entry.old_index == index)
+          + @modified[..done].count(entry => entry.old_index == index),
+      )
+    }
+
     invariant if is_partial_equivalence(is_equal) {
       every kind: T {
         count_left(slots, kind, is_equal)
@@ -189,6 +209,10 @@ pub fn Report.apply<T: Copy>(self, records: [T], is_equal: fn(T, T) -> Bool) -> 
   }
 
   kept = slots.filter_map(slot => slot)
+  prove if @was_made_from(records) { are_left_alone(kept, records, @unchanged) } by {
+    filled_slots_are_unchanged(slots, records, @unchanged)
+  }
+
   prove every kind: T {
     count_kind(kept, kind, is_equal) == count_left(slots, kind, is_equal)
   } by {
@@ -219,6 +243,10 @@ pub fn Report.apply<T: Copy>(self, records: [T], is_equal: fn(T, T) -> Bool) -> 
 // where equality is loose, the very record that `diff` chose is the one to go.
 fn take_out<T>(edit slots: List<T?>, wanted: T, old_index: Size, is_equal: fn(T, T) -> Bool)
     fails RecordNotFound {
+  claim if old_index < slots.size and identical((old slots)[old_index], some(wanted)) {
+    succeeds and identical(slots, (old slots).with_item_at(old_index, none))
+  }
+
   claim fails == (count_left(old slots, wanted, is_equal) == 0)
   claim if succeeds and is_partial_equivalence(is_equal) {
     every kind: T {
@@ -435,6 +463,36 @@ spec fn Report.sum_of_costs(self) -> Int {
 }
 
 spec fn Report.edit_count(self) -> Int { @added.size + @removed.size + @modified.size }
+
+// The report has an entry for each of these records, at the position that it has here.
+spec fn Report.was_made_from(self, records: [T]) -> Bool {
+  @is_in_order()
+    and (every index in 0..records.size { @uses_of_old(index) == 1 })
+    and (every entry in @removed {
+      entry.old_index < records.size and identical(entry.record, records[entry.old_index])
+    })
+    and (every entry in @modified {
+      entry.old_index < records.size and identical(entry.old_record, records[entry.old_index])
+    })
+    and every entry in @unchanged { entry.old_index < records.size }
+}
+
+// These are the unchanged records, then the modified ones, and then the added ones.
+spec fn Report.is_rebuilt(self, rebuilt: [T], records: [T]) -> Bool {
+  added_from = @unchanged.size + @modified.size
+  rebuilt.size == added_from + @added.size
+    and are_left_alone(rebuilt[..@unchanged.size], records, @unchanged)
+    and (every at, entry in @modified {
+      identical(rebuilt[@unchanged.size + at], entry.new_record)
+    })
+    and every at, entry in @added { identical(rebuilt[added_from + at], entry.record) }
+}
+
+spec fn are_left_alone<T: Exact>(kept: [T], records: [T], unchanged: [Unchanged]) -> Bool {
+  kept.size == unchanged.size and every at, entry in unchanged {
+    entry.old_index < records.size and identical(kept[at], records[entry.old_index])
+  }
+}
 
 // Equality goes both ways, and records that are equal are equal to the same others. A record may be
 // equal to nothing at all, so `==` is like this even on floats, but a tolerance isn't.

@@ -108,20 +108,47 @@ type Kind = Int where 0 <= it < 4
 type Records = List<Kind> where it.size <= 5
 type Prices { add: [Cost; 4], remove: [Cost; 4], change: [[Cost?; 4]; 4] }
 
-fn Prices.diff(self, old_records: [Kind], new_records: [Kind]) -> Report<Kind> {
+// Which kinds count as equal. This needn't be reflexive, symmetric or transitive.
+type Likeness = [[Bool; 4]; 4]
+
+const same_kind: Likeness = [
+  [true, false, false, false],
+  [false, true, false, false],
+  [false, false, true, false],
+  [false, false, false, true],
+]
+
+const within_one: Likeness = [
+  [true, true, false, false],
+  [true, true, true, false],
+  [false, true, true, true],
+  [false, false, true, true],
+]
+
+fn Prices.diff(
+  self,
+  old_records: [Kind],
+  new_records: [Kind],
+  likeness: Likeness = same_kind,
+) -> Report<Kind> {
   diff(
     old_records,
     new_records,
-    is_equal: (a, b) => a == b,
+    is_equal: (a, b) => likeness[a][b],
     add_cost: kind => @add[kind],
     remove_cost: kind => @remove[kind],
     change_cost: (from, to) => @change[from][to],
   )
 }
 
-fn Prices.best_score(self, old_records: [Kind], new_records: [Kind]) -> Score {
+fn Prices.best_score(
+  self,
+  old_records: [Kind],
+  new_records: [Kind],
+  likeness: Likeness = same_kind,
+) -> Score {
   links = old_records.map(from => new_records.map(to => match @change[from][to] {
-    _ if from == to => Link.equal
+    _ if likeness[from][to] => Link.equal
     some(cost) => Link.changed(cost)
     none => Link.forbidden
   }))
@@ -302,5 +329,31 @@ test "a report on records that may hold a NaN gives the new collection, from any
   report = small_prices(seed).diff_readings(old_readings, new_readings)
   for readings in [old_readings, shuffled(old_readings, seed)] {
     expect sorted_texts(report.apply(readings, (a, b) => a == b)) == sorted_texts(new_readings)
+  }
+}
+
+// Whether each record can have a new one of its own, which it is or is like.
+fn can_stand_for(records: [Kind], new_records: [Kind], likeness: Likeness) -> Bool {
+  links = records.map(from => new_records.map(to => {
+    if from == to or likeness[from][to] { Link.equal } else { Link.forbidden }
+  }))
+
+  costs = Costs { removals: records.map(_ => 1), additions: new_records.map(_ => 1), links }
+  best_score(costs).edits == 0
+}
+
+test "with a tolerance or any other test, a report is the best, and gives the new collection" (
+  any_likeness: Likeness,
+  seed: Int,
+  old_records: Records,
+  new_records: Records,
+) {
+  prices = small_prices(seed)
+  for likeness in [within_one, any_likeness] {
+    report = prices.diff(old_records, new_records, likeness)
+    expect report.total_cost == prices.best_score(old_records, new_records, likeness).cost
+
+    applied = report.apply(old_records, (a, b) => likeness[a][b])
+    expect can_stand_for(applied, new_records, likeness)
   }
 }
