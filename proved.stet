@@ -18,6 +18,8 @@ pub data Rules {
 
 fn has_same_key(a: Record, b: Record) -> Bool { a.key is not none and a.key == b.key }
 
+fn is_same(a: Record, b: Record) -> Bool { a == b }
+
 // This stands for any test at all, such as a tolerance.
 fn Rules.is_near(self, a: Record, b: Record) -> Bool { @near_pairs.has((a, b)) }
 
@@ -99,4 +101,29 @@ pub fn Rules.loose_round_trip(self, old_records: [Record], new_records: [Record]
       + report.modified.map(entry => entry.new_index)
       + report.added.map(entry => entry.new_index),
   }
+}
+
+// Whatever test `diff` had, applying its report with `==` gives the same records from any order.
+pub fn Rules.apply_both_ways(
+  self,
+  old_records: [Record],
+  new_records: [Record],
+  shuffled: [Record],
+) -> (List<Record>, List<Record>) {
+  proved require is_permutation(shuffled, old_records)
+  claim never fails RecordNotFound
+  claim if succeeds {
+    every kind: Record {
+      result.0.count(record => is_same(record, kind))
+        == result.1.count(record => is_same(record, kind))
+    }
+  }
+
+  report = @diff(old_records, new_records, (a, b) => @is_near(a, b))
+  in_order = report.apply(old_records, (a, b) => @is_near(a, b))
+
+  // In the original order the test makes no difference, and with `==` the order makes none.
+  exactly = report.apply(old_records, is_same)
+  prove identical(in_order, exactly)
+  (in_order, report.apply(shuffled, is_same))
 }

@@ -129,11 +129,13 @@ pub fn Report.is_empty(self) -> Bool {
   @added.is_empty() and @removed.is_empty() and @modified.is_empty()
 }
 
-// Returns the new collection, given the old one in any order. The records that are left alone come
-// first, then the modified ones, and then the added ones.
+// Returns the new collection, given the old one. The records that are left alone come first, then
+// the modified ones, and then the added ones.
 //
-// A record that isn't equal to itself, as one that holds a NaN isn't under `==`, matches any other
-// such record. That loses nothing, since `diff` never leaves one of them unchanged.
+// If the order is the one that `diff` saw, any `is_equal` will do. If not, pass the one that `diff`
+// had, provided that it's symmetric and transitive. A tolerance isn't, and could take a record's
+// near neighbor for it, so pass an exact test in its place. A record that isn't equal to itself,
+// such as one that holds a NaN, matches any other such record.
 //
 // It takes linear time if the order is the one that `diff` saw, and at most quadratic time if not.
 pub fn Report.apply<T: Copy>(self, records: [T], is_equal: fn(T, T) -> Bool) -> List<T>

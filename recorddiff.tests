@@ -282,6 +282,11 @@ test "in the original order, apply removes the very record that diff chose" {
   expect report.apply([11, 10], is_near) == [11]
 }
 
+test "in another order, apply can be given an exact test in place of diff's tolerance" {
+  report = diff([11, 10], [12], is_near, _ => 1, _ => 1, (_, _) => none)
+  expect report.apply([10, 11], (a, b) => a == b) == [11]
+}
+
 // Under `==`, a reading whose value is NaN isn't equal to anything, not even itself.
 data Reading { sensor: Kind, value: F64 }
 
@@ -355,5 +360,6 @@ test "with a tolerance or any other test, a report is the best, and gives the ne
 
     applied = report.apply(old_records, (a, b) => likeness[a][b])
     expect can_stand_for(applied, new_records, likeness)
+    expect report.apply(shuffled(old_records, seed), (a, b) => a == b).sorted() == applied.sorted()
   }
 }
