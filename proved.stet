@@ -3,6 +3,8 @@
 // A generic function is proved for the types and functions that it's given. So these rules look
 // their answers up in maps, which can hold any answers at all.
 
+import ./costs { Costs, Link }
+import ./proofs/reordering { is_no_dearer, order_of }
 import ./recorddiff { Cost, RecordNotFound, Report }
 
 // Records are equal if they have the same key, so equal records needn't be identical. One with no
@@ -126,4 +128,92 @@ pub fn Rules.apply_both_ways(
   exactly = report.apply(old_records, is_same)
   prove identical(in_order, exactly)
   (in_order, report.apply(shuffled, is_same))
+}
+
+// The total in a report, or the figure in a refusal.
+pub type Outcome = reported(Cost) | refused(i128)
+
+// Shuffling either collection, or both, changes neither the total nor whether it's refused.
+pub proof fn shuffling_keeps_total(
+  rules: Rules,
+  old_records: [Record],
+  new_records: [Record],
+  old_shuffled: [Record],
+  new_shuffled: [Record],
+) {
+  require is_permutation(old_shuffled, old_records), is_permutation(new_shuffled, new_records)
+
+  spec before = rules.outcome(old_records, new_records)
+  spec after = rules.outcome(old_shuffled, new_shuffled)
+  claim before == after
+
+  prove every costs: Costs {
+    every shuffled: Costs {
+      if rules.are_in(costs, old_records, new_records)
+          and costs.is_least_total(before.total())
+          and rules.are_in(shuffled, old_shuffled, new_shuffled)
+          and shuffled.is_least_total(after.total()) {
+        before.total() == after.total()
+      }
+    }
+  } by {
+    is_no_dearer(
+      costs,
+      shuffled,
+      order_of(old_records, old_shuffled),
+      order_of(new_records, new_shuffled),
+      before.total(),
+      after.total(),
+    )
+    is_no_dearer(
+      shuffled,
+      costs,
+      order_of(old_shuffled, old_records),
+      order_of(new_shuffled, new_records),
+      after.total(),
+      before.total(),
+    )
+  }
+}
+
+pub fn Rules.outcome(self, old_records: [Record], new_records: [Record]) -> Outcome {
+  claim never panics
+  claim terminates
+  claim (result is :refused(_)) == (result.total() > Int.max_value())
+  claim any costs: Costs {
+    @are_in(costs, old_records, new_records) and costs.is_least_total(result.total())
+  }
+
+  report = @diff(old_records, new_records, (a, b) => @is_near(a, b)) catch refusal {
+    return :refused(refusal.least_total)
+  }
+
+  :reported(report.total_cost)
+}
+
+spec fn Outcome.total(self) -> Int {
+  match self {
+    :reported(total) => total
+    :refused(total) => total
+  }
+}
+
+// The table holds what these rules say about these records.
+spec fn Rules.are_in(self, costs: Costs, old_records: [Record], new_records: [Record]) -> Bool {
+  costs.removals.size == old_records.size
+    and costs.additions.size == new_records.size
+    and (every row, record in old_records {
+      costs.removals[row] == (@remove_costs.get(record) else 0)
+    })
+    and (every column, record in new_records {
+      costs.additions[column] == (@add_costs.get(record) else 0)
+    })
+    and every row, from in old_records {
+      every column, to in new_records { costs.links[row][column] == @link(from, to) }
+    }
+}
+
+spec fn Rules.link(self, from: Record, to: Record) -> Link {
+  if @is_near(from, to) { return :equal }
+  if @change_costs.get((from, to)) is some(cost) { :changed(cost) } else { :forbidden }
 }

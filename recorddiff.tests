@@ -245,6 +245,35 @@ test "shuffling either collection leaves the total unchanged" (
   expect prices.diff(old_records, shuffled(new_records, seed)).total_cost == total
 }
 
+test "shuffling keeps the total or the refusal, for distinct records and costs of any size" (
+  seed: Int,
+) {
+  var rng = random.new(seed)
+  old_records = List.filled_by(rng.below(25), index => index)
+  new_records = List.filled_by(rng.below(25), index => 25 + index)
+  for most in [3, 1000, 1 << 60, Int.max_value()] {
+    prices = List.filled_by(50, _ => List.filled_by(50, _ => rng.below(most)))
+    expect outcome(shuffled(old_records, seed), shuffled(new_records, ~seed), prices)
+      == outcome(old_records, new_records, prices)
+  }
+}
+
+// Whether diff succeeds, and the total that it reports or refuses.
+fn outcome(old_records: [Int], new_records: [Int], prices: [List<Int>]) -> (Bool, i128) {
+  report = diff(
+    old_records,
+    new_records,
+    is_equal: (a, b) => a == b,
+    add_cost: to => prices[to][to],
+    remove_cost: from => prices[from][from],
+    change_cost: (from, to) => if prices[from][to] % 3 == 0 { none } else { prices[from][to] },
+  ) catch refusal {
+    return (false, refusal.least_total)
+  }
+
+  (true, report.total_cost)
+}
+
 test "a shuffled copy needs no edits, even where they're free" (seed: Int, records: List<Kind>) {
   expect small_prices(seed).diff(records, shuffled(records, seed)).is_empty()
 }
