@@ -189,6 +189,9 @@ fn Search.run(edit self, costs: Costs, solver: Solver) -> PathEnd {
   proved require @settled_count == 0
   claim @is_over(costs, solver, result) and @root == old @root
 
+  // Every pass but the last settles a column, so this limits the passes.
+  claim @settled_count <= min(costs.removals.size, costs.additions.size)
+
   var row = @root, distance: i128 = 0
   loop {
     // This is Dijkstra's invariant, with one row reached but not yet extended.
@@ -196,6 +199,10 @@ fn Search.run(edit self, costs: Costs, solver: Solver) -> PathEnd {
       and @has_tried_all(costs, solver, pending: row)
     invariant @settled_count == @ranks.count(rank => rank > 0)
     decreases @ranks.size - @settled_count
+
+    prove @settled_count <= costs.removals.size by {
+      settled_columns_are_few(@ranks, solver.row_of, solver.column_of)
+    }
 
     @extend_from(costs, solver, row, distance)
     prove @has_reached(solver.column_of, @root) and @distance_of(solver.column_of, @root) == 0

@@ -145,3 +145,25 @@ spec fn Search.has_tight_path(self, costs: Costs, solver: Solver, end: PathEnd) 
         @has_reached(solver.column_of, row) and solver.removal_slack(costs, row) == 0
     }
 }
+
+// Each settled column is held by a row of its own.
+proof fn settled_columns_are_few(ranks: [Size], row_of: [Size?], column_of: [Size?]) {
+  require ranks.size <= row_of.size,
+    every column, rank in ranks {
+      if rank > 0 {
+        row_of[column] is some(row) and row < column_of.size and column_of[row] == column
+      }
+    }
+
+  decreases ranks.size
+  claim ranks.count(rank => rank > 0)
+    <= column_of.count(partner => partner is some(column) and column < ranks.size)
+
+  if ranks.size > 0 {
+    last = ranks.size - 1
+    settled_columns_are_few(ranks[..last], row_of, column_of)
+    prove column_of.count(partner => partner is some(column) and column < ranks.size)
+      == column_of.count(partner => partner is some(column) and column < last)
+        + column_of.count(partner => partner is some(column) and column == last)
+  }
+}
