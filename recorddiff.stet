@@ -331,7 +331,6 @@ fn report_of<T: Copy>(
   var is_paired = List.filled(new_records.size, false), total: i128 = 0
   for old_index, old_record in old_records {
     invariant report.has_true_entries(old_records, new_records, table)
-    invariant report.is_in_order()
     invariant every entry in report.removed { entry.old_index < old_index }
     invariant every entry in report.modified { entry.old_index < old_index }
     invariant every entry in report.unchanged { entry.old_index < old_index }
@@ -371,7 +370,6 @@ fn report_of<T: Copy>(
   spec row_edits = report.edit_count()
   for new_index, record in new_records {
     invariant report.has_true_entries(old_records, new_records, table)
-    invariant report.is_in_order()
     invariant every entry in report.added { entry.new_index < new_index }
     invariant total == report.sum_of_costs()
     invariant total

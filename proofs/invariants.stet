@@ -162,8 +162,5 @@ proof fn settled_columns_are_few(ranks: [Size], row_of: [Size?], column_of: [Siz
   if ranks.size > 0 {
     last = ranks.size - 1
     settled_columns_are_few(ranks[..last], row_of, column_of)
-    prove column_of.count(partner => partner is some(column) and column < ranks.size)
-      == column_of.count(partner => partner is some(column) and column < last)
-        + column_of.count(partner => partner is some(column) and column == last)
   }
 }

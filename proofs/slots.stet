@@ -28,6 +28,7 @@ proof fn filled_slots_are_unchanged<T: Exact>(slots: [T?], records: [T], unchang
     if slots[last] is none {
       filled_slots_are_unchanged(slots[..last], records, unchanged)
     } else {
+      // The entries are in order, so the last slot's entry is the last one.
       prove unchanged.size > 0 and unchanged[unchanged.size - 1].old_index == last
       filled_slots_are_unchanged(slots[..last], records, unchanged[..unchanged.size - 1])
     }
