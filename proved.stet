@@ -44,6 +44,14 @@ fn Rules.diff(
   )
 }
 
+// The report may be made by hand, and the collection may be one that `diff` never saw.
+pub fn Rules.apply(self, report: Report<Record>, records: [Record]) -> List<Record> {
+  claim never panics
+  claim terminates
+
+  report.apply(records, (a, b) => @is_near(a, b))
+}
+
 // Applying the report to the old collection, in any order, gives the new one.
 pub fn Rules.round_trip(
   self,
