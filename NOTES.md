@@ -1,6 +1,11 @@
 # Notes
 
 ## Open questions about the spec
+- **Must `apply` work with a tolerance once the old collection has been reordered?** We say no, and
+  README.md tells the user to give it an exact test there. If 10 and 11 count as equal, a report
+  that removes 10 can't tell which of them to take out, and may take 11 without failing. To choose,
+  a report would have to hold the unchanged records too, and `apply` would have to solve a pairing
+  of its own.
 - **Can a pairing of two equal records be forbidden, or cost something?** We say no. Leaving a
   record alone is free, and `change_cost` is only asked about records that aren't equal. A user who
   wants to keep two records apart makes the equality test tell them apart.
@@ -9,6 +14,9 @@
 
 ## Rules that must always hold
 1. Applying the report to my old collection gives my new one, duplicates included and order aside.
+   That holds whatever my equality test is, and if a record holds a NaN. If I've reordered the old
+   collection since, it holds if my test is symmetric and transitive, or if I give `apply` an exact
+   one.
 2. No permitted pairing is cheaper than the report, and its total is what its entries add up to.
 3. A pairing that I forbade never appears, and nor does a modification that costs more than
    removing and adding.
@@ -18,10 +26,11 @@
 7. Time is at most cubic in the number of records, and memory at most quadratic.
 
 ## Other rules that a user would notice
-- A report's lists are in order of `old_index`, apart from `added`, which is in order of `new_index`.
+- A report's lists are in order of `old_index`, apart from `added`, which is in order of
+  `new_index`.
 - `apply` returns the records that are left alone, then the modified ones, and then the added ones.
-- `apply` only looks for the records that it removes or modifies. It keeps any others, even ones that
-  `diff` never saw, and doesn't notice if an unchanged one is missing.
+- `apply` only looks for the records that it removes or modifies. It keeps any others, even ones
+  that `diff` never saw, and doesn't notice if an unchanged one is missing.
 - If equal records aren't identical, `apply` keeps the old version of one that's unchanged.
 - A record that isn't equal to itself, such as one that holds a NaN, is always removed or modified
   under `==`, even if it's in both collections. `apply` takes any one such record for any other.

@@ -59,9 +59,10 @@ demo/contacts.stet compares two address books. Build and run it with
 | `add_cost(new)`, `remove_cost(old)` | What adding or removing a record costs. |
 | `change_cost(old, new)` | What a modification costs, or `none` to forbid that pairing. It isn't asked about equal records. |
 
-A `Cost` is an Int that's 0 or more. Returning a negative one panics in your function, so if it comes
-from outside, check it first with `Cost.of(n)`. Costs needn't be symmetric or obey the triangle
-inequality. No function is asked the same question twice.
+A `Cost` is an Int that's 0 or more. Returning a negative one panics in your function, so if it
+comes from outside, check it first with `Cost.of(n)`. Costs needn't be symmetric or obey the
+triangle inequality. `diff` asks each function at most once about each record or pair, and counts
+duplicates as separate records.
 
 ## What you get
 
@@ -75,33 +76,70 @@ inequality. No function is asked the same question twice.
 `total_cost` is the sum of those costs, and `is_empty()` says whether there are no edits.
 
 - **Ties** go to a report with the fewest edits, where an addition, a removal and a modification are
-  one each. So a shuffled copy gives an empty report, even if edits are free. Any tie that's left
-  goes the same way each time, but may go another way if an input is shuffled.
+  one each. So a shuffled copy gives an empty report, even if edits are free, provided that each
+  record is equal to itself. Any tie that's left goes the same way each time, but may go another way
+  if an input is shuffled.
 - **Overflow.** `diff` fails with `TotalTooLarge` only if the least total doesn't fit in an Int. Any
   single cost may be as large as an Int allows.
-- **`report.apply(old, is_equal)`** returns the new collection, given the old one in any order. It
-  fails with `RecordNotFound` if a record that it has to remove or modify isn't there. It needs
-  `is_equal` to be symmetric and transitive, as `==` is, even on records that hold a NaN.
+- **`report.apply(old, is_equal)`** returns the new collection, given the old one. It fails with
+  `RecordNotFound` if a record that it has to remove or modify isn't there.
+  - In the order that `diff` saw, it works with any test, and takes linear time.
+  - In another order, it takes up to quadratic time. It works with `diff`'s test if that's symmetric
+    and transitive, as `==` is, even on records that hold a NaN.
+  - **Don't give it a tolerance if the order has changed.** It could fail, or take out a record's
+    near neighbor without telling you. Keep the tolerance for `diff`, and give `apply` a test that
+    tells all your records apart: `==`, or one that compares each float's `bits()` if there may be a
+    NaN.
 - **Size.** For n old records and m new ones, time is O(n × m × min(n, m)), and memory is about 8
   bytes for each of the n × m pairs. On our machine, 10,000 by 10,000 records that each moved a
   little took 1 s and 900 MB. The classic worst case took 10 s at 2,000 by 2,000.
 
 ## What's proved
 
+For any costs, forbidden pairings and equality test, including a tolerance:
+
 - Every old and every new record is in the report exactly once, with its true position and cost, and
   the total is the sum of the entries. Only equal records are unchanged, and no forbidden
-  pairing is used.
+  pairing is used. Each list is in order of position, and `is_empty()` says whether there are edits.
 - No permitted pairing is cheaper, or as cheap with fewer edits.
 - A modification never costs more than removing and adding.
-- `diff` is refused only when no permitted pairing has a total that fits.
-- Applying the report to the old collection, in any order, succeeds and gives as many of each record
-  as the new collection has, counting equal records as the same.
+- `diff` is refused only when no permitted pairing has a total that fits, and `TotalTooLarge` then
+  holds the least total.
+- Shuffling either collection, or both, changes neither the total nor whether it's refused.
+- Applying the report to the old collection, in the order that `diff` saw, succeeds and gives one
+  record for each new one. That's the new record itself, or else an old one that's equal to it by
+  your test. The unchanged come first, then the modified, and then the added.
+- Applying it in any other order, with a test that tells all different records apart, succeeds and
+  gives the same records.
 - `diff` and `apply` end and don't panic, if your functions do the same and memory lasts.
+- To place each old record, the solver makes at most min(n, m) + 1 passes. The work in a pass is
+  only tested.
 
-The solver's proofs cover any table of costs. The rest are checked for a record type that's compared
-by a key, with arbitrary costs and forbidden pairings (proved.stet).
+For a test that's symmetric and transitive:
 
-Only tested: that shuffling leaves the total unchanged, the order of the entries, that no question is
-asked twice, the figure in `TotalTooLarge`, and `is_empty`. The tests also compare reports with trying
-every pairing, and with another solver. Time and memory are only measured, on inputs like those in
-test/large.stet.
+- Applying the report with that test, to the old collection in any order, succeeds and gives as many
+  of each record as the new collection has, counting equal records as the same. Records that are
+  equal to nothing, like one that holds a NaN, come out exactly as they are in the new collection.
+
+**Where the proofs stop.** The solver's cover any table of costs. The rest are checked for a
+stand-in record type, whose costs and equality come from arbitrary tables or from a key
+(proved.stet), and not for your own type. It has no floats, so a record with no key stands for a
+NaN. They take it that your functions always give the same answer to the same question. Nothing is
+proved about time or memory, beyond the number of passes.
+
+## What's only tested
+
+- **How time and memory grow.** growth.tests counts steps and allocated bytes on seven patterns of
+  costs, at two sizes, for square, tall and wide inputs. It holds `diff` and `apply` to the bounds
+  above.
+- **Real time and memory.** test/large.stet runs up to 2,000 by 2,000 and 100,000 by 2 records. It
+  fails if an easy input takes five times as long as the worst case of 500 by 500, or, on Linux, if
+  an optimized build's peak is over 12 bytes a pair plus 8 MB. The figures under Size were measured
+  by hand.
+- That `diff` asks each question once, that a shuffled copy gives an empty report, the order of
+  `apply`'s result when its input is shuffled, the index in `RecordNotFound`, and the failures'
+  messages.
+- Records with real NaNs. The tests also compare reports with trying every pairing, and with another
+  solver.
+
+One rule is checked at run time, which is that a `Cost` isn't negative.

@@ -58,7 +58,7 @@ RecordNotFound is Shown {
 //
 // `is_equal` and `change_cost` take an old record and then a new one. Equal records may be left
 // unchanged, which is free. `change_cost` is asked about the other pairs, and returns none to
-// forbid one. No function is asked the same question twice.
+// forbid one. Each function is asked at most once about each record or pair.
 //
 // For n old records and m new ones, it takes O(n × m × min(n, m)) time and O(n × m) memory.
 pub fn diff<T: Copy>(
