@@ -352,6 +352,14 @@ test "apply never takes an ordinary record for one that holds a NaN, or the othe
   expect report.apply([nan, nan], (a, b) => a == b) fails RecordNotFound { old_index: 1 }
 }
 
+test "apply doesn't take a newer record that holds a NaN for the one that it should remove" {
+  gone = Reading { sensor: 0, value: nan }
+  newer = Reading { sensor: 1, value: nan }
+  report = diff([gone], [], (a, b) => a == b, _ => 1, _ => 1, (_, _) => none)
+  applied = report.apply([newer, gone], (a, b) => a == b) catch _ { return }
+  expect sorted_texts(applied) == sorted_texts([newer])
+}
+
 test "a report on records that may hold a NaN gives the new collection, from any order" (
   seed: Int,
   old_draws: List<(Kind, Kind)>,
