@@ -83,6 +83,36 @@ pub fn Rules.round_trip(
   @diff(old_records, new_records, has_same_key).apply(shuffled, has_same_key)
 }
 
+// Records that the old collection has gained since `diff` saw it come through, wherever they are.
+pub fn Rules.round_trip_with_newer(
+  self,
+  old_records: [Record],
+  new_records: [Record],
+  newer: [Record],
+  mixed: [Record],
+) -> List<Record> {
+  proved require is_permutation(mixed, old_records + newer)
+  claim never fails RecordNotFound
+  claim if succeeds {
+    every kind: Record {
+      result.count(record => has_same_key(record, kind))
+        == (new_records + newer).count(record => has_same_key(record, kind))
+    }
+  }
+
+  // No record that's equal to nothing is lost in place of another.
+  claim if succeeds {
+    every kind: Record {
+      if kind.key is none {
+        result.count(record => identical(record, kind))
+          == (new_records + newer).count(record => identical(record, kind))
+      }
+    }
+  }
+
+  @diff(old_records, new_records, has_same_key).apply(mixed, has_same_key)
+}
+
 // What applying a report gave, and for each record of it, a position in the new collection.
 pub data Applied { records: List<Record>, new_indexes: List<Size> }
 
