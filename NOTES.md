@@ -24,6 +24,8 @@
 5. Shuffling either collection doesn't change the total.
 6. I never get a wrong total from overflow, and I'm refused only if the least total doesn't fit.
 7. Time is at most cubic in the number of records, and memory at most quadratic.
+8. If my collection has gained records since I made the report, and my test is symmetric and
+   transitive, `apply` loses none of them. Where it would have to guess, it fails.
 
 ## Other rules that a user would notice
 - A report's lists are in order of `old_index`, apart from `added`, which is in order of
@@ -33,4 +35,5 @@
   that `diff` never saw, and doesn't notice if an unchanged one is missing.
 - If equal records aren't identical, `apply` keeps the old version of one that's unchanged.
 - A record that isn't equal to itself, such as one that holds a NaN, is always removed or modified
-  under `==`, even if it's in both collections. `apply` takes any one such record for any other.
+  under `==`, even if it's in both collections. `apply` takes any one such record for any other,
+  unless it fails with `AmbiguousRecord`.

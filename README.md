@@ -90,6 +90,9 @@ duplicates as separate records.
     near neighbor without telling you. Keep the tolerance for `diff`, and give `apply` a test that
     tells all your records apart: `==`, or one that compares each float's `bits()` if there may be a
     NaN.
+  - It can't tell apart records that aren't equal to themselves, as those with a NaN aren't under
+    `==`. If the collection's size has changed, and it would have to take out some of those and
+    leave others, it fails with `AmbiguousRecord`. A test that compares `bits()` avoids that.
 - **Size.** For n old records and m new ones, time is O(n × m × min(n, m)), and memory is about 8
   bytes for each of the n × m pairs. On our machine, 10,000 by 10,000 records that each moved a
   little took 1 s and 900 MB. The classic worst case took 10 s at 2,000 by 2,000.
@@ -120,6 +123,8 @@ For a test that's symmetric and transitive:
 - Applying the report with that test, to the old collection in any order, succeeds and gives as many
   of each record as the new collection has, counting equal records as the same. Records that are
   equal to nothing, like one that holds a NaN, come out exactly as they are in the new collection.
+- If the old collection has only gained records since `diff` saw it, they all come through too.
+  `apply` can then refuse only if an old record and a gained one are both equal to nothing.
 
 **Where the proofs stop.** The solver's cover any table of costs. The rest are checked for a
 stand-in record type, whose costs and equality come from arbitrary tables or from a key
@@ -137,7 +142,7 @@ proved about time or memory, beyond the number of passes.
   an optimized build's peak is over 12 bytes a pair plus 8 MB. The figures under Size were measured
   by hand.
 - That `diff` asks each question once, that a shuffled copy gives an empty report, the order of
-  `apply`'s result when its input is shuffled, the index in `RecordNotFound`, and the failures'
+  `apply`'s result when its input is shuffled, the index in its failures, and the failures'
   messages.
 - Records with real NaNs. The tests also compare reports with trying every pairing, and with another
   solver.

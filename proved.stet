@@ -5,7 +5,7 @@
 
 import ./costs { Costs, Link }
 import ./proofs/reordering { is_no_dearer, order_of }
-import ./recorddiff { Cost, RecordNotFound, Report }
+import ./recorddiff { AmbiguousRecord, Cost, RecordNotFound, Report, count_copies, count_kind }
 
 // Records are equal if they have the same key, so equal records needn't be identical. One with no
 // key is equal to nothing, like one that holds a NaN.
@@ -63,6 +63,7 @@ pub fn Rules.round_trip(
   claim never panics
   claim terminates
   claim never fails RecordNotFound
+  claim never fails AmbiguousRecord
   claim if succeeds {
     every kind: Record {
       result.count(record => has_same_key(record, kind))
@@ -93,6 +94,10 @@ pub fn Rules.round_trip_with_newer(
 ) -> List<Record> {
   proved require is_permutation(mixed, old_records + newer)
   claim never fails RecordNotFound
+  claim if fails AmbiguousRecord(_) {
+    old_records.any(record => record.key is none) and newer.any(record => record.key is none)
+  }
+
   claim if succeeds {
     every kind: Record {
       result.count(record => has_same_key(record, kind))
@@ -110,7 +115,49 @@ pub fn Rules.round_trip_with_newer(
     }
   }
 
-  @diff(old_records, new_records, has_same_key).apply(mixed, has_same_key)
+  report = @diff(old_records, new_records, has_same_key)
+  spec keyless = Record { key: none, detail: 0 }
+  prove not has_same_key(keyless, keyless)
+  prove mixed.size == old_records.size + newer.size
+  prove every kind: Record {
+    mixed.count(record => identical(record, kind))
+      == old_records.count(record => identical(record, kind))
+        + newer.count(record => identical(record, kind))
+  }
+
+  prove every kind: Record {
+    count_kind(mixed, kind, has_same_key)
+      == count_kind(old_records, kind, has_same_key) + count_kind(newer, kind, has_same_key)
+  }
+
+  prove report.outgoing(keyless, has_same_key) == count_kind(old_records, keyless, has_same_key)
+  prove count_kind(mixed, keyless, has_same_key)
+    == count_kind(old_records, keyless, has_same_key) + count_kind(newer, keyless, has_same_key)
+  prove count_kind(old_records, keyless, has_same_key)
+    == old_records.count(record => record.key is none)
+  prove count_kind(newer, keyless, has_same_key) == newer.count(record => record.key is none)
+
+  applied = report.apply(mixed, has_same_key)
+  prove every kind: Record {
+    count_kind(applied, kind, has_same_key)
+      == count_kind(new_records, kind, has_same_key) + count_kind(newer, kind, has_same_key)
+  }
+
+  prove report.outgoing(keyless, has_same_key) == 0 or count_kind(newer, keyless, has_same_key) == 0
+  prove every kind: Record {
+    if kind.key is none {
+      count_copies(applied, kind) == count_copies(new_records, kind) + count_copies(newer, kind)
+    }
+  } by {
+    prove report.outgoing(kind, has_same_key) == count_kind(old_records, kind, has_same_key)
+    prove count_kind(old_records, kind, has_same_key) == 0
+      or count_kind(newer, kind, has_same_key) == 0
+    prove count_copies(old_records, kind) <= count_kind(old_records, kind, has_same_key)
+    prove count_copies(newer, kind) <= count_kind(newer, kind, has_same_key)
+    prove count_copies(mixed, kind) == count_copies(old_records, kind) + count_copies(newer, kind)
+  }
+
+  applied
 }
 
 // What applying a report gave, and for each record of it, a position in the new collection.
@@ -122,6 +169,7 @@ pub fn Rules.loose_round_trip(self, old_records: [Record], new_records: [Record]
   claim never panics
   claim terminates
   claim never fails RecordNotFound
+  claim never fails AmbiguousRecord
   claim if succeeds {
     every index in 0..new_records.size { result.new_indexes.count(each => each == index) == 1 }
   }
@@ -152,6 +200,7 @@ pub fn Rules.apply_both_ways(
 ) -> (List<Record>, List<Record>) {
   proved require is_permutation(shuffled, old_records)
   claim never fails RecordNotFound
+  claim never fails AmbiguousRecord
   claim if succeeds {
     every kind: Record {
       result.0.count(record => is_same(record, kind))

@@ -54,6 +54,17 @@ RecordNotFound is Shown {
   }
 }
 
+// A report removes or modifies a record that isn't equal to itself, such as one that holds a NaN.
+// The collection has changed and has more of those than the report takes out, so `apply` can't tell
+// which should go.
+pub data AmbiguousRecord { old_index: Size }
+
+AmbiguousRecord is Shown {
+  fn text(self) -> Text {
+    "old record {@old_index} isn't equal to itself, so it can't be told from others that aren't"
+  }
+}
+
 // Returns the cheapest report, and of those that are equally cheap, one with the fewest edits.
 //
 // `is_equal` and `change_cost` take an old record and then a new one. Equal records may be left
@@ -135,19 +146,33 @@ pub fn Report.is_empty(self) -> Bool {
 // If the order is the one that `diff` saw, any `is_equal` will do. If not, pass the one that `diff`
 // had, provided that it's symmetric and transitive. A tolerance isn't, and could take a record's
 // near neighbor for it, so pass an exact test in its place. A record that isn't equal to itself,
-// such as one that holds a NaN, matches any other such record.
+// such as one that holds a NaN, matches any other such record. So if the collection's size has
+// changed, `apply` fails where it would take out some of those and leave others.
 //
 // It takes linear time if the order is the one that `diff` saw, and at most quadratic time if not.
 pub fn Report.apply<T: Copy>(self, records: [T], is_equal: fn(T, T) -> Bool) -> List<T>
-    fails RecordNotFound {
+    fails RecordNotFound | AmbiguousRecord {
   // In the order that `diff` saw, the equality test makes no difference.
   claim if @was_made_from(records) { succeeds and @is_rebuilt(result, records) }
 
   claim if is_partial_equivalence(is_equal) {
-    succeeds == every kind: T {
-      @outgoing(kind, is_equal) <= count_kind(records, kind, is_equal)
+    (fails RecordNotFound) == any kind: T {
+      @outgoing(kind, is_equal) > count_kind(records, kind, is_equal)
     }
   }
+
+  // If the size has changed, it refuses to choose among records that are equal to nothing.
+  claim if is_partial_equivalence(is_equal) and not (fails RecordNotFound) {
+    every kind: T {
+      if not is_equal(kind, kind) {
+        fails
+          == (records.size != @old_size()
+            and 0 < @outgoing(kind, is_equal) < count_kind(records, kind, is_equal))
+      }
+    }
+  }
+
+  claim if fails AmbiguousRecord(_) { records.any(record => not is_equal(record, record)) }
 
   claim if succeeds and is_partial_equivalence(is_equal) {
     every kind: T {
@@ -167,6 +192,15 @@ pub fn Report.apply<T: Copy>(self, records: [T], is_equal: fn(T, T) -> Bool) -> 
     }
   }
 
+  // If it takes out none of a kind, it keeps those very records.
+  claim if succeeds and is_partial_equivalence(is_equal) {
+    every kind: T {
+      if @outgoing(kind, is_equal) == 0 {
+        count_copies(result, kind) == count_copies(records, kind) + @copies_put_in(kind)
+      }
+    }
+  }
+
   var slots = records.map(record => some(record))
   for done, removal in @removed {
     invariant if @was_made_from(records) {
@@ -182,6 +216,14 @@ pub fn Report.apply<T: Copy>(self, records: [T], is_equal: fn(T, T) -> Bool) -> 
         count_left(slots, kind, is_equal)
           == count_kind(records, kind, is_equal)
             - @removed[..done].count(entry => is_kind(entry.record, kind, is_equal))
+      }
+    }
+
+    invariant if is_partial_equivalence(is_equal) {
+      every kind: T {
+        if @outgoing(kind, is_equal) == 0 {
+          copies_left(slots, kind) == count_copies(records, kind)
+        }
       }
     }
 
@@ -207,8 +249,18 @@ pub fn Report.apply<T: Copy>(self, records: [T], is_equal: fn(T, T) -> Bool) -> 
       }
     }
 
+    invariant if is_partial_equivalence(is_equal) {
+      every kind: T {
+        if @outgoing(kind, is_equal) == 0 {
+          copies_left(slots, kind) == count_copies(records, kind)
+        }
+      }
+    }
+
     take_out(edit slots, change.old_record, change.old_index, is_equal)
   }
+
+  if @find_ambiguous(records, is_equal) is some(old_index) { fail AmbiguousRecord { old_index } }
 
   kept = slots.filter_map(slot => slot)
   prove if @was_made_from(records) { are_left_alone(kept, records, @unchanged) } by {
@@ -217,6 +269,7 @@ pub fn Report.apply<T: Copy>(self, records: [T], is_equal: fn(T, T) -> Bool) -> 
 
   prove every kind: T {
     count_kind(kept, kind, is_equal) == count_left(slots, kind, is_equal)
+      and count_copies(kept, kind) == copies_left(slots, kind)
   } by {
     filled_slots_count(slots, kind, is_equal)
   }
@@ -241,6 +294,32 @@ pub fn Report.apply<T: Copy>(self, records: [T], is_equal: fn(T, T) -> Bool) -> 
   kept + incoming
 }
 
+// How many records the old collection had.
+fn Report.old_size(self) -> Int { @removed.size + @modified.size + @unchanged.size }
+
+// The old index of a record that has to go, but can't be told from one that has to stay. At the
+// size that `diff` saw, there's no sign of that, since its test may have left the others unchanged.
+fn Report.find_ambiguous<T: Copy>(self, records: [T], is_equal: fn(T, T) -> Bool) -> Size? {
+  claim every kind: T {
+    if not is_equal(kind, kind) {
+      (result is not none)
+        == (records.size != @old_size()
+          and 0 < @outgoing(kind, is_equal) < count_kind(records, kind, is_equal))
+    }
+  }
+
+  claim if result is not none {
+    records.size != @old_size() and records.any(record => not is_equal(record, record))
+  }
+
+  if records.size == @old_size() { return none }
+  removals = @removed.filter(entry => not is_equal(entry.record, entry.record))
+  changes = @modified.filter(entry => not is_equal(entry.old_record, entry.old_record))
+  candidates = records.count(record => not is_equal(record, record))
+  if candidates <= removals.size + changes.size { return none }
+  removals.first()?.old_index else changes.first()?.old_index
+}
+
 // Empties a slot whose record matches the wanted one. Its old position is tried first, so that
 // where equality is loose, the very record that `diff` chose is the one to go.
 fn take_out<T>(edit slots: List<T?>, wanted: T, old_index: Size, is_equal: fn(T, T) -> Bool)
@@ -254,6 +333,12 @@ fn take_out<T>(edit slots: List<T?>, wanted: T, old_index: Size, is_equal: fn(T,
     every kind: T {
       count_left(slots, kind, is_equal)
         == count_left(old slots, kind, is_equal) - Int(is_kind(wanted, kind, is_equal))
+    }
+  }
+
+  claim if succeeds and is_partial_equivalence(is_equal) {
+    every kind: T {
+      is_kind(wanted, kind, is_equal) or copies_left(slots, kind) == copies_left(old slots, kind)
     }
   }
 
@@ -338,6 +423,7 @@ fn report_of<T: Copy>(
     invariant total == range_list(0, old_index).sum(row => table.row_edit(pairing, row) else 0)
     invariant report.edit_count()
       == range_list(0, old_index).count(row => table.row_edit(pairing, row) is not none)
+    invariant report.old_size() == old_index
     invariant every row in 0..old_records.size { report.uses_of_old(row) == Int(row < old_index) }
     invariant every column in 0..new_records.size {
       is_paired[column] == is_taken(pairing[..old_index], column)
@@ -400,6 +486,7 @@ spec fn Report.accounts_for(self, old_records: [T], new_records: [T], table: Cos
   @has_true_entries(old_records, new_records, table)
     and (every index in 0..old_records.size { @uses_of_old(index) == 1 })
     and (every index in 0..new_records.size { @uses_of_new(index) == 1 })
+    and @old_size() == old_records.size
     and @total_cost == @sum_of_costs()
 }
 
@@ -467,6 +554,7 @@ spec fn Report.edit_count(self) -> Int { @added.size + @removed.size + @modified
 // The report has an entry for each of these records, at the position that it has here.
 spec fn Report.was_made_from(self, records: [T]) -> Bool {
   @is_in_order()
+    and @old_size() == records.size
     and (every index in 0..records.size { @uses_of_old(index) == 1 })
     and (every entry in @removed {
       entry.old_index < records.size and identical(entry.record, records[entry.old_index])
@@ -511,11 +599,11 @@ spec fn is_kind<T: Exact>(record: T, kind: T, is_equal: fn(T, T) -> Bool) -> Boo
   if is_equal(kind, kind) { is_equal(record, kind) } else { not is_equal(record, record) }
 }
 
-spec fn count_kind<T: Exact>(records: [T], kind: T, is_equal: fn(T, T) -> Bool) -> Int {
+internal spec fn count_kind<T: Exact>(records: [T], kind: T, is_equal: fn(T, T) -> Bool) -> Int {
   records.count(record => is_kind(record, kind, is_equal))
 }
 
-spec fn count_copies<T: Exact>(records: [T], record: T) -> Int {
+internal spec fn count_copies<T: Exact>(records: [T], record: T) -> Int {
   records.count(each => identical(each, record))
 }
 
@@ -523,8 +611,12 @@ spec fn count_left<T: Exact>(slots: [T?], kind: T, is_equal: fn(T, T) -> Bool) -
   slots.count(slot => slot is some(record) and is_kind(record, kind, is_equal))
 }
 
+spec fn copies_left<T: Exact>(slots: [T?], record: T) -> Int {
+  slots.count(slot => identical(slot, some(record)))
+}
+
 // How many records of this kind the report takes out.
-spec fn Report.outgoing(self, kind: T, is_equal: fn(T, T) -> Bool) -> Int {
+internal spec fn Report.outgoing(self, kind: T, is_equal: fn(T, T) -> Bool) -> Int {
   @removed.count(entry => is_kind(entry.record, kind, is_equal))
     + @modified.count(entry => is_kind(entry.old_record, kind, is_equal))
 }

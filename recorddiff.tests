@@ -326,6 +326,16 @@ fn sorted_texts(readings: [Reading]) -> List<Text> {
   readings.map(reading => "{reading.sensor}: {reading.value}").sorted()
 }
 
+fn has_same_bits(a: Reading, b: Reading) -> Bool {
+  a.sensor == b.sensor and a.value.bits() == b.value.bits()
+}
+
+// Half of these hold a NaN.
+fn readings_of(draws: [(Kind, Kind)]) -> List<Reading> {
+  values = [1.0, 2.0, nan, nan]
+  draws.map(((sensor, at)) => Reading { sensor, value: values[at] })
+}
+
 fn Prices.diff_readings(self, old_readings: [Reading], new_readings: [Reading]) -> Report<Reading> {
   diff(
     old_readings,
@@ -356,8 +366,23 @@ test "apply doesn't take a newer record that holds a NaN for the one that it sho
   gone = Reading { sensor: 0, value: nan }
   newer = Reading { sensor: 1, value: nan }
   report = diff([gone], [], (a, b) => a == b, _ => 1, _ => 1, (_, _) => none)
-  applied = report.apply([newer, gone], (a, b) => a == b) catch _ { return }
+  expect report.apply([newer, gone], (a, b) => a == b) fails AmbiguousRecord { old_index: 0 }
+  expect "{AmbiguousRecord { old_index: 2 }}"
+    == "old record 2 isn't equal to itself, so it can't be told from others that aren't"
+
+  applied = report.apply([newer, gone], has_same_bits)
   expect sorted_texts(applied) == sorted_texts([newer])
+}
+
+test "nor does it take one for a record that it should modify" {
+  report = diff([1.0, nan], [1.0, 2.0], (a, b) => a == b, _ => 1, _ => 1, (_, _) => 1)
+  expect report.apply([nan, 1.0, nan], (a, b) => a == b) fails AmbiguousRecord { old_index: 1 }
+}
+
+test "in the original order, == can apply a report that left a NaN unchanged" {
+  readings = [Reading { sensor: 0, value: nan }, Reading { sensor: 1, value: nan }]
+  report = diff(readings, readings[..1], has_same_bits, _ => 1, _ => 1, (_, _) => none)
+  expect sorted_texts(report.apply(readings, (a, b) => a == b)) == sorted_texts(readings[..1])
 }
 
 test "a report on records that may hold a NaN gives the new collection, from any order" (
@@ -365,12 +390,34 @@ test "a report on records that may hold a NaN gives the new collection, from any
   old_draws: List<(Kind, Kind)>,
   new_draws: List<(Kind, Kind)>,
 ) {
-  values = [1.0, 2.0, nan, nan]
-  old_readings = old_draws.map(((sensor, at)) => Reading { sensor, value: values[at] })
-  new_readings = new_draws.map(((sensor, at)) => Reading { sensor, value: values[at] })
+  old_readings = readings_of(old_draws)
+  new_readings = readings_of(new_draws)
   report = small_prices(seed).diff_readings(old_readings, new_readings)
   for readings in [old_readings, shuffled(old_readings, seed)] {
     expect sorted_texts(report.apply(readings, (a, b) => a == b)) == sorted_texts(new_readings)
+  }
+}
+
+fn has_nan(readings: [Reading]) -> Bool { readings.any(reading => reading.value.is_nan()) }
+
+test "records that diff never saw are all kept, unless a NaN makes apply refuse" (
+  seed: Int,
+  old_draws: List<(Kind, Kind)>,
+  new_draws: List<(Kind, Kind)>,
+  newer_draws: List<(Kind, Kind)>,
+) {
+  old_readings = readings_of(old_draws)
+  new_readings = readings_of(new_draws)
+  newer = readings_of(newer_draws)
+  report = small_prices(seed).diff_readings(old_readings, new_readings)
+  mixed = shuffled(old_readings + newer, seed)
+  expected = sorted_texts(new_readings + newer)
+
+  expect sorted_texts(report.apply(mixed, has_same_bits)) == expected
+  if has_nan(old_readings) and has_nan(newer) {
+    expect report.apply(mixed, (a, b) => a == b) fails AmbiguousRecord { .. }
+  } else {
+    expect sorted_texts(report.apply(mixed, (a, b) => a == b)) == expected
   }
 }
 

@@ -106,6 +106,7 @@ proof fn last_index_counts<T: Exact>(records: [T], indexes: [Size], is_counted: 
 proof fn filled_slots_count<T: Exact>(slots: [T?], kind: T, is_equal: fn(T, T) -> Bool) {
   claim count_kind(slots.filter_map(slot => slot), kind, is_equal)
     == count_left(slots, kind, is_equal)
+  claim count_copies(slots.filter_map(slot => slot), kind) == copies_left(slots, kind)
 
   if slots.size > 0 { filled_slots_count(slots[..slots.size - 1], kind, is_equal) }
 }
