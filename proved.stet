@@ -183,12 +183,12 @@ pub fn Rules.loose_round_trip(self, old_records: [Record], new_records: [Record]
   }
 
   report = @diff(old_records, new_records, (a, b) => @is_near(a, b))
-  Applied {
-    records: report.apply(old_records, (a, b) => @is_near(a, b)),
-    new_indexes: report.unchanged.map(entry => entry.new_index)
-      + report.modified.map(entry => entry.new_index)
-      + report.added.map(entry => entry.new_index),
-  }
+  new_indexes = report.unchanged.map(entry => entry.new_index)
+    + report.modified.map(entry => entry.new_index)
+    + report.added.map(entry => entry.new_index)
+  prove every index in 0..new_records.size { new_indexes.count(each => each == index) == 1 }
+
+  Applied { records: report.apply(old_records, (a, b) => @is_near(a, b)), new_indexes }
 }
 
 // Whatever test `diff` had, applying its report with `==` gives the same records from any order.
