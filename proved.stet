@@ -116,40 +116,22 @@ pub fn Rules.round_trip_with_newer(
   }
 
   report = @diff(old_records, new_records, has_same_key)
-  spec keyless = Record { key: none, detail: 0 }
-  prove not has_same_key(keyless, keyless)
-  prove mixed.size == old_records.size + newer.size
-  prove every kind: Record {
-    mixed.count(record => identical(record, kind))
-      == old_records.count(record => identical(record, kind))
-        + newer.count(record => identical(record, kind))
-  }
 
+  // The report takes out every old record that has no key. So unless `apply` refuses, either it
+  // takes out none of those, or none of them is newer.
+  spec keyless = Record { key: none, detail: 0 }
+  prove report.outgoing(keyless, has_same_key) == count_kind(old_records, keyless, has_same_key)
   prove every kind: Record {
     count_kind(mixed, kind, has_same_key)
       == count_kind(old_records, kind, has_same_key) + count_kind(newer, kind, has_same_key)
   }
 
-  prove report.outgoing(keyless, has_same_key) == count_kind(old_records, keyless, has_same_key)
-  prove count_kind(mixed, keyless, has_same_key)
-    == count_kind(old_records, keyless, has_same_key) + count_kind(newer, keyless, has_same_key)
-  prove count_kind(old_records, keyless, has_same_key)
-    == old_records.count(record => record.key is none)
-  prove count_kind(newer, keyless, has_same_key) == newer.count(record => record.key is none)
-
   applied = report.apply(mixed, has_same_key)
-  prove every kind: Record {
-    count_kind(applied, kind, has_same_key)
-      == count_kind(new_records, kind, has_same_key) + count_kind(newer, kind, has_same_key)
-  }
-
-  prove report.outgoing(keyless, has_same_key) == 0 or count_kind(newer, keyless, has_same_key) == 0
   prove every kind: Record {
     if kind.key is none {
       count_copies(applied, kind) == count_copies(new_records, kind) + count_copies(newer, kind)
     }
   } by {
-    prove report.outgoing(kind, has_same_key) == count_kind(old_records, kind, has_same_key)
     prove count_kind(old_records, kind, has_same_key) == 0
       or count_kind(newer, kind, has_same_key) == 0
     prove count_copies(old_records, kind) <= count_kind(old_records, kind, has_same_key)

@@ -415,6 +415,7 @@ fn report_of<T: Copy>(
   var report = Report<T> { added: [], removed: [], modified: [], unchanged: [], total_cost: 0 }
   var is_paired = List.filled(new_records.size, false), total: i128 = 0
   for old_index, old_record in old_records {
+    // The entries so far are true, and account for exactly the old records that are done.
     invariant report.has_true_entries(old_records, new_records, table)
     invariant every entry in report.removed { entry.old_index < old_index }
     invariant every entry in report.modified { entry.old_index < old_index }

@@ -112,7 +112,6 @@ proof fn order_keeps_sum(order: Order, before: fn(Int) -> Int, after: fn(Int) ->
   sources = order.sources.map(source => Int(source))
   prove every at in 0..size { sources.count_of(at) == 1 }
   prove every at in 0..size { range_list(0, size).count_of(at) == 1 }
-  prove is_permutation(sources, range_list(0, size))
 
   // Both sums have the same terms, in different orders.
   permutation_sum(sources, range_list(0, size), before)
