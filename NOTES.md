@@ -6,6 +6,15 @@
   that removes 10 can't tell which of them to take out, and may take 11 without failing. To choose,
   a report would have to hold the unchanged records too, and `apply` would have to solve a pairing
   of its own.
+- **Should `apply` refuse any collection but the one that `diff` saw?** We say no, so a report can
+  be applied to a collection that has been edited since. The price is that it can't tell an edited
+  collection from a wrong one. A report that adds 3 to [1, 2] turns [] into [3], and adds another 3
+  if it's applied twice. Under `==`, one that removes a record with a NaN takes any other such
+  record that has replaced it. If a report held the unchanged records, `apply` could check them all
+  and always return the new collection or fail. That would cover a tolerance too.
+- **Must `diff` be faster than cubic when little has changed?** We say no, since the spec only asks
+  for cubic time. But README.md lists two ordinary inputs that take as long as the worst case.
+  Avoiding that means a solver that starts from the equal pairs, and new proofs for it.
 - **Can a pairing of two equal records be forbidden, or cost something?** We say no. Leaving a
   record alone is free, and `change_cost` is only asked about records that aren't equal. A user who
   wants to keep two records apart makes the equality test tell them apart.
@@ -25,7 +34,8 @@
 6. I never get a wrong total from overflow, and I'm refused only if the least total doesn't fit.
 7. Time is at most cubic in the number of records, and memory at most quadratic.
 8. If my collection has gained records since I made the report, and my test is symmetric and
-   transitive, `apply` loses none of them. Where it would have to guess, it fails.
+   transitive, `apply` loses none of them, counting equal records as the same. Where it would have
+   to guess, it fails.
 
 ## Other rules that a user would notice
 - A report's lists are in order of `old_index`, apart from `added`, which is in order of

@@ -82,20 +82,27 @@ duplicates as separate records.
 - **Overflow.** `diff` fails with `TotalTooLarge` only if the least total doesn't fit in an Int. Any
   single cost may be as large as an Int allows.
 - **`report.apply(old, is_equal)`** returns the new collection, given the old one. It fails with
-  `RecordNotFound` if a record that it has to remove or modify isn't there.
+  `RecordNotFound` if nothing matches a record that it has to remove or modify. It doesn't check the
+  rest, so it may succeed on the wrong collection, or add records again if it's applied twice.
   - In the order that `diff` saw, it works with any test, and takes linear time.
   - In another order, it takes up to quadratic time. It works with `diff`'s test if that's symmetric
     and transitive, as `==` is, even on records that hold a NaN.
   - **Don't give it a tolerance if the order has changed.** It could fail, or take out a record's
     near neighbor without telling you. Keep the tolerance for `diff`, and give `apply` a test that
     tells all your records apart: `==`, or one that compares each float's `bits()` if there may be a
-    NaN.
-  - It can't tell apart records that aren't equal to themselves, as those with a NaN aren't under
-    `==`. If the collection's size has changed, and it would have to take out some of those and
-    leave others, it fails with `AmbiguousRecord`. A test that compares `bits()` avoids that.
+    NaN or a -0.0.
+  - **If the collection has been edited and may hold a NaN, compare `bits()`.** `apply` can't tell
+    apart records that aren't equal to themselves. If the size has changed, and it would take out
+    some of those and leave others, it fails with `AmbiguousRecord`. But if records have been lost
+    as well as gained, it can take out the wrong one without telling you.
 - **Size.** For n old records and m new ones, time is O(n × m × min(n, m)), and memory is about 8
   bytes for each of the n × m pairs. On our machine, 10,000 by 10,000 records that each moved a
-  little took 1 s and 900 MB. The classic worst case took 10 s at 2,000 by 2,000.
+  little took 1 s and 900 MB. The worst case took 10 to 30 s at 2,000 by 2,000, and takes eight
+  times as long for twice the records. **Ordinary input can be that slow,** even if little changed:
+  - Sorted numbers that lose their first and gain a new last, where a change costs the distance and
+    adding is dear. Shuffling the old collection first cut that from 25 s to 0.1 s.
+  - Records that all cost different amounts to add, where every change costs the same small amount.
+    That's slow even if the two collections are the same.
 
 ## What's proved
 
@@ -123,8 +130,9 @@ For a test that's symmetric and transitive:
 - Applying the report with that test, to the old collection in any order, succeeds and gives as many
   of each record as the new collection has, counting equal records as the same. Records that are
   equal to nothing, like one that holds a NaN, come out exactly as they are in the new collection.
-- If the old collection has only gained records since `diff` saw it, they all come through too.
-  `apply` can then refuse only if an old record and a gained one are both equal to nothing.
+- If the old collection has only gained records since `diff` saw it, they all come through too,
+  counted in the same way, or else `apply` refuses. It only refuses if an old record and a gained
+  one are both equal to nothing.
 
 **Where the proofs stop.** The solver's cover any table of costs. The rest are checked for a
 stand-in record type, whose costs and equality come from arbitrary tables or from a key
@@ -142,7 +150,7 @@ proved about time or memory, beyond the number of passes.
   an optimized build's peak is over 12 bytes a pair plus 8 MB. The figures under Size were measured
   by hand.
 - That `diff` asks each question once, that a shuffled copy gives an empty report, the order of
-  `apply`'s result when its input is shuffled, the index in its failures, and the failures'
+  `apply`'s result when its input is shuffled, the index in `apply`'s failures, and the failures'
   messages.
 - Records with real NaNs. The tests also compare reports with trying every pairing, and with another
   solver.
