@@ -447,3 +447,21 @@ test "with a tolerance or any other test, a report is the best, and gives the ne
     expect report.apply(shuffled(old_records, seed), (a, b) => a == b).sorted() == applied.sorted()
   }
 }
+
+// Adding or removing costs 2, and a change costs the distance.
+fn diff_near(old_numbers: [Int], new_numbers: [Int]) -> Report<Int> {
+  diff(old_numbers, new_numbers, is_near, _ => 2, _ => 2, (a, b) => (a - b).abs())
+}
+
+test "with a tolerance, apply doesn't take a record's near neighbor for it" {
+  report = diff_near([11, 10], [12])
+  numbers: List<Int> = each([11, 10], [10, 11])
+  expect report.apply(numbers, is_near) == [12]
+  expect report.apply(numbers, (a, b) => a == b) == [12]
+}
+
+test "with a tolerance, apply takes the old collection in every order" {
+  numbers: List<Int> =
+    each([10, 11, 12], [10, 12, 11], [11, 10, 12], [11, 12, 10], [12, 10, 11], [12, 11, 10])
+  expect diff_near([10, 11, 12], []).apply(numbers, is_near) == []
+}
