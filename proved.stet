@@ -84,6 +84,24 @@ pub fn Rules.round_trip(
   @diff(old_records, new_records, has_same_key).apply(shuffled, has_same_key)
 }
 
+// Whatever the two tests are, applying the report to the old collection, in any order, gives the
+// very records of the new one.
+pub fn Rules.shuffled_round_trip(
+  self,
+  old_records: [Record],
+  new_records: [Record],
+  shuffled: [Record],
+  applier: Rules,
+) -> List<Record> {
+  proved require is_permutation(shuffled, old_records)
+  claim never panics
+  claim terminates
+  claim never fails RecordNotFound
+  claim if succeeds { identical(result, new_records) }
+
+  applier.apply(@diff(old_records, new_records, (a, b) => @is_near(a, b)), shuffled)
+}
+
 // Records that the old collection has gained since `diff` saw it come through, wherever they are.
 pub fn Rules.round_trip_with_newer(
   self,
