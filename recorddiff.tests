@@ -465,3 +465,18 @@ test "with a tolerance, apply takes the old collection in every order" {
     each([10, 11, 12], [10, 12, 11], [11, 10, 12], [11, 12, 10], [12, 10, 11], [12, 11, 10])
   expect diff_near([10, 11, 12], []).apply(numbers, is_near) == []
 }
+
+test "apply refuses a collection that isn't the old one" {
+  report = diff_numbers([1, 2], [1, 2, 3], 2)
+  expect report.apply([2, 1], (a, b) => a == b).sorted() == [1, 2, 3]
+
+  // The second is what a retry would be given.
+  numbers: List<Int> = each([], [1, 2, 3], [1, 7])
+  expect report.apply(numbers, (a, b) => a == b) fails _
+}
+
+test "replaying each frame's report gives the real frames" {
+  second = diff_near([10, 20], [21, 11]).apply([10, 20], is_near)
+  third = diff_near([21, 11], [12, 22, 30]).apply(second, is_near)
+  expect (second, third) == ([21, 11], [12, 22, 30])
+}
