@@ -5,7 +5,9 @@
 
 import ./costs { Costs, Link }
 import ./proofs/reordering { is_no_dearer, order_of }
-import ./recorddiff { AmbiguousRecord, Cost, RecordNotFound, Report, count_copies, count_kind }
+import ./recorddiff {
+  AmbiguousRecord, Cost, RecordNotFound, Report, TotalTooLarge, count_copies, count_kind,
+}
 
 // Records are equal if they have the same key, so equal records needn't be identical. One with no
 // key is equal to nothing, like one that holds a NaN.
@@ -100,6 +102,36 @@ pub fn Rules.shuffled_round_trip(
   claim if succeeds { identical(result, new_records) }
 
   applier.apply(@diff(old_records, new_records, (a, b) => @is_near(a, b)), shuffled)
+}
+
+// On any collection at all, applying the report gives the very records of the new one, or fails. It
+// fails just when the collection can't be paired off with the old one, by `apply`'s own test.
+pub fn Rules.diff_and_apply(
+  self,
+  old_records: [Record],
+  new_records: [Record],
+  records: [Record],
+  applier: Rules,
+) -> List<Record> {
+  claim if succeeds { identical(result, new_records) }
+  claim if not (fails TotalTooLarge) {
+    succeeds == any partners: List<Size> { applier.pairs_off(records, old_records, partners) }
+  }
+
+  applier.apply(@diff(old_records, new_records, (a, b) => @is_near(a, b)), records)
+}
+
+// Each old record has a partner of its own, at this position in `records`, and none is left over.
+spec fn Rules.pairs_off(self, records: [Record], old_records: [Record], partners: [Size]) -> Bool {
+  records.size == old_records.size
+    and partners.size == old_records.size
+    and every index, at in partners {
+      at < records.size
+        and (every earlier in 0..index { partners[earlier] != at })
+        and (@is_near(records[at], old_records[index])
+          or not (@is_near(records[at], records[at])
+            or @is_near(old_records[index], old_records[index])))
+    }
 }
 
 // Records that the old collection has gained since `diff` saw it come through, wherever they are.
