@@ -71,7 +71,7 @@ duplicates as separate records.
 | `added` | `new_index`, `record`, `cost` |
 | `removed` | `old_index`, `record`, `cost` |
 | `modified` | `old_index`, `new_index`, `old_record`, `new_record`, `cost` |
-| `unchanged` | `old_index`, `new_index` |
+| `unchanged` | `old_index`, `new_index`, `old_record`, `new_record` |
 
 `total_cost` is the sum of those costs, and `is_empty()` says whether there are no edits.
 

@@ -19,7 +19,7 @@ pub data Report<T> {
   added: List<Addition<T>>,
   removed: List<Removal<T>>,
   modified: List<Modification<T>>,
-  unchanged: List<Unchanged>,
+  unchanged: List<Unchanged<T>>,
   total_cost: Cost,
 }
 
@@ -34,7 +34,8 @@ pub data Modification<T> {
   cost: Cost,
 }
 
-pub data Unchanged { old_index: Size, new_index: Size }
+// The two records are equal by the test that `diff` had, but needn't be identical.
+pub data Unchanged<T> { old_index: Size, new_index: Size, old_record: T, new_record: T }
 
 // Even the cheapest report costs more than an Int can hold.
 pub data TotalTooLarge { least_total: i128 }
@@ -442,10 +443,10 @@ fn report_of<T: Copy>(
     }
 
     is_paired[new_index] = true
+    new_record = new_records[new_index]
     match table.links[old_index][new_index] {
-      :equal => report.unchanged.push(Unchanged { old_index, new_index })
+      :equal => report.unchanged.push(Unchanged { old_index, new_index, old_record, new_record })
       :changed(cost) => {
-        new_record = new_records[new_index]
         report.modified.push(Modification { old_index, new_index, old_record, new_record, cost })
         total += cost
       }
@@ -515,6 +516,8 @@ spec fn Report.has_true_entries(self, old_records: [T], new_records: [T], table:
     and every entry in @unchanged {
       entry.old_index < old_records.size
         and entry.new_index < new_records.size
+        and identical(entry.old_record, old_records[entry.old_index])
+        and identical(entry.new_record, new_records[entry.new_index])
         and table.links[entry.old_index][entry.new_index] == :equal
     }
 }
@@ -577,7 +580,7 @@ spec fn Report.is_rebuilt(self, rebuilt: [T], records: [T]) -> Bool {
     and every at, entry in @added { identical(rebuilt[added_from + at], entry.record) }
 }
 
-spec fn are_left_alone<T: Exact>(kept: [T], records: [T], unchanged: [Unchanged]) -> Bool {
+spec fn are_left_alone<T>(kept: [T], records: [T], unchanged: [Unchanged<T>]) -> Bool {
   kept.size == unchanged.size and every at, entry in unchanged {
     entry.old_index < records.size and identical(kept[at], records[entry.old_index])
   }

@@ -13,7 +13,7 @@ test "a report names each record, its position and its cost" {
     modified: [
       Modification { old_index: 2, new_index: 0, old_record: 20, new_record: 21, cost: 1 },
     ],
-    unchanged: [Unchanged { old_index: 0, new_index: 2 }],
+    unchanged: [Unchanged { old_index: 0, new_index: 2, old_record: 10, new_record: 10 }],
     total_cost: 11,
   }
 }
@@ -200,8 +200,9 @@ fn expect_sound(report: Report<Kind>, prices: Prices, old_records: [Kind], new_r
     total += cost
   }
 
-  for Unchanged { old_index, new_index } in report.unchanged {
-    expect old_records[old_index] == new_records[new_index]
+  for Unchanged { old_index, new_index, old_record, new_record } in report.unchanged {
+    expect old_record == old_records[old_index] and new_record == new_records[new_index]
+    expect old_record == new_record
     old_indexes.push(old_index)
     new_indexes.push(new_index)
   }
@@ -451,6 +452,16 @@ test "with a tolerance or any other test, a report is the best, and gives the ne
 // Adding or removing costs 2, and a change costs the distance.
 fn diff_near(old_numbers: [Int], new_numbers: [Int]) -> Report<Int> {
   diff(old_numbers, new_numbers, is_near, _ => 2, _ => 2, (a, b) => (a - b).abs())
+}
+
+test "an unchanged entry holds both versions of its record" {
+  expect diff_near([11, 10], [12]) == Report {
+    added: [],
+    removed: [Removal { old_index: 1, record: 10, cost: 2 }],
+    modified: [],
+    unchanged: [Unchanged { old_index: 0, new_index: 0, old_record: 11, new_record: 12 }],
+    total_cost: 2,
+  }
 }
 
 test "with a tolerance, apply doesn't take a record's near neighbor for it" {

@@ -9,7 +9,7 @@ spec fn are_emptied<T: Exact>(slots: [T?], records: [T], times_taken: fn(Int) ->
   }
 }
 
-proof fn filled_slots_are_unchanged<T: Exact>(slots: [T?], records: [T], unchanged: [Unchanged]) {
+proof fn filled_slots_are_unchanged<T>(slots: [T?], records: [T], unchanged: [Unchanged<T>]) {
   require slots.size <= records.size, is_rising(unchanged, entry => entry.old_index)
   require every entry in unchanged {
     entry.old_index < slots.size
