@@ -33,3 +33,16 @@ fn best_from(costs: Costs, row: Int, free: [Int]) -> Score {
 
   best
 }
+
+// The most rows that can each have a column of their own, given which columns each can have.
+pub fn most_pairs(links: [List<Bool>], taken: [Int] = []) -> Int {
+  row = links.first() else return 0
+  var most = most_pairs(links[1..], taken)
+  for column, is_linked in row {
+    if is_linked and not taken.has(column) {
+      most = max(most, 1 + most_pairs(links[1..], taken + [column]))
+    }
+  }
+
+  most
+}
