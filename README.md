@@ -35,7 +35,7 @@ fn main() {
   for found in report.added { Console.print("{found.new_index} is new") }
   Console.print("total cost {report.total_cost}")
 
-  rebuilt = report.apply(first, (a, b) => a == b)  // These are second's spots, in another order.
+  rebuilt = report.apply(first, (a, b) => a == b)  // This is `second`.
   Console.print("{rebuilt.size} spots")
 }
 ```
@@ -81,20 +81,21 @@ duplicates as separate records.
   if an input is shuffled.
 - **Overflow.** `diff` fails with `TotalTooLarge` only if the least total doesn't fit in an Int. Any
   single cost may be as large as an Int allows.
-- **`report.apply(old, is_equal)`** returns the new collection, given the old one. It fails with
-  `RecordNotFound` if nothing matches a record that it has to remove or modify. It doesn't check the
-  rest, so it may succeed on the wrong collection, or add records again if it's applied twice.
-  - In the order that `diff` saw, it works with any test, and takes linear time.
-  - In another order, it takes up to quadratic time. It works with `diff`'s test if that's symmetric
-    and transitive, as `==` is, even on records that hold a NaN.
-  - **Don't give it a tolerance if the order has changed.** It could fail, or take out a record's
-    near neighbor without telling you. Keep the tolerance for `diff`, and give `apply` a test that
-    tells all your records apart: `==`, or one that compares each float's `bits()` if there may be a
-    NaN or a -0.0.
-  - **If the collection has been edited and may hold a NaN, compare `bits()`.** `apply` can't tell
-    apart records that aren't equal to themselves. If the size has changed, and it would take out
-    some of those and leave others, it fails with `AmbiguousRecord`. But if records have been lost
-    as well as gained, it can take out the wrong one without telling you.
+- **`report.apply(old, is_equal)`** returns the very records that `diff` was given as the new
+  collection, in that order, or fails. So an unchanged record comes out in its new version.
+  - It succeeds exactly when the records that you give it can be paired off, one for one, with the
+    old collection's. Two can be partners if `is_equal(given, old)`, or if neither is equal to
+    itself. So the old collection works in any order and with any test, even a tolerance, and the
+    test needn't be the one that `diff` had.
+  - It fails with `WrongSize { expected, found }` if the sizes differ. Otherwise a failure is
+    `RecordNotFound { old_index }`, for the first old record that can't have a partner as well as all
+    those before it. That may be an unchanged one.
+  - It takes linear time in the order that `diff` saw. In another order, or if it fails, it takes at
+    most quadratic time with a symmetric, transitive test such as `==`, and at most cubic time with
+    any other. Its memory is linear.
+  - **It only notices what your test can tell apart.** Under `==`, a record that holds a NaN isn't
+    equal to itself, so it can partner any other such record. If one has replaced another, `apply`
+    still succeeds. To catch that, give it a test that compares each float's `bits()`.
 - **Size.** For n old records and m new ones, time is O(n × m × min(n, m)), and memory is about 8
   bytes for each of the n × m pairs. On our machine, 10,000 by 10,000 records that each moved a
   little took 1 s and 900 MB. The worst case took 10 to 30 s at 2,000 by 2,000, and takes eight

@@ -3,10 +3,9 @@
 
 pub module
 
-part proofs/counting, proofs/slots
-
 import ./costs { Costs, Link, Pairing, is_taken }
 import ./hungarian
+import ./matching
 
 // A whole number that's 0 or more. `Cost.of(n)` returns none for a negative one.
 pub type Cost = costs.Cost
@@ -46,23 +45,21 @@ TotalTooLarge is Shown {
   }
 }
 
-// A report removes or modifies a record that the collection doesn't have, or has too few times.
+// The collection doesn't have as many records as the old one had.
+pub data WrongSize { expected: Size, found: Size }
+
+WrongSize is Shown {
+  fn text(self) -> Text {
+    "the collection's size is {@found}, but the old one's was {@expected}"
+  }
+}
+
+// The collection has no partner for this old record, once those before it have theirs.
 pub data RecordNotFound { old_index: Size }
 
 RecordNotFound is Shown {
   fn text(self) -> Text {
     "the collection has no match left for old record {@old_index}"
-  }
-}
-
-// A report removes or modifies a record that isn't equal to itself, such as one that holds a NaN.
-// The collection has changed and has more of those than the report takes out, so `apply` can't tell
-// which should go.
-pub data AmbiguousRecord { old_index: Size }
-
-AmbiguousRecord is Shown {
-  fn text(self) -> Text {
-    "old record {@old_index} isn't equal to itself, so it can't be told from others that aren't"
   }
 }
 
@@ -108,11 +105,6 @@ pub fn diff<T: Copy>(
     }
   }
 
-  // This is what `apply` needs in order to give the new collection.
-  claim if succeeds and is_partial_equivalence(is_equal) {
-    every kind: T { result.balances(old_records, new_records, kind, is_equal) }
-  }
-
   // It only refuses if no permitted pairing has a total that fits.
   claim if fails {
     every other: Pairing {
@@ -121,16 +113,7 @@ pub fn diff<T: Copy>(
   }
 
   table = tabulate(old_records, new_records, is_equal, add_cost, remove_cost, change_cost)
-  report = report_of(old_records, new_records, table, hungarian.lightest_pairing(table))
-  prove every kind: T {
-    if is_partial_equivalence(is_equal) {
-      report.balances(old_records, new_records, kind, is_equal)
-    }
-  } by {
-    counts_balance(report, old_records, new_records, table, kind, is_equal)
-  }
-
-  report
+  report_of(old_records, new_records, table, hungarian.lightest_pairing(table))
 }
 
 // Whether there's nothing to add, remove or modify. A total of 0 doesn't say that, since an edit
@@ -141,224 +124,67 @@ pub fn Report.is_empty(self) -> Bool {
   @added.is_empty() and @removed.is_empty() and @modified.is_empty()
 }
 
-// Returns the new collection, given the old one. The records that are left alone come first, then
-// the modified ones, and then the added ones.
+// Returns the very records that `diff` was given as the new collection, in that order. It fails
+// unless `records` can be paired off, one for one, with the old collection.
 //
-// If the order is the one that `diff` saw, any `is_equal` will do. If not, pass the one that `diff`
-// had, provided that it's symmetric and transitive. A tolerance isn't, and could take a record's
-// near neighbor for it, so pass an exact test in its place. A record that isn't equal to itself,
-// such as one that holds a NaN, matches any other such record. So if the collection's size has
-// changed, `apply` fails where it would take out some of those and leave others.
+// Two records can be partners if `is_equal(given, old)`, or if neither is equal to itself, as when
+// both hold a NaN. The test needn't be the one that `diff` had.
 //
-// It takes linear time if the order is the one that `diff` saw, and at most quadratic time if not.
+// It takes linear time in the order that `diff` saw. Otherwise it takes at most quadratic time if
+// the test is symmetric and transitive, and at most cubic time if not. Its memory is linear.
 pub fn Report.apply<T: Copy>(self, records: [T], is_equal: fn(T, T) -> Bool) -> List<T>
-    fails RecordNotFound | AmbiguousRecord {
-  // In the order that `diff` saw, the equality test makes no difference.
-  claim if @was_made_from(records) { succeeds and @is_rebuilt(result, records) }
-
-  claim if is_partial_equivalence(is_equal) {
-    (fails RecordNotFound) == any kind: T {
-      @outgoing(kind, is_equal) > count_kind(records, kind, is_equal)
-    }
+    fails WrongSize | RecordNotFound {
+  if records.size != @old_size() {
+    fail WrongSize { expected: @old_size(), found: records.size }
   }
 
-  // If the size has changed, it refuses to choose among records that are equal to nothing.
-  claim if is_partial_equivalence(is_equal) and not (fails RecordNotFound) {
-    every kind: T {
-      if not is_equal(kind, kind) {
-        fails
-          == (records.size != @old_size()
-            and 0 < @outgoing(kind, is_equal) < count_kind(records, kind, is_equal))
-      }
-    }
-  }
+  unmatched = matching.first_unmatched(
+    @old_records(),
+    records,
+    (wanted, given) => are_partners(given, wanted, is_equal),
+  )
 
-  claim if fails AmbiguousRecord(_) { records.any(record => not is_equal(record, record)) }
+  if unmatched is some(old_index) { fail RecordNotFound { old_index } }
+  @new_records()
+}
 
-  claim if succeeds and is_partial_equivalence(is_equal) {
-    every kind: T {
-      count_kind(result, kind, is_equal)
-        == count_kind(records, kind, is_equal)
-          - @outgoing(kind, is_equal)
-          + @incoming(kind, is_equal)
-    }
-  }
-
-  // If it takes out all of a kind, only those that it puts in are left.
-  claim if succeeds and is_partial_equivalence(is_equal) {
-    every kind: T {
-      if @outgoing(kind, is_equal) == count_kind(records, kind, is_equal) {
-        count_copies(result, kind) == @copies_put_in(kind)
-      }
-    }
-  }
-
-  // If it takes out none of a kind, it keeps those very records.
-  claim if succeeds and is_partial_equivalence(is_equal) {
-    every kind: T {
-      if @outgoing(kind, is_equal) == 0 {
-        count_copies(result, kind) == count_copies(records, kind) + @copies_put_in(kind)
-      }
-    }
-  }
-
-  var slots = records.map(record => some(record))
-  for done, removal in @removed {
-    invariant if @was_made_from(records) {
-      are_emptied(
-        slots,
-        records,
-        index => @removed[..done].count(entry => entry.old_index == index),
-      )
-    }
-
-    invariant if is_partial_equivalence(is_equal) {
-      every kind: T {
-        count_left(slots, kind, is_equal)
-          == count_kind(records, kind, is_equal)
-            - @removed[..done].count(entry => is_kind(entry.record, kind, is_equal))
-      }
-    }
-
-    invariant if is_partial_equivalence(is_equal) {
-      every kind: T {
-        if @outgoing(kind, is_equal) == 0 {
-          copies_left(slots, kind) == count_copies(records, kind)
-        }
-      }
-    }
-
-    take_out(edit slots, removal.record, removal.old_index, is_equal)
-  }
-
-  for done, change in @modified {
-    invariant if @was_made_from(records) {
-      are_emptied(
-        slots,
-        records,
-        index => @removed.count(entry => entry.old_index == index)
-          + @modified[..done].count(entry => entry.old_index == index),
-      )
-    }
-
-    invariant if is_partial_equivalence(is_equal) {
-      every kind: T {
-        count_left(slots, kind, is_equal)
-          == count_kind(records, kind, is_equal)
-            - @removed.count(entry => is_kind(entry.record, kind, is_equal))
-            - @modified[..done].count(entry => is_kind(entry.old_record, kind, is_equal))
-      }
-    }
-
-    invariant if is_partial_equivalence(is_equal) {
-      every kind: T {
-        if @outgoing(kind, is_equal) == 0 {
-          copies_left(slots, kind) == count_copies(records, kind)
-        }
-      }
-    }
-
-    take_out(edit slots, change.old_record, change.old_index, is_equal)
-  }
-
-  if @find_ambiguous(records, is_equal) is some(old_index) { fail AmbiguousRecord { old_index } }
-
-  kept = slots.filter_map(slot => slot)
-  prove if @was_made_from(records) { are_left_alone(kept, records, @unchanged) } by {
-    filled_slots_are_unchanged(slots, records, @unchanged)
-  }
-
-  prove every kind: T {
-    count_kind(kept, kind, is_equal) == count_left(slots, kind, is_equal)
-      and count_copies(kept, kind) == copies_left(slots, kind)
-  } by {
-    filled_slots_count(slots, kind, is_equal)
-  }
-
-  incoming = @modified.map(change => change.new_record) + @added.map(addition => addition.record)
-  prove every kind: T {
-    count_kind(incoming, kind, is_equal) == @incoming(kind, is_equal)
-  }
-
-  prove every kind: T {
-    count_kind(kept + incoming, kind, is_equal)
-      == count_kind(kept, kind, is_equal) + count_kind(incoming, kind, is_equal)
-  }
-
-  prove every kind: T { count_copies(incoming, kind) == @copies_put_in(kind) }
-  prove every kind: T {
-    count_copies(kept + incoming, kind) == count_copies(kept, kind) + count_copies(incoming, kind)
-  }
-
-  prove every kind: T { count_copies(kept, kind) <= count_kind(kept, kind, is_equal) }
-
-  kept + incoming
+// Under any test, a record can be its own partner.
+fn are_partners<T>(given: T, wanted: T, is_equal: fn(T, T) -> Bool) -> Bool {
+  is_equal(given, wanted) or (not is_equal(wanted, wanted) and not is_equal(given, given))
 }
 
 // How many records the old collection had.
 fn Report.old_size(self) -> Int { @removed.size + @modified.size + @unchanged.size }
 
-// The old index of a record that has to go, but can't be told from one that has to stay. At the
-// size that `diff` saw, there's no sign of that, since its test may have left the others unchanged.
-fn Report.find_ambiguous<T: Copy>(self, records: [T], is_equal: fn(T, T) -> Bool) -> Size? {
-  claim every kind: T {
-    if not is_equal(kind, kind) {
-      (result is not none)
-        == (records.size != @old_size()
-          and 0 < @outgoing(kind, is_equal) < count_kind(records, kind, is_equal))
-    }
-  }
-
-  claim if result is not none {
-    records.size != @old_size() and records.any(record => not is_equal(record, record))
-  }
-
-  if records.size == @old_size() { return none }
-  removals = @removed.filter(entry => not is_equal(entry.record, entry.record))
-  changes = @modified.filter(entry => not is_equal(entry.old_record, entry.old_record))
-  candidates = records.count(record => not is_equal(record, record))
-  if candidates <= removals.size + changes.size { return none }
-  removals.first()?.old_index else changes.first()?.old_index
+fn Report.old_records<T: Copy>(self) -> List<T> {
+  in_index_order(
+    @removed.map(entry => (entry.old_index, entry.record))
+      + @modified.map(entry => (entry.old_index, entry.old_record))
+      + @unchanged.map(entry => (entry.old_index, entry.old_record))
+  )
 }
 
-// Empties a slot whose record matches the wanted one. Its old position is tried first, so that
-// where equality is loose, the very record that `diff` chose is the one to go.
-fn take_out<T>(edit slots: List<T?>, wanted: T, old_index: Size, is_equal: fn(T, T) -> Bool)
-    fails RecordNotFound {
-  claim if old_index < slots.size and identical((old slots)[old_index], some(wanted)) {
-    succeeds and identical(slots, (old slots).with_item_at(old_index, none))
-  }
-
-  claim fails == (count_left(old slots, wanted, is_equal) == 0)
-  claim if succeeds and is_partial_equivalence(is_equal) {
-    every kind: T {
-      count_left(slots, kind, is_equal)
-        == count_left(old slots, kind, is_equal) - Int(is_kind(wanted, kind, is_equal))
-    }
-  }
-
-  claim if succeeds and is_partial_equivalence(is_equal) {
-    every kind: T {
-      is_kind(wanted, kind, is_equal) or copies_left(slots, kind) == copies_left(old slots, kind)
-    }
-  }
-
-  found = if is_equal(wanted, wanted) {
-    find_slot(slots, old_index, record => is_equal(record, wanted))
-  } else {
-    find_slot(slots, old_index, record => not is_equal(record, record))
-  }
-
-  index = found else fail RecordNotFound { old_index }
-  slots[index] = none
+fn Report.new_records<T: Copy>(self) -> List<T> {
+  in_index_order(
+    @added.map(entry => (entry.new_index, entry.record))
+      + @modified.map(entry => (entry.new_index, entry.new_record))
+      + @unchanged.map(entry => (entry.new_index, entry.new_record))
+  )
 }
 
-fn find_slot<T>(slots: [T?], first_try: Size, is_match: fn(T) -> Bool) -> Size? {
-  if first_try < slots.size and slots[first_try] is some(record) and is_match(record) {
-    return first_try
+// Puts each record at its index, without a sort, which wouldn't take linear time. In a report that
+// was made by hand, an index may be too large or used twice, and then its record goes last.
+fn in_index_order<T: Copy>(entries: [(Size, T)]) -> List<T> {
+  var slots = List<T?>.filled(entries.size, none), strays = List<T>()
+  for (index, record) in entries {
+    if index < slots.size and slots[index] is none {
+      slots[index] = some(record)
+    } else {
+      strays.push(record)
+    }
   }
 
-  slots.find_where(slot => slot is some(record) and is_match(record))
+  slots.filter_map(slot => slot) + strays
 }
 
 // Puts every question to the user's functions.
@@ -554,102 +380,3 @@ spec fn Report.sum_of_costs(self) -> Int {
 }
 
 spec fn Report.edit_count(self) -> Int { @added.size + @removed.size + @modified.size }
-
-// The report has an entry for each of these records, at the position that it has here.
-spec fn Report.was_made_from(self, records: [T]) -> Bool {
-  @is_in_order()
-    and @old_size() == records.size
-    and (every index in 0..records.size { @uses_of_old(index) == 1 })
-    and (every entry in @removed {
-      entry.old_index < records.size and identical(entry.record, records[entry.old_index])
-    })
-    and (every entry in @modified {
-      entry.old_index < records.size and identical(entry.old_record, records[entry.old_index])
-    })
-    and every entry in @unchanged { entry.old_index < records.size }
-}
-
-// These are the unchanged records, then the modified ones, and then the added ones.
-spec fn Report.is_rebuilt(self, rebuilt: [T], records: [T]) -> Bool {
-  added_from = @unchanged.size + @modified.size
-  rebuilt.size == added_from + @added.size
-    and are_left_alone(rebuilt[..@unchanged.size], records, @unchanged)
-    and (every at, entry in @modified {
-      identical(rebuilt[@unchanged.size + at], entry.new_record)
-    })
-    and every at, entry in @added { identical(rebuilt[added_from + at], entry.record) }
-}
-
-spec fn are_left_alone<T>(kept: [T], records: [T], unchanged: [Unchanged<T>]) -> Bool {
-  kept.size == unchanged.size and every at, entry in unchanged {
-    entry.old_index < records.size and identical(kept[at], records[entry.old_index])
-  }
-}
-
-// Equality goes both ways, and records that are equal are equal to the same others. A record may be
-// equal to nothing at all, so `==` is like this even on floats, but a tolerance isn't.
-spec fn is_partial_equivalence<T>(is_equal: fn(T, T) -> Bool) -> Bool {
-  every a: T {
-    every b: T {
-      if is_equal(a, b) {
-        is_equal(b, a) and every c: T { is_equal(a, c) == is_equal(b, c) }
-      }
-    }
-  }
-}
-
-// Equal records are of one kind, and all those that aren't equal to themselves are of another.
-spec fn is_kind<T: Exact>(record: T, kind: T, is_equal: fn(T, T) -> Bool) -> Bool {
-  if is_equal(kind, kind) { is_equal(record, kind) } else { not is_equal(record, record) }
-}
-
-internal spec fn count_kind<T: Exact>(records: [T], kind: T, is_equal: fn(T, T) -> Bool) -> Int {
-  records.count(record => is_kind(record, kind, is_equal))
-}
-
-internal spec fn count_copies<T: Exact>(records: [T], record: T) -> Int {
-  records.count(each => identical(each, record))
-}
-
-spec fn count_left<T: Exact>(slots: [T?], kind: T, is_equal: fn(T, T) -> Bool) -> Int {
-  slots.count(slot => slot is some(record) and is_kind(record, kind, is_equal))
-}
-
-spec fn copies_left<T: Exact>(slots: [T?], record: T) -> Int {
-  slots.count(slot => identical(slot, some(record)))
-}
-
-// How many records of this kind the report takes out.
-internal spec fn Report.outgoing(self, kind: T, is_equal: fn(T, T) -> Bool) -> Int {
-  @removed.count(entry => is_kind(entry.record, kind, is_equal))
-    + @modified.count(entry => is_kind(entry.old_record, kind, is_equal))
-}
-
-// How many records of this kind the report puts in.
-spec fn Report.incoming(self, kind: T, is_equal: fn(T, T) -> Bool) -> Int {
-  @added.count(entry => is_kind(entry.record, kind, is_equal))
-    + @modified.count(entry => is_kind(entry.new_record, kind, is_equal))
-}
-
-// How many times the report puts in this very record.
-spec fn Report.copies_put_in(self, record: T) -> Int {
-  @added.count(entry => identical(entry.record, record))
-    + @modified.count(entry => identical(entry.new_record, record))
-}
-
-// The old collection has all of this kind that the report takes out. What's left of them, with
-// those that it puts in, are as many as the new collection has. Records that are equal to nothing
-// all go, and the new collection's own come in their place.
-spec fn Report.balances(
-  self,
-  old_records: [T],
-  new_records: [T],
-  kind: T,
-  is_equal: fn(T, T) -> Bool,
-) -> Bool {
-  left = count_kind(old_records, kind, is_equal) - @outgoing(kind, is_equal)
-  left >= 0
-    and left + @incoming(kind, is_equal) == count_kind(new_records, kind, is_equal)
-    and (is_equal(kind, kind)
-      or (left == 0 and @copies_put_in(kind) == count_copies(new_records, kind)))
-}

@@ -286,36 +286,28 @@ test "applying a report to the old collection, in any order, gives the new one" 
 ) {
   report = small_prices(seed).diff(old_records, new_records)
   for records in [old_records, shuffled(old_records, seed)] {
-    expect report.apply(records, (a, b) => a == b).sorted() == new_records.sorted()
+    expect report.apply(records, (a, b) => a == b) == new_records
   }
 }
 
-test "apply lists the records that are left alone, then the modified, then the added" {
-  report = diff_numbers([20, 50, 10], [90, 21, 10], 5)
-  expect report.apply([20, 50, 10], (a, b) => a == b) == [10, 21, 90]
-  expect report.apply([33, 20, 50, 10], (a, b) => a == b) == [33, 10, 21, 90]
+test "apply lists the records in the new collection's order" {
+  expect diff_numbers([20, 50, 10], [90, 21, 10], 5).apply([20, 50, 10], (a, b) => a == b)
+    == [90, 21, 10]
 }
 
 test "apply refuses a collection that lacks a record, or has too few of it" {
   report = diff_numbers([7, 7, 20], [21], 5)
-  expect report.apply([7, 20], (a, b) => a == b) fails RecordNotFound { old_index: 1 }
+  expect report.apply([7, 20, 20], (a, b) => a == b) fails RecordNotFound { old_index: 1 }
   expect report.apply([7, 7, 21], (a, b) => a == b) fails RecordNotFound { old_index: 2 }
-  expect report.apply([], (a, b) => a == b) fails RecordNotFound { old_index: 0 }
+  expect report.apply([1, 2, 3], (a, b) => a == b) fails RecordNotFound { old_index: 0 }
+  expect report.apply([7, 20], (a, b) => a == b) fails WrongSize { expected: 3, found: 2 }
+  expect report.apply([], (a, b) => a == b) fails WrongSize { expected: 3, found: 0 }
   expect "{RecordNotFound { old_index: 2 }}" == "the collection has no match left for old record 2"
+  expect "{WrongSize { expected: 3, found: 2 }}"
+    == "the collection's size is 2, but the old one's was 3"
 }
 
 fn is_near(a: Int, b: Int) -> Bool { (a - b).abs() <= 1 }
-
-test "in the original order, apply removes the very record that diff chose" {
-  // 11 is near both of the others, but only 11 can stand for 12.
-  report = diff([11, 10], [12], is_near, _ => 1, _ => 1, (_, _) => none)
-  expect report.apply([11, 10], is_near) == [11]
-}
-
-test "in another order, apply can be given an exact test in place of diff's tolerance" {
-  report = diff([11, 10], [12], is_near, _ => 1, _ => 1, (_, _) => none)
-  expect report.apply([10, 11], (a, b) => a == b) == [11]
-}
 
 // Under `==`, a reading whose value is NaN isn't equal to anything, not even itself.
 data Reading { sensor: Kind, value: F64 }
@@ -323,8 +315,8 @@ data Reading { sensor: Kind, value: F64 }
 const nan = 0.0 / 0.0
 
 // Unlike the readings themselves, these can be compared.
-fn sorted_texts(readings: [Reading]) -> List<Text> {
-  readings.map(reading => "{reading.sensor}: {reading.value}").sorted()
+fn texts(readings: [Reading]) -> List<Text> {
+  readings.map(reading => "{reading.sensor}: {reading.value}")
 }
 
 fn has_same_bits(a: Reading, b: Reading) -> Bool {
@@ -367,23 +359,18 @@ test "apply doesn't take a newer record that holds a NaN for the one that it sho
   gone = Reading { sensor: 0, value: nan }
   newer = Reading { sensor: 1, value: nan }
   report = diff([gone], [], (a, b) => a == b, _ => 1, _ => 1, (_, _) => none)
-  expect report.apply([newer, gone], (a, b) => a == b) fails AmbiguousRecord { old_index: 0 }
-  expect "{AmbiguousRecord { old_index: 2 }}"
-    == "old record 2 isn't equal to itself, so it can't be told from others that aren't"
-
-  applied = report.apply([newer, gone], has_same_bits)
-  expect sorted_texts(applied) == sorted_texts([newer])
+  expect report.apply([newer, gone], (a, b) => a == b) fails WrongSize { expected: 1, found: 2 }
 }
 
 test "nor does it take one for a record that it should modify" {
   report = diff([1.0, nan], [1.0, 2.0], (a, b) => a == b, _ => 1, _ => 1, (_, _) => 1)
-  expect report.apply([nan, 1.0, nan], (a, b) => a == b) fails AmbiguousRecord { old_index: 1 }
+  expect report.apply([nan, 1.0, nan], (a, b) => a == b) fails WrongSize { expected: 2, found: 3 }
 }
 
 test "in the original order, == can apply a report that left a NaN unchanged" {
   readings = [Reading { sensor: 0, value: nan }, Reading { sensor: 1, value: nan }]
   report = diff(readings, readings[..1], has_same_bits, _ => 1, _ => 1, (_, _) => none)
-  expect sorted_texts(report.apply(readings, (a, b) => a == b)) == sorted_texts(readings[..1])
+  expect texts(report.apply(readings, (a, b) => a == b)) == texts(readings[..1])
 }
 
 test "a report on records that may hold a NaN gives the new collection, from any order" (
@@ -395,41 +382,8 @@ test "a report on records that may hold a NaN gives the new collection, from any
   new_readings = readings_of(new_draws)
   report = small_prices(seed).diff_readings(old_readings, new_readings)
   for readings in [old_readings, shuffled(old_readings, seed)] {
-    expect sorted_texts(report.apply(readings, (a, b) => a == b)) == sorted_texts(new_readings)
+    expect texts(report.apply(readings, (a, b) => a == b)) == texts(new_readings)
   }
-}
-
-fn has_nan(readings: [Reading]) -> Bool { readings.any(reading => reading.value.is_nan()) }
-
-test "records that diff never saw are all kept, unless a NaN makes apply refuse" (
-  seed: Int,
-  old_draws: List<(Kind, Kind)>,
-  new_draws: List<(Kind, Kind)>,
-  newer_draws: List<(Kind, Kind)>,
-) {
-  old_readings = readings_of(old_draws)
-  new_readings = readings_of(new_draws)
-  newer = readings_of(newer_draws)
-  report = small_prices(seed).diff_readings(old_readings, new_readings)
-  mixed = shuffled(old_readings + newer, seed)
-  expected = sorted_texts(new_readings + newer)
-
-  expect sorted_texts(report.apply(mixed, has_same_bits)) == expected
-  if has_nan(old_readings) and has_nan(newer) {
-    expect report.apply(mixed, (a, b) => a == b) fails AmbiguousRecord { .. }
-  } else {
-    expect sorted_texts(report.apply(mixed, (a, b) => a == b)) == expected
-  }
-}
-
-// Whether each record can have a new one of its own, which it is or is like.
-fn can_stand_for(records: [Kind], new_records: [Kind], likeness: Likeness) -> Bool {
-  links = records.map(from => new_records.map(to => {
-    if from == to or likeness[from][to] { Link.equal } else { Link.forbidden }
-  }))
-
-  costs = Costs { removals: records.map(_ => 1), additions: new_records.map(_ => 1), links }
-  best_score(costs).edits == 0
 }
 
 test "with a tolerance or any other test, a report is the best, and gives the new collection" (
@@ -443,9 +397,10 @@ test "with a tolerance or any other test, a report is the best, and gives the ne
     report = prices.diff(old_records, new_records, likeness)
     expect report.total_cost == prices.best_score(old_records, new_records, likeness).cost
 
-    applied = report.apply(old_records, (a, b) => likeness[a][b])
-    expect can_stand_for(applied, new_records, likeness)
-    expect report.apply(shuffled(old_records, seed), (a, b) => a == b).sorted() == applied.sorted()
+    for records in [old_records, shuffled(old_records, seed)] {
+      expect report.apply(records, (a, b) => likeness[a][b]) == new_records
+      expect report.apply(records, (a, b) => a == b) == new_records
+    }
   }
 }
 
@@ -479,11 +434,12 @@ test "with a tolerance, apply takes the old collection in every order" {
 
 test "apply refuses a collection that isn't the old one" {
   report = diff_numbers([1, 2], [1, 2, 3], 2)
-  expect report.apply([2, 1], (a, b) => a == b).sorted() == [1, 2, 3]
+  expect report.apply([2, 1], (a, b) => a == b) == [1, 2, 3]
+  expect report.apply([], (a, b) => a == b) fails WrongSize { expected: 2, found: 0 }
+  expect report.apply([1, 7], (a, b) => a == b) fails RecordNotFound { old_index: 1 }
 
-  // The second is what a retry would be given.
-  numbers: List<Int> = each([], [1, 2, 3], [1, 7])
-  expect report.apply(numbers, (a, b) => a == b) fails _
+  // This is what a retry would be given.
+  expect report.apply([1, 2, 3], (a, b) => a == b) fails WrongSize { expected: 2, found: 3 }
 }
 
 test "replaying each frame's report gives the real frames" {

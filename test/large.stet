@@ -45,9 +45,7 @@ fn check(
   taken = cpu_time() - start
   Console.print("{name}, {old_numbers.size} by {new_numbers.size}: {taken}")
 
-  if report.total_cost != least or applied.sorted() != new_numbers.sorted() {
-    fail WrongAnswer { name }
-  }
+  if report.total_cost != least or applied != new_numbers { fail WrongAnswer { name } }
 
   if taken > limit { fail TooSlow { name, limit } }
   taken
