@@ -1,5 +1,5 @@
 import random
-import ./model { Score, best_score }
+import ./model { Score, best_score, most_pairs }
 
 // Adding and removing each cost `price`, and a change costs the square of the difference.
 fn diff_numbers(old_numbers: [Int], new_numbers: [Int], price: Cost) -> Report<Int> {
@@ -446,4 +446,111 @@ test "replaying each frame's report gives the real frames" {
   second = diff_near([10, 20], [21, 11]).apply([10, 20], is_near)
   third = diff_near([21, 11], [12, 22, 30]).apply(second, is_near)
   expect (second, third) == ([21, 11], [12, 22, 30])
+}
+
+test "a record gives up its first match if another record needs it" {
+  report = diff_near([10, 12], [])
+  expect report.apply([11, 9], is_near) == []
+  expect report.apply([9, 10], is_near) fails RecordNotFound { old_index: 1 }
+}
+
+test "each duplicate needs a partner of its own, even if it's unchanged" {
+  report = diff_numbers([5, 5, 6], [6, 5], 2)
+  expect report.apply([5, 6, 5], (a, b) => a == b) == [6, 5]
+  expect report.apply([5, 6, 6], (a, b) => a == b) fails RecordNotFound { old_index: 1 }
+}
+
+test "apply's test is asked with the given record first" {
+  report = diff_numbers([5], [7], 2)
+  expect report.apply([4], (given, wanted) => given <= wanted) == [7]
+  expect report.apply([6], (given, wanted) => given <= wanted) fails RecordNotFound { old_index: 0 }
+}
+
+test "only a test that tells NaN records apart notices that one has replaced another" {
+  gone = Reading { sensor: 0, value: nan }
+  other = Reading { sensor: 1, value: nan }
+  kept = Reading { sensor: 2, value: 1.0 }
+  new_readings = [kept, Reading { sensor: 3, value: nan }]
+  report = diff([gone, kept], new_readings, (a, b) => a == b, _ => 2, _ => 2, (_, _) => none)
+
+  expect texts(report.apply([kept, gone], (a, b) => a == b)) == texts(new_readings)
+  expect report.apply([other, gone, kept], (a, b) => a == b) fails WrongSize {
+    expected: 2,
+    found: 3,
+  }
+
+  expect texts(report.apply([other, kept], (a, b) => a == b)) == texts(new_readings)
+  expect report.apply([other, kept], has_same_bits) fails RecordNotFound { old_index: 0 }
+}
+
+test "apply takes records that are optional, or that borrow" {
+  old_numbers: List<Int?> = [none, 1]
+  new_numbers: List<Int?> = [2, none, none]
+  numbers = diff(old_numbers, new_numbers, (a, b) => a == b, _ => 1, _ => 1, (_, _) => 1)
+  expect numbers.apply(old_numbers.reversed(), (a, b) => a == b) == new_numbers
+
+  text = "Ann bob"
+  names = diff(
+    text.words().list(),
+    ["BOB", "ann"],
+    (a, b) => a.equals_no_case_ascii(b),
+    _ => 1,
+    _ => 1,
+    (_, _) => 1,
+  )
+  expect names.apply(["bob", "Ann"], (a, b) => a == b) == ["BOB", "ann"]
+}
+
+test "a report that was edited by hand loses no record to a bad index" {
+  var report = diff_numbers([], [1, 2, 3], 2)
+  report.added[0].new_index = each(2, 9)
+  expect report.apply([], (a, b) => a == b).sorted() == [1, 2, 3]
+}
+
+fn expect_apply_as_model(
+  report: Report<Kind>,
+  old_records: [Kind],
+  new_records: [Kind],
+  records: [Kind],
+  likeness: Likeness,
+) {
+  links = old_records.map(wanted => records.map(given => {
+    likeness[given][wanted] or not (likeness[given][given] or likeness[wanted][wanted])
+  }))
+
+  applied = report.apply(records, (a, b) => likeness[a][b]) catch failure {
+    match failure {
+      WrongSize { expected, found } => {
+        expect expected == old_records.size and found == records.size and expected != found
+      }
+      RecordNotFound { old_index } => {
+        // As many pairs can be made without the record that's named.
+        var others = copy links
+        _ = others.remove(old_index)
+        expect records.size == old_records.size and most_pairs(others) == most_pairs(links)
+      }
+    }
+
+    return
+  }
+
+  expect records.size == old_records.size and most_pairs(links) == records.size
+  expect applied == new_records
+}
+
+test "on any collection, apply succeeds just when trying every pairing finds a way" (
+  diff_likeness: Likeness,
+  any_likeness: Likeness,
+  seed: Int,
+  old_records: Records,
+  new_records: Records,
+  other_records: Records,
+) {
+  report = small_prices(seed).diff(old_records, new_records, diff_likeness)
+  var rng = random.new(seed)
+  same_size: List<Kind> = old_records.map(_ => rng.below(4))
+  for likeness in [same_kind, within_one, any_likeness] {
+    expect_apply_as_model(report, old_records, new_records, same_size, likeness)
+    expect_apply_as_model(report, old_records, new_records, other_records, likeness)
+  }
 }
