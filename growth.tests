@@ -4,7 +4,7 @@
 import random
 import runtime
 import sim
-import ./recorddiff { Cost, Report, diff }
+import ./recorddiff { Cost, RecordNotFound, Report, diff }
 
 data Usage { steps: Int, bytes: Int }
 
@@ -101,22 +101,64 @@ fn mixed_report(count: Size) -> Report<Size> {
   )
 }
 
-fn apply_usage(records: [Size]) -> Usage {
+// Tests for `apply`. The first four are symmetric and transitive.
+type Likeness = exact | few_kinds | always | not_at_all | within_one | at_least
+
+fn Likeness.is_equal(self, given: Size, wanted: Size) -> Bool {
+  match self {
+    :exact => given == wanted
+    :few_kinds => given % 3 == wanted % 3
+    :always => true
+    :not_at_all => false
+    :within_one => (given - wanted).abs() <= 1
+    :at_least => given >= wanted
+  }
+}
+
+fn apply_usage(records: [Size], likeness: Likeness) -> Usage {
   report = mixed_report(records.size)
   expect report.modified.size == records.size / 4 and report.removed.size == records.size / 2
-  usage_of(() => { _ = report.apply(records, (a, b) => a == b) })
+  usage_of(() => { _ = report.apply(records, (a, b) => likeness.is_equal(a, b)) })
 }
 
 test "apply is linear in the order that diff saw" {
-  small = apply_usage(positions(100))
-  large = apply_usage(positions(400))
+  likeness = each(Likeness.all)
+  small = apply_usage(positions(100), likeness)
+  large = apply_usage(positions(400), likeness)
   expect_growth(small.steps, large.steps, power: 1)
   expect_growth(small.bytes, large.bytes, power: 1)
 }
 
 test "in another order, apply's time is at most quadratic, and its memory is still linear" {
-  small = apply_usage(positions(100).reversed())
-  large = apply_usage(positions(400).reversed())
+  likeness = each(Likeness.exact, :few_kinds, :always, :not_at_all)
+  small = apply_usage(positions(100).reversed(), likeness)
+  large = apply_usage(positions(400).reversed(), likeness)
   expect_growth(small.steps, large.steps, power: 2)
+  expect_growth(small.bytes, large.bytes, power: 1)
+}
+
+// The old records are all of one kind, and this many of those that `apply` is given are of another.
+fn failure_usage(count: Size, strangers: Size) -> Usage {
+  report = mixed_report(count)
+  records = positions(count).map(index => Size(index + strangers))
+  usage_of(() => {
+    expect report.apply(records, (a, b) => (a < count) == (b < count)) fails RecordNotFound { .. }
+  })
+}
+
+test "so they are if it fails, among many duplicates" {
+  (few, many) = each((1, 1), (50, 200))
+  small = failure_usage(100, few)
+  large = failure_usage(400, many)
+  expect_growth(small.steps, large.steps, power: 2)
+  expect_growth(small.bytes, large.bytes, power: 1)
+}
+
+// With `at_least`, the early records take just what the later ones need, which takes the full time.
+test "with any other test, apply's time is at most cubic, and its memory is still linear" {
+  likeness = each(Likeness.within_one, :at_least)
+  small = apply_usage(positions(48).reversed(), likeness)
+  large = apply_usage(positions(192).reversed(), likeness)
+  expect_growth(small.steps, large.steps, power: 3)
   expect_growth(small.bytes, large.bytes, power: 1)
 }

@@ -51,6 +51,20 @@ fn check(
   taken
 }
 
+// Applies a report with a tolerance, to records that aren't the very ones that `diff` saw.
+fn check_tolerance(name: Str, old_numbers: [Int], numbers: [Int], limit: Duration) {
+  report = recorddiff.diff(old_numbers, [-5], is_near, _ => 1, _ => 1, (_, _) => none)
+  start = cpu_time()
+  applied = report.apply(numbers, is_near)
+  taken = cpu_time() - start
+  Console.print("{name}, {numbers.size} records: {taken}")
+
+  if applied != [-5] { fail WrongAnswer { name } }
+  if taken > limit { fail TooSlow { name, limit } }
+}
+
+fn is_near(a: Int, b: Int) -> Bool { (a - b).abs() <= 1 }
+
 // A pair takes 8 bytes, or 16 in a development build, and the allocator rounds each row up.
 fn check_memory(most_pairs: Int) {
   bytes_per_pair = if runtime.read(:development_build) == 1 { 20 } else { 12 }
@@ -87,6 +101,15 @@ fn main() {
   many = List.filled_by(100_000, index => index)
   _ = check("most are removed", many, [5, 6], 99_998 * edit_cost, limit, (_, _) => 1)
   _ = check("most are added", [5, 6], many, 99_998 * edit_cost, limit, (_, _) => 1)
+
+  // Each old record takes the one above it, until the last needs every one of them to move.
+  evens = List.filled_by(5000, index => 2 * index)
+  odds = evens[..evens.size - 1].map(number => number + 1) + [-1]
+  check_tolerance("one long chain of moves", evens, odds, limit)
+
+  var scattered = copy many[..5000]
+  rng.shuffle(edit scattered)
+  check_tolerance("a tolerance and a shuffle", many[..5000], scattered, limit)
 
   if unix.Process.system() == :linux { check_memory(most_pairs: size * size) }
 }
