@@ -58,7 +58,10 @@ pub fn Rules.shuffled_round_trip(
   claim never fails RecordNotFound
   claim if succeeds { identical(result, new_records) }
 
-  applier.apply(@diff(old_records, new_records), shuffled)
+  // Each old record can be its own partner, wherever it has gone.
+  prove applier.pairs_off(shuffled, old_records, order_of(old_records, shuffled).targets)
+
+  @diff_and_apply(old_records, new_records, shuffled, applier)
 }
 
 // On any collection at all, applying the report gives the very records of the new one, or fails. It
@@ -71,6 +74,7 @@ pub fn Rules.diff_and_apply(
   applier: Rules,
 ) -> List<Record> {
   claim if succeeds { identical(result, new_records) }
+  claim if not (fails TotalTooLarge) { (fails WrongSize) == (records.size != old_records.size) }
   claim if not (fails TotalTooLarge) {
     succeeds == any partners: List<Size> { applier.pairs_off(records, old_records, partners) }
   }

@@ -105,6 +105,10 @@ pub fn diff<T: Copy>(
     }
   }
 
+  // `apply` can get both collections back from the report.
+  claim if succeeds { identical(result.old_records(), old_records) }
+  claim if succeeds { identical(result.new_records(), new_records) }
+
   // It only refuses if no permitted pairing has a total that fits.
   claim if fails {
     every other: Pairing {
@@ -134,6 +138,20 @@ pub fn Report.is_empty(self) -> Bool {
 // the test is symmetric and transitive, and at most cubic time if not. Its memory is linear.
 pub fn Report.apply<T: Copy>(self, records: [T], is_equal: fn(T, T) -> Bool) -> List<T>
     fails WrongSize | RecordNotFound {
+  claim if succeeds { identical(result, @new_records()) }
+  claim (fails WrongSize) == (records.size != @old_size())
+  claim if fails WrongSize { expected, found } { expected == @old_size() and found == records.size }
+  claim if records.size == @old_size() {
+    succeeds == can_partner(records.size, @old_records(), records, is_equal)
+  }
+
+  // It names the first old record that there's no partner left for.
+  claim if fails RecordNotFound { old_index } {
+    old_index < @old_size()
+      and can_partner(old_index, @old_records(), records, is_equal)
+      and not can_partner(old_index + 1, @old_records(), records, is_equal)
+  }
+
   if records.size != @old_size() {
     fail WrongSize { expected: @old_size(), found: records.size }
   }
@@ -157,6 +175,11 @@ fn are_partners<T>(given: T, wanted: T, is_equal: fn(T, T) -> Bool) -> Bool {
 fn Report.old_size(self) -> Int { @removed.size + @modified.size + @unchanged.size }
 
 fn Report.old_records<T: Copy>(self) -> List<T> {
+  claim result.size == @old_size()
+  claim every records: List<T> {
+    if @holds_old(records) { identical(result, records) }
+  }
+
   in_index_order(
     @removed.map(entry => (entry.old_index, entry.record))
       + @modified.map(entry => (entry.old_index, entry.old_record))
@@ -165,6 +188,10 @@ fn Report.old_records<T: Copy>(self) -> List<T> {
 }
 
 fn Report.new_records<T: Copy>(self) -> List<T> {
+  claim every records: List<T> {
+    if @holds_new(records) { identical(result, records) }
+  }
+
   in_index_order(
     @added.map(entry => (entry.new_index, entry.record))
       + @modified.map(entry => (entry.new_index, entry.new_record))
@@ -175,8 +202,29 @@ fn Report.new_records<T: Copy>(self) -> List<T> {
 // Puts each record at its index, without a sort, which wouldn't take linear time. In a report that
 // was made by hand, an index may be too large or used twice, and then its record goes last.
 fn in_index_order<T: Copy>(entries: [(Size, T)]) -> List<T> {
+  claim result.size == entries.size
+  claim every records: List<T> {
+    if are_indexed(entries, records) { identical(result, records) }
+  }
+
   var slots = List<T?>.filled(entries.size, none), strays = List<T>()
-  for (index, record) in entries {
+  for done, (index, record) in entries {
+    invariant slots.count(slot => slot is not none) + strays.size == done
+    invariant every at, slot in slots {
+      (slot is none) == (entries[..done].count(entry => entry.0 == at) == 0)
+    }
+
+    invariant every records: List<T> {
+      if are_indexed(entries, records) {
+        strays.is_empty()
+          and every at, slot in slots { slot is none or identical(slot, some(records[at])) }
+      }
+    }
+
+    // An index that's only used once hasn't been used yet.
+    prove entries.count(entry => entry.0 == index)
+      > entries[..done].count(entry => entry.0 == index)
+
     if index < slots.size and slots[index] is none {
       slots[index] = some(record)
     } else {
@@ -252,6 +300,7 @@ fn report_of<T: Copy>(
     invariant report.edit_count()
       == range_list(0, old_index).count(row => table.row_edit(pairing, row) is not none)
     invariant report.old_size() == old_index
+    invariant report.new_size() == is_paired.count(paired => paired)
     invariant every row in 0..old_records.size { report.uses_of_old(row) == Int(row < old_index) }
     invariant every column in 0..new_records.size {
       is_paired[column] == is_taken(pairing[..old_index], column)
@@ -285,6 +334,7 @@ fn report_of<T: Copy>(
   for new_index, record in new_records {
     invariant report.has_true_entries(old_records, new_records, table)
     invariant every entry in report.added { entry.new_index < new_index }
+    invariant report.new_size() == new_index + is_paired[new_index..].count(paired => paired)
     invariant total == report.sum_of_costs()
     invariant total
       == row_total
@@ -315,6 +365,7 @@ spec fn Report.accounts_for(self, old_records: [T], new_records: [T], table: Cos
     and (every index in 0..old_records.size { @uses_of_old(index) == 1 })
     and (every index in 0..new_records.size { @uses_of_new(index) == 1 })
     and @old_size() == old_records.size
+    and @new_size() == new_records.size
     and @total_cost == @sum_of_costs()
 }
 
@@ -380,3 +431,50 @@ spec fn Report.sum_of_costs(self) -> Int {
 }
 
 spec fn Report.edit_count(self) -> Int { @added.size + @removed.size + @modified.size }
+
+spec fn Report.new_size(self) -> Int { @added.size + @modified.size + @unchanged.size }
+
+// The report has an entry for each of these old records, at the position that it has here.
+spec fn Report.holds_old(self, records: [T]) -> Bool {
+  @old_size() == records.size
+    and (every index in 0..records.size { @uses_of_old(index) == 1 })
+    and (every entry in @removed { is_at(records, entry.old_index, entry.record) })
+    and (every entry in @modified { is_at(records, entry.old_index, entry.old_record) })
+    and every entry in @unchanged { is_at(records, entry.old_index, entry.old_record) }
+}
+
+spec fn Report.holds_new(self, records: [T]) -> Bool {
+  @new_size() == records.size
+    and (every index in 0..records.size { @uses_of_new(index) == 1 })
+    and (every entry in @added { is_at(records, entry.new_index, entry.record) })
+    and (every entry in @modified { is_at(records, entry.new_index, entry.new_record) })
+    and every entry in @unchanged { is_at(records, entry.new_index, entry.new_record) }
+}
+
+spec fn are_indexed<T: Exact>(entries: [(Size, T)], records: [T]) -> Bool {
+  entries.size == records.size
+    and (every index in 0..records.size { entries.count(entry => entry.0 == index) == 1 })
+    and every entry in entries { is_at(records, entry.0, entry.1) }
+}
+
+spec fn is_at<T: Exact>(records: [T], index: Size, record: T) -> Bool {
+  index < records.size and identical(record, records[index])
+}
+
+// Whether the first `count` old records can each have a partner of their own.
+spec fn can_partner<T>(
+  count: Int,
+  old_records: [T],
+  records: [T],
+  is_equal: fn(T, T) -> Bool,
+) -> Bool {
+  any partners: List<Size> {
+    partners.size == count
+      and matching.is_matching(
+        partners,
+        old_records,
+        records,
+        (wanted, given) => are_partners(given, wanted, is_equal),
+      )
+  }
+}
