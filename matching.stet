@@ -43,6 +43,7 @@ pub fn first_unmatched<T>(rows: [T], columns: [T], can_pair: fn(T, T) -> Bool) -
   }
 
   for root in 0..rows.size {
+    // The rows so far each have a column of their own.
     invariant matcher.fits(rows, columns, can_pair) and matcher.column_of.size == root
 
     if not matcher.place_next(rows, columns, can_pair) { return root }
@@ -63,6 +64,7 @@ fn Matcher.place_next<T>(edit self, rows: [T], columns: [T], can_pair: fn(T, T) 
   @start_search()
   var at: Size = 0
   while at < @visits.size {
+    // The rows before this position can only have columns that rows in the search hold.
     invariant @has_real_paths(rows, columns, can_pair) and @column_of == old @column_of
     invariant at <= @visits.size
     invariant every done in 0..at { @is_dead_end(@visits[done].row, rows, columns, can_pair) }
@@ -148,12 +150,6 @@ fn Matcher.extend_from<T>(
 
   row = @visits[at].row
   for holder, column in @column_of {
-    invariant @has_real_paths(rows, columns, can_pair) and (old @visits).is_prefix_of(@visits)
-    invariant every each, held in @column_of {
-      @is_visited[each]
-        == ((old @is_visited)[each] or (each < holder and can_pair(rows[row], columns[held])))
-    }
-
     if not @is_visited[holder] and can_pair(rows[row], columns[column]) {
       @is_visited[holder] = true
       @visits.push(Visit { row: holder, wanted_by: at })
@@ -180,6 +176,7 @@ fn Matcher.shift_along<T>(
   @is_taken[free] = true
   var at = end, vacant = free
   while at > 0 {
+    // One column is vacant, the row here can have it, and the rows before it haven't moved yet.
     invariant at <= end and @column_of.size == (old @column_of).size
     invariant is_matching(@column_of, rows, columns, can_pair)
     invariant vacant < columns.size

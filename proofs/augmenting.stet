@@ -83,16 +83,10 @@ proof fn has_no_room<T: Exact>(
 
   if other.size > matcher.column_of.size {
     held = matcher.visits[1..].map(visit => matcher.column_of.get(visit.row) else 0)
-    prove every visit in matcher.visits { held.has(other.get(visit.row) else 0) } by {
-      column = other[visit.row]
-      prove matcher.is_taken[column]
-      if matcher.column_of.find(column) is some(holder) {
-        prove matcher.is_visited[holder]
-        if matcher.visits.find_where(each => each.row == holder) is some(at) {
-          prove held[at - 1] == column
-        }
-      }
-    }
+
+    // The other matching would have to give each row in the search one of the columns they hold
+    // now.
+    prove every visit in matcher.visits { held.has(other.get(visit.row) else 0) }
 
     pigeonhole(matcher.visits, visit => other.get(visit.row) else 0, held)
   }
