@@ -88,18 +88,20 @@ duplicates as separate records.
     itself. So the old collection works in any order and with any test, even a tolerance, and the
     test needn't be the one that `diff` had.
   - It fails with `WrongSize { expected, found }` if the sizes differ. Otherwise a failure is
-    `RecordNotFound { old_index }`, for the first old record that can't have a partner as well as all
-    those before it. That may be an unchanged one.
+    `RecordNotFound { old_index }`, for the first old record that can't have a partner as well as
+    all those before it. That may be an unchanged one.
   - It takes linear time in the order that `diff` saw. In another order, or if it fails, it takes at
     most quadratic time with a symmetric, transitive test such as `==`, and at most cubic time with
-    any other. Its memory is linear.
+    any other. Its memory is linear. On our machine, 5,000 shuffled numbers took 15 ms with `==` and
+    60 ms within 1 of each other. The worst case that we found, with `<=` as the test, took 27 s.
   - **It only notices what your test can tell apart.** Under `==`, a record that holds a NaN isn't
     equal to itself, so it can partner any other such record. If one has replaced another, `apply`
     still succeeds. To catch that, give it a test that compares each float's `bits()`.
-- **Size.** For n old records and m new ones, time is O(n × m × min(n, m)), and memory is about 8
-  bytes for each of the n × m pairs. On our machine, 10,000 by 10,000 records that each moved a
-  little took 1 s and 900 MB. The worst case took 10 to 30 s at 2,000 by 2,000, and takes eight
-  times as long for twice the records. **Ordinary input can be that slow,** even if little changed:
+- **Size.** For n old records and m new ones, `diff`'s time is O(n × m × min(n, m)), and its
+  memory is about 8 bytes for each of the n × m pairs, plus the report's copy of both collections.
+  On our machine, 10,000 by 10,000 records that each moved a little took 1 s and 900 MB. The worst
+  case took 10 to 30 s at 2,000 by 2,000, and takes eight times as long for twice the records.
+  **Ordinary input can be that slow,** even if little changed:
   - Sorted numbers that lose their first and gain a new last, where a change costs the distance and
     adding is dear. Shuffling the old collection first cut that from 25 s to 0.1 s.
   - Records that all cost different amounts to add, where every change costs the same small amount.
@@ -117,43 +119,33 @@ For any costs, forbidden pairings and equality test, including a tolerance:
 - `diff` is refused only when no permitted pairing has a total that fits, and `TotalTooLarge` then
   holds the least total.
 - Shuffling either collection, or both, changes neither the total nor whether it's refused.
-- Applying the report to the old collection, in the order that `diff` saw, succeeds and gives one
-  record for each new one. That's the new record itself, or else an old one that's equal to it by
-  your test. The unchanged come first, then the modified, and then the added.
-- Applying it in any other order, with a test that tells all different records apart, succeeds and
-  gives the same records.
+- Applying the report to any collection gives the very records of the new one, in order, or fails.
+- It succeeds exactly when that collection can be paired off with the old one, by `apply`'s own
+  test. So it succeeds on the old collection in any order, whatever the two tests are.
+- It fails with `WrongSize` exactly when the sizes differ, and that holds both sizes.
+  `RecordNotFound` names the first old record that can't have a partner as well as those before it.
 - `diff` and `apply` end and don't panic, if your functions do the same and memory lasts.
 - To place each old record, the solver makes at most min(n, m) + 1 passes. The work in a pass is
   only tested.
 
-For a test that's symmetric and transitive:
-
-- Applying the report with that test, to the old collection in any order, succeeds and gives as many
-  of each record as the new collection has, counting equal records as the same. Records that are
-  equal to nothing, like one that holds a NaN, come out exactly as they are in the new collection.
-- If the old collection has only gained records since `diff` saw it, they all come through too,
-  counted in the same way, or else `apply` refuses. It only refuses if an old record and a gained
-  one are both equal to nothing.
-
 **Where the proofs stop.** The solver's cover any table of costs. The rest are checked for a
-stand-in record type, whose costs and equality come from arbitrary tables or from a key
-(proved.stet), and not for your own type. It has no floats, so a record with no key stands for a
-NaN. They take it that your functions always give the same answer to the same question. Nothing is
-proved about time or memory, beyond the number of passes.
+stand-in record type, whose costs and equality come from arbitrary tables (proved.stet), and not for
+your own type. It has no floats, so a record that isn't equal to itself stands for a NaN. They take
+it that your functions always give the same answer to the same question. Nothing is proved about
+time or memory, beyond the number of passes.
 
 ## What's only tested
 
 - **How time and memory grow.** growth.tests counts steps and allocated bytes on seven patterns of
-  costs, at two sizes, for square, tall and wide inputs. It holds `diff` and `apply` to the bounds
-  above.
-- **Real time and memory.** test/large.stet runs up to 2,000 by 2,000 and 100,000 by 2 records. It
-  fails if an easy input takes five times as long as the worst case of 500 by 500, or, on Linux, if
-  an optimized build's peak is over 12 bytes a pair plus 8 MB. The figures under Size were measured
-  by hand.
-- That `diff` asks each question once, that a shuffled copy gives an empty report, the order of
-  `apply`'s result when its input is shuffled, the index in `apply`'s failures, and the failures'
+  costs, at two sizes, for square, tall and wide inputs. It does the same for `apply` under six
+  equality tests, and when it fails. It holds both to the bounds above.
+- **Real time and memory.** test/large.stet runs up to 2,000 by 2,000 and 100,000 by 2 records, and
+  applies a report to 5,000 under a tolerance. It fails if an easy input takes five times as long as
+  the worst case of 500 by 500, or, on Linux, if an optimized build's peak is over 12 bytes a pair
+  plus 8 MB. The times and sizes given above were measured by hand.
+- That `diff` asks each question once, that a shuffled copy gives an empty report, and the failures'
   messages.
-- Records with real NaNs. The tests also compare reports with trying every pairing, and with another
-  solver.
+- Records with real NaNs. The tests also compare `diff` and `apply` with trying every pairing, and
+  `diff` with another solver.
 
 One rule is checked at run time, which is that a `Cost` isn't negative.
