@@ -1,29 +1,47 @@
 # Notes
 
 ## Open questions about the spec
-None.
+- By keys, time must be close to linear when each record has "a clear best partner, if any". I take
+  that to mean that the cheapest report leaves it with that partner, or with none. If adding and
+  removing cost far more than a change, and differ widely between records, the cheapest report moves
+  long chains of records so as to leave out a cheaper one. That's only held to the cubic bound.
 
 ## Rules that must always hold
-1. Applying a report from `diff` gives exactly my new collection, in its order, or fails. It
-   succeeds on my old collection in any order, whatever my equality test is, and fails on any
-   collection that can't be paired off with it, one for one. Two records can be partners if
-   `apply`'s test calls them equal, asked with the given record first, or if neither is equal to
-   itself.
+These are for both `diff` and `diff_by_keys`. By keys, an old record and a new one are a candidate if
+they share a key, and only a pairing of candidates is permitted.
+
+1. Applying a report gives exactly my new collection, in its order, or fails. It succeeds on my old
+   collection in any order, whatever my equality test is, and fails on any collection that can't be
+   paired off with it, one for one. Two records can be partners if `apply`'s test calls them equal,
+   asked with the given record first, or if neither is equal to itself.
 2. No permitted pairing is cheaper than the report, and its total is what its entries add up to.
 3. A pairing that I forbade never appears, and nor does a modification that costs more than
    removing and adding.
 4. Every record of either collection is in the report exactly once.
-5. Shuffling either collection doesn't change the total.
-6. I never get a wrong total from overflow, and I'm refused only if the least total doesn't fit.
-7. Time is at most cubic in the number of records, and memory at most quadratic. `apply`'s memory is
-   linear, and so is its time in the order that `diff` saw. With a symmetric, transitive test it
-   takes quadratic time at most, whether it succeeds or fails.
+5. Shuffling either collection, or a record's keys, changes neither the total nor whether I'm
+   refused.
+6. I never get a wrong total from overflow, and I'm refused for it only if the least total doesn't
+   fit.
+7. Time is at most cubic in the number of records, and memory at most quadratic, given a few keys for
+   each. `apply`'s memory is linear, and so is its time in the order that `diff` saw. With a
+   symmetric, transitive test it takes quadratic time at most, whether it succeeds or fails.
+8. A report by keys pairs only candidates, even among equal records. If my keys catch every pair
+   that's equal or that I permit, its total is the same as without keys.
+9. I'm refused for size exactly when the candidates outnumber my limit, counting each pair once, and
+   those that I'd forbid too. That comes before any question about equality or cost, and is quick and
+   takes little memory, however far the limit is exceeded.
+10. By keys, my equality test and change cost are asked only about candidates. Either way, each of my
+    functions is asked at most once about each record or pair.
+11. By keys, memory is in proportion to the records, their keys and the candidates. Time is close to
+    linear when each record has a few candidates and a clear best partner, if any. 200,000 such
+    records on each side take under 10 seconds and 1 GB in an optimized build.
 
 ## Other rules that a user would notice
 - A report's lists are in order of `old_index`, apart from `added`, which is in order of
   `new_index`.
 - A pair of equal records can't be forbidden or priced. To keep two records apart, the equality test
-  has to tell them apart.
+  has to tell them apart, or they have to share no key.
+- `diff` and `diff_by_keys` may choose differently among reports that tie on cost and edits.
 - Equal records needn't be paired, since the least total decides. If A to B and B to C are cheap and
   A to C is dear, then [A, B] becomes [B, C] by two modifications.
 - `diff` promises no better than cubic time, even when little has changed.
