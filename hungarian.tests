@@ -1,42 +1,6 @@
 import graph
-import random
-import ./costs { Cost, Link }
-import ./model { Score, best_score }
-
-// Also checks that the pairing is a permitted one.
-fn score_of(costs: Costs, pairing: Pairing) -> Score {
-  expect pairing.size == costs.removals.size
-  var score = Score {}, taken = Set<Int>()
-  for row, partner in pairing {
-    column = partner else {
-      score = score.with_edit(costs.removals[row])
-      continue
-    }
-
-    expect not taken.has(column) and costs.links[row][column] != :forbidden
-    taken.add(column)
-    if costs.links[row][column] is :changed(cost) { score = score.with_edit(cost) }
-  }
-
-  for column, cost in costs.additions {
-    if not taken.has(column) { score = score.with_edit(cost) }
-  }
-
-  score
-}
-
-fn random_table(seed: Int, rows: Size, columns: Size, low: Cost, high: Cost) -> Costs {
-  var rng = random.new(seed)
-  Costs {
-    removals: List.filled_by(rows, _ => rng.between(low, high)),
-    additions: List.filled_by(columns, _ => rng.between(low, high)),
-    links: List.filled_by(rows, _ => List.filled_by(columns, _ => match rng.below(10) {
-      0 => Link.equal
-      1 | 2 => Link.forbidden
-      else => Link.changed(rng.between(low, high))
-    })),
-  }
-}
+import ./costs { Link }
+import ./model { best_score, random_table, score_of }
 
 test "a later row can push an earlier one to another column" {
   costs = Costs {

@@ -1,6 +1,8 @@
-// A slow, plain version of the spec, which tries every permitted pairing.
+// A slow, plain version of the spec, which tries every permitted pairing, and the helpers that
+// compare the solvers with it.
 
-import ./costs { Costs }
+import random
+import ./costs { Cost, Costs, Link, Pairing }
 
 // Scores are compared by their cost, and then by their edits.
 pub data Score { cost: i128 = 0, edits: Int = 0 }
@@ -32,6 +34,41 @@ fn best_from(costs: Costs, row: Int, free: [Int]) -> Score {
   }
 
   best
+}
+
+// Also checks that the pairing is a permitted one.
+pub fn score_of(costs: Costs, pairing: Pairing) -> Score {
+  expect pairing.size == costs.removals.size
+  var score = Score {}, taken = Set<Int>()
+  for row, partner in pairing {
+    column = partner else {
+      score = score.with_edit(costs.removals[row])
+      continue
+    }
+
+    expect not taken.has(column) and costs.links[row][column] != :forbidden
+    taken.add(column)
+    if costs.links[row][column] is :changed(cost) { score = score.with_edit(cost) }
+  }
+
+  for column, cost in costs.additions {
+    if not taken.has(column) { score = score.with_edit(cost) }
+  }
+
+  score
+}
+
+pub fn random_table(seed: Int, rows: Size, columns: Size, low: Cost, high: Cost) -> Costs {
+  var rng = random.new(seed)
+  Costs {
+    removals: List.filled_by(rows, _ => rng.between(low, high)),
+    additions: List.filled_by(columns, _ => rng.between(low, high)),
+    links: List.filled_by(rows, _ => List.filled_by(columns, _ => match rng.below(10) {
+      0 => Link.equal
+      1 | 2 => Link.forbidden
+      else => Link.changed(rng.between(low, high))
+    })),
+  }
 }
 
 // The most rows that can each have a column of their own, given which columns each can have.
