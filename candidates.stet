@@ -4,30 +4,19 @@
 // For each key, the positions of the records that have it.
 type Holders<K: Key> = Map<K, List<Size>>
 
-pub type Limit = Int where 0 <= it
+// A key, and how many rows and columns have it.
+pub data Crowd<K: Owned> { key: K, row_count: Size, column_count: Size }
 
-// There are more candidates than the limit. This key has the largest product of its two counts.
-pub data TooManyCandidates<K: Owned> { limit: Limit, key: K, old_count: Size, new_count: Size }
-
-pub TooManyCandidates<K: Shown + Owned> is Shown {
-  fn text(self) -> Text {
-    "there are more candidates than the limit of {@limit}, and the most crowded key is "
-      + "\"{@key}\", in {@old_count} of the old records and {@new_count} of the new"
-  }
-}
-
-// Lists the columns that each row shares a key with, once each. It counts them first, so a refusal
-// takes only the memory for the keys.
+// Lists the columns that each row shares a key with, once each. If there are more than `limit`
+// in all, it fails with the most crowded key. It counts first, so that a refusal stores none.
 pub fn find<K: Key + Copy + Owned>(
   row_keys: [Set<K>],
   column_keys: [Set<K>],
-  limit: Limit,
-) -> List<List<Size>> fails TooManyCandidates<K> {
+  limit: Int,
+) -> List<List<Size>> fails Crowd<K> {
   holders = holders_of(column_keys)
   var is_found = List.filled(column_keys.size, false)
-  if are_too_many(row_keys, holders, limit, edit is_found) {
-    fail refusal(row_keys, holders, limit)
-  }
+  if are_too_many(row_keys, holders, limit, edit is_found) { fail most_crowded(row_keys, holders) }
 
   var result = List<List<Size>>()
   for keys in row_keys { result.push(columns_with(keys, holders, edit is_found)) }
@@ -48,7 +37,7 @@ fn count_with<K: Key>(key: K, holders: Holders<K>) -> Size { holders.get(key)?.s
 fn are_too_many<K: Key>(
   row_keys: [Set<K>],
   holders: Holders<K>,
-  limit: Limit,
+  limit: Int,
   edit is_found: [Bool],
 ) -> Bool {
   // A row has at least as many candidates as any one of its keys gives it. That refuses a careless
@@ -72,22 +61,18 @@ fn are_too_many<K: Key>(
   false
 }
 
-// Of the keys that are most crowded, this names the first that the rows have.
-fn refusal<K: Key + Copy + Owned>(
-  row_keys: [Set<K>],
-  holders: Holders<K>,
-  limit: Limit,
-) -> TooManyCandidates<K> {
+// The key with the largest product of its counts. Of several, it's the first that the rows have.
+fn most_crowded<K: Key + Copy + Owned>(row_keys: [Set<K>], holders: Holders<K>) -> Crowd<K> {
   row_holders = holders_of(row_keys)
-  var worst: TooManyCandidates<K>? = none, most: i128 = 0
+  var worst: Crowd<K>? = none, most: i128 = 0
   for keys in row_keys {
     for key in keys {
-      old_count = count_with(key, row_holders)
-      new_count = count_with(key, holders)
-      crowding = i128(old_count) * new_count
-      if crowding > most {
-        worst = TooManyCandidates { limit, key, old_count, new_count }
-        most = crowding
+      row_count = count_with(key, row_holders)
+      column_count = count_with(key, holders)
+      pairs = i128(row_count) * column_count
+      if pairs > most {
+        worst = Crowd { key, row_count, column_count }
+        most = pairs
       }
     }
   }

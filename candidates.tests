@@ -22,7 +22,7 @@ test "it finds what trying every pair finds, and is refused just when that's ove
   count = expected.sum(columns => columns.size)
   for limit in [0, count / 2, max(count - 1, 0), count, Int.max_value()] {
     found = find(sets_of(row_keys), sets_of(column_keys), limit) catch failure {
-      expect count > limit and failure == plain_refusal(row_keys, column_keys, limit)
+      expect count > limit and failure == plain_crowd(row_keys, column_keys)
       continue
     }
 
@@ -30,41 +30,29 @@ test "it finds what trying every pair finds, and is refused just when that's ove
   }
 }
 
-fn plain_refusal(
-  row_keys: [List<Tag>],
-  column_keys: [List<Tag>],
-  limit: Limit,
-) -> TooManyCandidates<Tag> {
-  choices = row_keys.flat_map(keys => keys).map(key => TooManyCandidates<Tag> {
-    limit,
+fn plain_crowd(row_keys: [List<Tag>], column_keys: [List<Tag>]) -> Crowd<Tag> {
+  choices = row_keys.flat_map(keys => keys).map(key => Crowd<Tag> {
     key,
-    old_count: row_keys.count(keys => keys.has(key)),
-    new_count: column_keys.count(keys => keys.has(key)),
+    row_count: row_keys.count(keys => keys.has(key)),
+    column_count: column_keys.count(keys => keys.has(key)),
   })
 
-  choices.sorted_by(choice => -choice.old_count * choice.new_count)[0]
+  choices.sorted_by(choice => -choice.row_count * choice.column_count)[0]
 }
 
 test "the most crowded key goes by the product of its counts, and not their sum" {
   rows = sets_of([[0], [0], [0], [0], [0, 1], [1, 2]])
-  expect find(rows, sets_of([[0, 1], [1], [1]]), limit: 0) fails TooManyCandidates {
-    limit: 0,
+  expect find(rows, sets_of([[0, 1], [1], [1]]), limit: 0) fails Crowd {
     key: 1,
-    old_count: 2,
-    new_count: 3,
+    row_count: 2,
+    column_count: 3,
   }
 }
 
 test "of keys that are as crowded, it's the first that the old records list" {
-  expect find(
-    sets_of([[4], [3, 1, 3], [2]]),
-    sets_of([[1, 2], [3]]),
-    limit: 2,
-  ) fails TooManyCandidates { limit: 2, key: 3, old_count: 1, new_count: 1 }
-}
-
-test "the refusal's message shows even a blank key" {
-  expect "{TooManyCandidates<Text> { limit: 5, key: "", old_count: 2, new_count: 3 }}"
-    == "there are more candidates than the limit of 5, and the most crowded key is \"\", "
-      + "in 2 of the old records and 3 of the new"
+  expect find(sets_of([[4], [3, 1, 3], [2]]), sets_of([[1, 2], [3]]), limit: 2) fails Crowd {
+    key: 3,
+    row_count: 1,
+    column_count: 1,
+  }
 }

@@ -3,12 +3,18 @@
 
 pub module
 
+import ./candidates
 import ./costs { Costs, Link, Pairing, is_taken }
 import ./hungarian
 import ./matching
+import ./sparse_costs { Edge, SparseCosts }
+import ./sparse_hungarian
 
 // A whole number that's 0 or more. `Cost.of(n)` returns none for a negative one.
 pub type Cost = costs.Cost
+
+// The most candidates that `diff_by_keys` may look at, which is 0 or more.
+pub type Limit = Int where 0 <= it
 
 // Each old record is in exactly one of `removed`, `modified` and `unchanged`, which are in order of
 // `old_index`. Each new record is in exactly one of `added`, `modified` and `unchanged`, and
@@ -42,6 +48,18 @@ pub data TotalTooLarge { least_total: i128 }
 TotalTooLarge is Shown {
   fn text(self) -> Text {
     "the least total cost is {@least_total}, which doesn't fit in an Int"
+  }
+}
+
+// There are more candidates than `limit`. `key` is the most crowded key, and `old_count` and
+// `new_count` say how many records have it. It has the largest product of those, and of several
+// such keys, it's the first that the old records list.
+pub data TooManyCandidates<K: Owned> { limit: Limit, key: K, old_count: Size, new_count: Size }
+
+TooManyCandidates<K: Shown + Owned> is Shown {
+  fn text(self) -> Text {
+    "there are more candidates than the limit of {@limit}, and the most crowded key is "
+      + "\"{@key}\", in {@old_count} of the old records and {@new_count} of the new"
   }
 }
 
@@ -117,7 +135,68 @@ pub fn diff<T: Copy>(
   }
 
   table = tabulate(old_records, new_records, is_equal, add_cost, remove_cost, change_cost)
-  report_of(old_records, new_records, table, hungarian.lightest_pairing(table))
+  report_of(
+    old_records,
+    new_records,
+    table.removals,
+    table.additions,
+    (row, column) => table.links[row][column],
+    hungarian.lightest_pairing(table),
+    proof_only(table),
+  )
+}
+
+// Like `diff`, but it only pairs candidates, which are an old record and a new one that share a
+// key. Even equal records are kept apart if they share none. `is_equal` and `change_cost` are only
+// asked about candidates.
+//
+// If there are more candidates than `limit`, it fails before it asks about any equality or cost.
+//
+// Its memory is in proportion to the records, their keys and the candidates. With a few keys for
+// each record, its time is at most cubic. It's close to linear if each record has a few candidates
+// and a clear best partner, if any.
+pub fn diff_by_keys<T: Copy, K: Key + Copy + Owned>(
+  old_records: [T],
+  new_records: [T],
+  is_equal: fn(T, T) -> Bool,
+  add_cost: fn(T) -> Cost,
+  remove_cost: fn(T) -> Cost,
+  change_cost: fn(T, T) -> Cost?,
+  old_keys: fn(T) -> List<K>,
+  new_keys: fn(T) -> List<K>,
+  limit: Limit,
+) -> Report<T> fails TooManyCandidates<K> | TotalTooLarge {
+  found = candidates.find(
+    old_records.map(record => Set.of(old_keys(record))),
+    new_records.map(record => Set.of(new_keys(record))),
+    limit,
+  ) catch crowd {
+    fail TooManyCandidates {
+      limit,
+      key: crowd.key,
+      old_count: crowd.row_count,
+      new_count: crowd.column_count,
+    }
+  }
+
+  table = SparseCosts {
+    removals: old_records.map(remove_cost),
+    additions: new_records.map(add_cost),
+    edges: List.filled_by(old_records.size, row => found[row].map(column => Edge {
+      column,
+      link: link(old_records[row], new_records[column], is_equal, change_cost),
+    })),
+  }
+
+  report_of(
+    old_records,
+    new_records,
+    table.removals,
+    table.additions,
+    (row, column) => table.link(row, column),
+    sparse_hungarian.lightest_pairing(table),
+    proof_only(table.in_full()),
+  )
 }
 
 // Whether there's nothing to add, remove or modify. A total of 0 doesn't say that, since an edit
@@ -269,14 +348,23 @@ fn link<T>(from: T, to: T, is_equal: fn(T, T) -> Bool, change_cost: fn(T, T) -> 
   if change_cost(from, to) is some(cost) { :changed(cost) } else { :forbidden }
 }
 
+// The costs may come from either kind of table. `table` has the same ones, for the claims.
 fn report_of<T: Copy>(
   old_records: [T],
   new_records: [T],
-  table: Costs,
+  removals: [Cost],
+  additions: [Cost],
+  link_at: fn(Size, Size) -> Link,
   pairing: Pairing,
+  table: ProofOnly<Costs>,
 ) -> Report<T> fails TotalTooLarge {
   proved require table.permits(pairing)
   proved require table.removals.size == old_records.size, table.additions.size == new_records.size
+  proved require removals == table.removals, additions == table.additions
+  proved require every row, partner in pairing {
+    if partner is some(column) { link_at(row, column) == table.links[row][column] }
+  }
+
   claim fails == (table.total(pairing) > Int.max_value())
   claim if fails TotalTooLarge { least_total } { least_total == table.total(pairing) }
   claim if succeeds { result.total_cost == table.total(pairing) }
@@ -311,7 +399,7 @@ fn report_of<T: Copy>(
     }
 
     new_index = pairing[old_index] else {
-      cost = table.removals[old_index]
+      cost = removals[old_index]
       report.removed.push(Removal { old_index, record: old_record, cost })
       total += cost
       continue
@@ -319,7 +407,7 @@ fn report_of<T: Copy>(
 
     is_paired[new_index] = true
     new_record = new_records[new_index]
-    match table.links[old_index][new_index] {
+    match link_at(old_index, new_index) {
       :equal => report.unchanged.push(Unchanged { old_index, new_index, old_record, new_record })
       :changed(cost) => {
         report.modified.push(Modification { old_index, new_index, old_record, new_record, cost })
@@ -347,7 +435,7 @@ fn report_of<T: Copy>(
     }
 
     if is_paired[new_index] { continue }
-    cost = table.additions[new_index]
+    cost = additions[new_index]
     report.added.push(Addition { new_index, record, cost })
     total += cost
   }

@@ -1,6 +1,6 @@
 // A table of costs that lists only some of its links. The rest are forbidden.
 
-import ./costs { Cost, Link }
+import ./costs { Cost, Costs, Link }
 
 // A row's link to one column.
 pub data Edge { column: Size, link: Link }
@@ -26,4 +26,14 @@ pub fn SparseCosts.transposed(self) -> SparseCosts {
   }
 
   SparseCosts { removals: @additions, additions: @removals, edges }
+}
+
+// The table with every link written out, for the claims. It's never built.
+pub spec fn SparseCosts.in_full(self) -> Costs {
+  Costs {
+    removals: @removals,
+    additions: @additions,
+    links: range_list(0, @removals.size)
+      .map(row => range_list(0, @additions.size).map(column => @link(row, column))),
+  }
 }
