@@ -554,3 +554,151 @@ test "on any collection, apply succeeds just when trying every pairing finds a w
     expect_apply_as_model(report, old_records, new_records, other_records, likeness)
   }
 }
+
+// Which of three keys each kind of record has.
+type Tag = Int where 0 <= it < 3
+type Tags = [List<Tag>; 4]
+type Keys { of_old: Tags, of_new: Tags }
+
+fn Keys.are_shared(self, from: Kind, to: Kind) -> Bool {
+  @of_old[from].any(key => @of_new[to].has(key))
+}
+
+fn small_keys(seed: Int) -> Keys {
+  var rng = random.new(seed), keys = Keys { of_old: [[], [], [], []], of_new: [[], [], [], []] }
+  for kind in 0..4 {
+    keys.of_old[kind] = List.filled_by(rng.below(4), _ => rng.below(3))
+    keys.of_new[kind] = List.filled_by(rng.below(4), _ => rng.below(3))
+  }
+
+  keys
+}
+
+fn Prices.diff_by_keys(
+  self,
+  old_records: [Kind],
+  new_records: [Kind],
+  keys: Keys,
+  limit: Limit = Int.max_value(),
+  likeness: Likeness = same_kind,
+) -> Report<Kind> {
+  diff_by_keys(
+    old_records,
+    new_records,
+    is_equal: (a, b) => {
+      if not keys.are_shared(a, b) { panic("equality was asked of a pair that shares no key") }
+      likeness[a][b]
+    },
+    add_cost: kind => @add[kind],
+    remove_cost: kind => @remove[kind],
+    change_cost: (from, to) => {
+      if not keys.are_shared(from, to) { panic("a cost was asked of a pair that shares no key") }
+      @change[from][to]
+    },
+    old_keys: kind => keys.of_old[kind],
+    new_keys: kind => keys.of_new[kind],
+    limit: limit,
+  )
+}
+
+// To the model, a pair that isn't a candidate is unequal and forbidden.
+fn Prices.best_score_by_keys(
+  self,
+  old_records: [Kind],
+  new_records: [Kind],
+  keys: Keys,
+  likeness: Likeness,
+) -> Score {
+  var prices = copy self, among_candidates = copy likeness
+  for from in 0..4 {
+    for to in 0..4 {
+      if not keys.are_shared(from, to) {
+        prices.change[from][to] = none
+        among_candidates[from][to] = false
+      }
+    }
+  }
+
+  prices.best_score(old_records, new_records, among_candidates)
+}
+
+test "a report by keys is as good as the best of every permitted pairing of candidates" (
+  any_prices: Prices,
+  any_likeness: Likeness,
+  seed: Int,
+  old_records: Records,
+  new_records: Records,
+) {
+  keys = small_keys(~seed)
+  for prices in [any_prices, small_prices(seed)] {
+    for likeness in [same_kind, any_likeness] {
+      best = prices.best_score_by_keys(old_records, new_records, keys, likeness)
+      report = prices.diff_by_keys(
+        old_records,
+        new_records,
+        keys,
+        likeness: likeness,
+      ) catch TotalTooLarge { least_total } {
+        expect best.cost > Int.max_value() and least_total == best.cost
+        continue
+      }
+
+      expect report.total_cost == best.cost
+      expect report.added.size + report.removed.size + report.modified.size == best.edits
+      expect report.modified.all(entry => keys.are_shared(entry.old_record, entry.new_record))
+      expect report.unchanged.all(entry => keys.are_shared(entry.old_record, entry.new_record))
+      expect report.apply(shuffled(old_records, seed), (a, b) => likeness[a][b]) == new_records
+      if likeness == same_kind { expect_sound(report, prices, old_records, new_records) }
+    }
+  }
+}
+
+test "keys that catch every pair that's equal or permitted give the same total as no keys" (
+  seed: Int,
+  old_records: List<Kind>,
+  new_records: List<Kind>,
+) {
+  prices = small_prices(seed)
+  kinds: List<Kind> = [0, 1, 2, 3]
+  report = diff_by_keys(
+    old_records,
+    new_records,
+    is_equal: (a, b) => a == b,
+    add_cost: kind => prices.add[kind],
+    remove_cost: kind => prices.remove[kind],
+    change_cost: (from, to) => prices.change[from][to],
+    old_keys: from => kinds.filter(to => to == from or prices.change[from][to] is not none),
+    new_keys: to => [to],
+    limit: Int.max_value(),
+  )
+
+  expect report.total_cost == prices.diff(old_records, new_records).total_cost
+}
+
+test "shuffling the records or their keys changes neither the total nor the limit that's needed" (
+  seed: Int,
+  old_records: List<Kind>,
+  new_records: List<Kind>,
+) {
+  prices = small_prices(seed)
+  keys = small_keys(~seed)
+  count = old_records.sum(from => new_records.count(to => keys.are_shared(from, to)))
+  report = prices.diff_by_keys(old_records, new_records, keys, count)
+  expect prices.diff_by_keys(old_records, new_records, keys, count) == report
+
+  var other_keys = copy keys
+  for edit tags in other_keys.of_old { tags = shuffled(tags, seed) }
+  for edit tags in other_keys.of_new { tags = shuffled(tags, ~seed) }
+  other_old = shuffled(old_records, seed)
+  other_new = shuffled(new_records, ~seed)
+  expect prices.diff_by_keys(other_old, other_new, other_keys, count).total_cost
+    == report.total_cost
+  if count > 0 {
+    expect prices.diff_by_keys(
+      other_old,
+      other_new,
+      other_keys,
+      count - 1,
+    ) fails TooManyCandidates { .. }
+  }
+}
