@@ -4,7 +4,7 @@
 import random
 import runtime
 import sim
-import ./recorddiff { Cost, RecordNotFound, Report, diff }
+import ./recorddiff { Cost, RecordNotFound, Report, TooManyCandidates, diff, diff_by_keys }
 
 data Usage { steps: Int, bytes: Int }
 
@@ -160,5 +160,81 @@ test "with any other test, apply's time is at most cubic, and its memory is stil
   small = apply_usage(positions(48).reversed(), likeness)
   large = apply_usage(positions(192).reversed(), likeness)
   expect_growth(small.steps, large.steps, power: 3)
+  expect_growth(small.bytes, large.bytes, power: 1)
+}
+
+// What it costs to add or remove a record.
+type Price = cheap | dear | falling | scattered
+
+fn Price.of(self, position: Int) -> Cost {
+  match self {
+    :cheap => 10
+    :dear => edit_cost
+    :falling => edit_cost - 100 * position
+    :scattered => {
+      var rng = random.new(position)
+      100 + rng.below(100_000)
+    }
+  }
+}
+
+// The records are cells of a grid, which is a chain if it's 1 wide. Each is a candidate for those
+// around it, but is nearest to its own cell. Every 20th may be missing from either side.
+fn grid_usage(count: Size, width: Int, price: Price, gaps: (Bool, Bool)) -> Usage {
+  old_cells = positions(count).filter(cell => not gaps.0 or cell % 20 != 3)
+  new_cells = positions(count).filter(cell => not gaps.1 or cell % 20 != 12)
+  usage_of(() => {
+    _ = diff_by_keys(
+      old_cells,
+      new_cells,
+      is_equal: (_, _) => false,
+      add_cost: cell => price.of(cell),
+      remove_cost: cell => price.of(cell),
+      change_cost: (from, to) => if from == to { 1 } else if from > to { 9 } else { 11 },
+      old_keys: cell => [cell - width, cell - 1, cell, cell + 1, cell + width],
+      new_keys: cell => [Int(cell)],
+      limit: 5 * count,
+    )
+  })
+}
+
+fn expect_linear_on_grid(width: Int, price: Price, gaps: (Bool, Bool)) {
+  small = grid_usage(1000, width, price, gaps)
+  large = grid_usage(4000, width, price, gaps)
+  expect_growth(small.steps, large.steps, power: 1)
+  expect_growth(small.bytes, large.bytes, power: 1)
+}
+
+test "by keys, clear best partners take linear time and memory, whatever adding costs" {
+  expect_linear_on_grid(width: each(1, 31), each(Price.all), gaps: (false, false))
+}
+
+test "so they do if some records have no partner, even where that's dear" {
+  gaps = each((true, false), (false, true), (true, true))
+  expect_linear_on_grid(width: each(1, 31), each(Price.cheap, :dear), gaps)
+}
+
+fn refusal_usage(count: Size, limit: Int) -> Usage {
+  records = positions(count)
+  usage_of(() => {
+    expect diff_by_keys(
+      records,
+      records,
+      is_equal: (a, b) => a == b,
+      add_cost: _ => 1,
+      remove_cost: _ => 1,
+      change_cost: (_, _) => 1,
+      old_keys: record => [Int(record), -1],
+      new_keys: record => [Int(record), -1],
+      limit: limit,
+    ) fails TooManyCandidates { .. }
+  })
+}
+
+test "a careless key is refused in linear time and memory, even by a limit that it only just passes" {
+  (small_limit, large_limit) = each((1000, 1000), (200 * 200 - 1, 800 * 800 - 1))
+  small = refusal_usage(200, small_limit)
+  large = refusal_usage(800, large_limit)
+  expect_growth(small.steps, large.steps, power: 1)
   expect_growth(small.bytes, large.bytes, power: 1)
 }

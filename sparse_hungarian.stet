@@ -7,6 +7,7 @@
 // row takes is then too cheap to be added, so once the rows are placed, the columns that are left
 // are placed in the same way, with the table turned over.
 
+import random
 import ./costs { Pairing, edit_weight, weight_limit }
 import ./sparse_costs { SparseCosts }
 
@@ -75,15 +76,38 @@ fn Solver.is_placed(self, costs: SparseCosts, row: Size) -> Bool {
   @column_of[row] is not none or @row_prices[row] == edit_weight(costs.removals[row])
 }
 
+// Any order of the rows gives a lightest pairing, but the order decides how long the searches are.
 fn Solver.place_all(edit self, costs: SparseCosts) {
   var search = Search.new(costs.additions.size)
-  for root in 0..costs.removals.size { @place(costs, edit search, root) }
+
+  // The rows that are in nobody's way go first, so that a row with no partner can't start a chain
+  // of rows that each take the next one's.
+  for root in 0..costs.removals.size { @place(costs, edit search, root, may_move_others: false) }
+
+  // In sorted order, each search could go over all that the last one did. In a scrambled order,
+  // they soon hem each other in.
+  for root in scrambled(costs.removals.size) {
+    @place(costs, edit search, root, may_move_others: true)
+  }
 }
 
-fn Solver.place(edit self, costs: SparseCosts, edit search: Search, root: Size) {
+// The seed is fixed, so that the same input always gives the same pairing.
+fn scrambled(count: Size) -> List<Size> {
+  var rows: List<Size> = List.filled_by(count, row => row), rng = random.new(0)
+  rng.shuffle(edit rows)
+  rows
+}
+
+fn Solver.place(
+  edit self,
+  costs: SparseCosts,
+  edit search: Search,
+  root: Size,
+  may_move_others: Bool,
+) {
   if @is_placed(costs, root) { return }
   search.restart(root)
-  search.run(costs, self)
+  if not search.run(costs, self, may_move_others) { return }
   @reprice(search)
   @shift_along(search)
 }
@@ -141,12 +165,14 @@ fn Search.restart(edit self, root: Size) {
   @length = unreached
 }
 
-fn Search.run(edit self, costs: SparseCosts, solver: Solver) {
+// Returns false if it gave up, because the path might go through another row.
+fn Search.run(edit self, costs: SparseCosts, solver: Solver, may_move_others: Bool) -> Bool {
   var row = @root, distance: i128 = 0
   loop {
     @extend_from(costs, solver, row, distance)
     @enqueue_from(costs, row)
-    column = @nearest_column() else return
+    column = @nearest_column() else return true
+    if not may_move_others { return false }
     row = solver.row_of[column] else panic("only a taken column is nearer than the end")
     distance = @distances[column]
     @settled.push(column)
