@@ -1,26 +1,17 @@
 // Runs large inputs whose least totals are known, and checks the time and memory that they really
 // take. growth.tests checks how those grow, and large_optimized.sh runs this as it would ship.
 
-import io
 import random
 import recorddiff { Cost }
 import runtime
 import unix
+import ./support/usage { cpu_time, peak_memory }
 
 data WrongAnswer { name: Text }
 data TooSlow { name: Text, limit: Duration }
 data TooMuchMemory { peak_bytes: Int, limit: Int }
 
 const edit_cost = 1_000_000_000
-
-fn cpu_time() -> Duration { unix.Process.read_clock(:thread) / 1000 * 1us }
-
-// `resource_usage` has a peak too, but that can include the program that started this one.
-fn peak_memory() -> Int {
-  status = io.read_text("/proc/self/status")
-  kilobytes = status.cut_text("VmHWM:").1?.words().first()?.to_int()
-  1024 * (kilobytes else panic("Linux reports a process's peak memory"))
-}
 
 // Returns the CPU time that it took to diff and apply.
 fn check(

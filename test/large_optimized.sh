@@ -1,7 +1,9 @@
 #!/bin/sh
-# A script gets a development build, but README.md's figure for memory is of an optimized one.
+# A script gets a development build, but README.md's figures are of an optimized one.
 set -eu
 
 mkdir -p tmp
-stet build test/large.stet -o tmp/large
-tmp/large
+for name in large large_by_keys; do
+  stet build "test/$name.stet" -o "tmp/$name"
+  "tmp/$name"
+done

@@ -1,0 +1,172 @@
+// Compares 200,000 records a side by keys, and checks the answers, and the time and memory that
+// they really take. large_optimized.sh runs this as it would ship.
+
+import random
+import recorddiff { Cost, Limit, Report, TooManyCandidates }
+import runtime
+import unix
+import ./support/usage { cpu_time, peak_memory }
+
+data WrongAnswer { name: Text }
+data TooSlow { name: Text, limit: Duration }
+data TooMuchMemory { peak_bytes: Int, limit: Int }
+
+const size = 200_000
+const memory_limit = 1_000_000_000
+
+// The limit on time is for an optimized build.
+fn check<E>(name: Str, is_right: fn() -> Bool fails E) {
+  start = cpu_time()
+  if not (is_right() catch _ { false }) { fail WrongAnswer { name } }
+  taken = cpu_time() - start
+  Console.print("{name}: {taken}")
+  if runtime.read(:development_build) != 1 and taken > 10s { fail TooSlow { name, limit: 10s } }
+}
+
+fn shuffled<T>(take records: List<T>) -> List<T> {
+  var rng = random.new(1), result = records
+  rng.shuffle(edit result)
+  result
+}
+
+data Contact { name: Text, phone: Text, email: Text }
+
+fn contact(number: Int, phone: Int) -> Contact {
+  Contact { name: "Person {number}", phone: "555-{phone}", email: "person{number}@example.com" }
+}
+
+fn fields_of(contact: Contact) -> List<Text> {
+  ["name {contact.name}", "phone {contact.phone}", "email {contact.email}"]
+}
+
+fn diff_contacts(
+  old_contacts: [Contact],
+  new_contacts: [Contact],
+  keys: readonly fn(Contact) -> List<Text>,
+  limit: Limit,
+) -> Report<Contact> {
+  recorddiff.diff_by_keys(
+    old_contacts,
+    new_contacts,
+    is_equal: (a, b) => a == b,
+    add_cost: _ => 3,
+    remove_cost: _ => 3,
+    change_cost: (a, b) => Int(a.name != b.name)
+      + Int(a.phone != b.phone)
+      + Int(a.email != b.email),
+    old_keys: keys,
+    new_keys: keys,
+    limit: limit,
+  )
+}
+
+fn check_contacts() {
+  before = List.filled_by(size, at => contact(at, phone: at))
+  after =
+    shuffled(List.filled_by(size, at => contact(at, if at % 100 == 0 { size + at } else { at })))
+  check("every hundredth contact has a new phone", () => {
+    report = diff_contacts(before, after, fields_of, limit: size)
+    (report.modified.size, report.unchanged.size, report.total_cost) == (2000, 198_000, 2000)
+      and report.apply(before, (a, b) => a == b) == after
+  })
+
+  for limit in [1_000_000, size * size - 1] {
+    check("a blank key, under a limit of {limit.with_commas()}", () => {
+      _ = diff_contacts(
+        before,
+        after,
+        each => fields_of(each) + [""],
+        limit,
+      ) catch TooManyCandidates(refusal) {
+        return refusal
+          == TooManyCandidates<Text> { limit, key: "", old_count: size, new_count: size }
+      }
+
+      false
+    })
+  }
+}
+
+fn diff_numbers(old_numbers: [Int], new_numbers: [Int], price: Cost, limit: Limit) -> Report<Int> {
+  recorddiff.diff_by_keys(
+    old_numbers,
+    new_numbers,
+    is_equal: (a, b) => a == b,
+    add_cost: _ => price,
+    remove_cost: _ => price,
+    change_cost: (from, to) => (from - to).abs(),
+    old_keys: number => [number / 10 - 1, number / 10, number / 10 + 1],
+    new_keys: number => [number / 10],
+    limit: limit,
+  )
+}
+
+fn check_chains() {
+  numbers = List.filled_by(size, at => 10 * at)
+  moved = shuffled(numbers.map(number => number + 1))
+  check("keys link all the numbers into one chain", () => {
+    report = diff_numbers(numbers, moved, price: 10, limit: 599_998)
+    report.total_cost == size
+      and report.modified.size == size
+      and report.modified.all(change => change.new_record == change.old_record + 1)
+  })
+
+  check("that chain has one candidate too many", () => {
+    _ = diff_numbers(numbers, moved, price: 10, limit: 599_997) catch TooManyCandidates(refusal) {
+      return (refusal.key, refusal.old_count, refusal.new_count) == (1, 3, 1)
+    }
+
+    false
+  })
+
+  // It would be worth moving every number along, if that could find one more a partner.
+  dear = 1_000_000_000
+  check("every hundredth is removed, which is dear", () => {
+    fewer = moved.filter(number => number % 1000 != 1)
+    diff_numbers(numbers, fewer, dear, limit: 3 * size).total_cost == 198_000 + 2000 * dear
+  })
+
+  check("every hundredth is added, which is dear", () => {
+    fewer = numbers.filter(number => number % 1000 != 0)
+    diff_numbers(fewer, moved, dear, limit: 3 * size).total_cost == 198_000 + 2000 * dear
+  })
+}
+
+data Spot { x: Int, y: Int }
+
+fn check_grid() {
+  spots = List.filled_by(size, at => Spot { x: 10 * (at % 500), y: 10 * (at / 500) })
+  var rng = random.new(2)
+  moved = shuffled(spots.filter(_ => rng.below(30) > 0).map(spot => Spot { ..spot, x: spot.x + 1 }))
+  price = 1000
+  check("spots on a grid move a little, and some leave", () => {
+    report = recorddiff.diff_by_keys(
+      spots,
+      moved,
+      is_equal: (a, b) => a == b,
+      add_cost: _ => price,
+      remove_cost: _ => price,
+      change_cost: (from, to) => (from.x - to.x).abs() + (from.y - to.y).abs(),
+      old_keys: spot => List.filled_by(
+        9,
+        at => (spot.x / 10 + at % 3 - 1, spot.y / 10 + at / 3 - 1),
+      ),
+      new_keys: spot => [(spot.x / 10, spot.y / 10)],
+      limit: 9 * size,
+    )
+
+    report.total_cost == moved.size + (size - moved.size) * price
+  })
+}
+
+fn main() {
+  check_contacts()
+  check_chains()
+  check_grid()
+
+  if unix.Process.system() == :linux {
+    peak_bytes = peak_memory()
+    Console.print("at most {peak_bytes.with_commas()} bytes")
+    if peak_bytes > memory_limit { fail TooMuchMemory { peak_bytes, limit: memory_limit } }
+  }
+}
