@@ -238,3 +238,34 @@ test "a careless key is refused in linear time and memory, even by a limit that 
   expect_growth(small.steps, large.steps, power: 1)
   expect_growth(small.bytes, large.bytes, power: 1)
 }
+
+// One key makes every pair a candidate.
+fn one_key_usage(pattern: Pattern, count: Size) -> Usage {
+  records = positions(count)
+  usage_of(() => {
+    _ = diff_by_keys(
+      records,
+      records,
+      is_equal: (_, _) => pattern == :equal,
+      add_cost: _ => edit_cost,
+      remove_cost: _ => edit_cost,
+      change_cost: (row, column) => pattern.change_cost(row, column, count),
+      old_keys: _ => [0],
+      new_keys: _ => [0],
+      limit: count * count,
+    )
+  })
+}
+
+test "by keys, time is at most cubic" {
+  pattern = each(Pattern.all)
+  expect_growth(one_key_usage(pattern, 25).steps, one_key_usage(pattern, 100).steps, power: 3)
+}
+
+test "by keys, duplicates, ties and small moves take time and memory in step with the candidates" {
+  pattern = each(Pattern.equal, :tied, :forbidden, :moved_a_little)
+  small = one_key_usage(pattern, 25)
+  large = one_key_usage(pattern, 100)
+  expect_growth(small.steps, large.steps, power: 2)
+  expect_growth(small.bytes, large.bytes, power: 2)
+}

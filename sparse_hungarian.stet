@@ -204,8 +204,15 @@ fn Search.extend_from(edit self, costs: SparseCosts, solver: Solver, row: Size, 
   }
 }
 
-// Queues the columns that this row has brought nearer.
+// Queues the columns that this row has brought nearer. If it has many links, it's quicker to build
+// the heap again, in linear time. So the heap never adds a logarithm to the cubic worst case.
 fn Search.enqueue_from(edit self, costs: SparseCosts, row: Size) {
+  if costs.edges[row].size * @reached.size.bit_width() > 4 * @reached.size {
+    open = @reached.filter(column => @is_open(column))
+    @queue = Heap.of(open.map(column => Queued { distance: @distances[column], column }), is_nearer)
+    return
+  }
+
   for edge in costs.edges[row] {
     if @via[edge.column] == row and @is_open(edge.column) {
       @queue.push(Queued { distance: @distances[edge.column], column: edge.column }, is_nearer)
