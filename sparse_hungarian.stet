@@ -7,9 +7,12 @@
 // row takes is then too cheap to be added, so once the rows are placed, the columns that are left
 // are placed in the same way, with the table turned over.
 
+part proofs/sparse_invariants
+
 import random
 import ./costs { Pairing, edit_weight, weight_limit }
-import ./sparse_costs { SparseCosts }
+import ./proofs/duality
+import ./sparse_costs { Edge, SparseCosts }
 
 // Longer than any path.
 const unreached: i128 = 16 * weight_limit
@@ -45,15 +48,41 @@ type PathEnd = free_column(Size) | removed_row(Size)
 fn is_nearer(a: Queued, b: Queued) -> Bool { a.distance < b.distance }
 
 pub fn lightest_pairing(costs: SparseCosts) -> Pairing {
+  spec full = costs.in_full()
+
+  proved require costs.is_valid()
+  claim never panics
+  claim terminates
+  claim full.permits(result)
+  claim every other: Pairing {
+    if full.permits(other) { full.is_as_good(result, other) }
+  }
+
+  claim every row, partner in result {
+    if partner is some(column) and full.links[row][column] is :changed(cost) {
+      cost <= costs.removals[row] + costs.additions[column]
+    }
+  }
+
   var solver = Solver.new(costs)
   solver.place_all(costs)
 
   var turned = solver.transposed()
   turned.place_all(costs.transposed())
+
+  prove duality.is_tight(full, turned.row_of, turned.column_prices, turned.row_prices)
+  prove every other: Pairing {
+    if full.permits(other) { full.is_as_good(turned.row_of, other) }
+  } by {
+    duality.tight_is_best(full, turned.row_of, turned.column_prices, turned.row_prices, other)
+  }
+
   turned.row_of
 }
 
 fn Solver.new(costs: SparseCosts) -> Solver {
+  claim result.is_sound(costs, vacant: none)
+
   Solver {
     column_of: List.filled(costs.removals.size, none),
     row_of: List.filled(costs.additions.size, none),
@@ -78,22 +107,42 @@ fn Solver.is_placed(self, costs: SparseCosts, row: Size) -> Bool {
 
 // Any order of the rows gives a lightest pairing, but the order decides how long the searches are.
 fn Solver.place_all(edit self, costs: SparseCosts) {
+  proved require costs.is_valid(), @is_sound(costs, vacant: none)
+  claim @is_sound(costs, vacant: none) and @keeps_placed(costs, old self)
+  claim every row in 0..costs.removals.size { @has_placed(costs, row) }
+
   var search = Search.new(costs.additions.size)
 
   // The rows that are in nobody's way go first, so that a row with no partner can't start a chain
   // of rows that each take the next one's.
-  for root in 0..costs.removals.size { @place(costs, edit search, root, may_move_others: false) }
+  for root in 0..costs.removals.size {
+    invariant @is_sound(costs, vacant: none) and @keeps_placed(costs, old self)
+    invariant search.can_restart(costs.additions.size)
+
+    @place(costs, edit search, root, may_move_others: false)
+  }
 
   // In sorted order, each search could go over all that the last one did. In a scrambled order,
   // they soon hem each other in.
-  for root in scrambled(costs.removals.size) {
+  roots = scrambled(costs.removals.size)
+  for done, root in roots {
+    invariant @is_sound(costs, vacant: none) and @keeps_placed(costs, old self)
+    invariant search.can_restart(costs.additions.size)
+    invariant every earlier in 0..done { @has_placed(costs, roots[earlier]) }
+
     @place(costs, edit search, root, may_move_others: true)
   }
 }
 
 // The seed is fixed, so that the same input always gives the same pairing.
 fn scrambled(count: Size) -> List<Size> {
+  claim every row in result { row < count }
+  claim every row in 0..count {
+    any each in result { each == row }
+  }
+
   var rows: List<Size> = List.filled_by(count, row => row), rng = random.new(0)
+  prove every row in 0..count { rows[row] == row }
   rng.shuffle(edit rows)
   rows
 }
@@ -105,33 +154,80 @@ fn Solver.place(
   root: Size,
   may_move_others: Bool,
 ) {
+  proved require costs.is_valid(), @is_sound(costs, vacant: none), root < costs.removals.size
+  proved require search.can_restart(costs.additions.size)
+  claim @is_sound(costs, vacant: none) and @keeps_placed(costs, old self)
+  claim search.can_restart(costs.additions.size)
+  claim if may_move_others { @has_placed(costs, root) }
+
   if @is_placed(costs, root) { return }
   search.restart(root)
   if not search.run(costs, self, may_move_others) { return }
-  @reprice(search)
-  @shift_along(search)
+  @reprice(costs, search)
+  @shift_along(costs, search)
 }
 
 // Moves the prices so that every link on the shortest path weighs exactly its prices.
-fn Solver.reprice(edit self, search: Search) {
+fn Solver.reprice(edit self, costs: SparseCosts, search: Search) {
+  proved require search.is_over(costs, self)
+  claim search.has_tight_path(costs, self) and @keeps_placed(costs, old self)
+
   @row_prices[search.root] += search.length
-  for column in search.settled {
+  for done, column in search.settled {
+    invariant every each, price in @column_prices {
+      price == (old @column_prices)[each] - search.shortfall(each, done)
+    }
+
+    invariant every row, price in @row_prices {
+      price
+        == (old @row_prices)[row] + match @column_of[row] {
+          some(held) => search.shortfall(held, done)
+          none => if row == search.root { search.length } else { 0 }
+        }
+    }
+
     row = @row_of[column] else panic("only a taken column is settled")
     shortfall = search.length - search.distances[column]
     @row_prices[row] += shortfall
     @column_prices[column] -= shortfall
   }
+
+  prove @are_fair(costs)
+  prove @fits(costs)
+  prove @is_sound(costs, vacant: none)
 }
 
 // Walks the path backward. Each row on it moves to the column that has just become vacant, until
 // the root, which had none to leave.
-fn Solver.shift_along(edit self, search: Search) {
+fn Solver.shift_along(edit self, costs: SparseCosts, search: Search) {
+  proved require search.has_tight_path(costs, self)
+  claim @is_sound(costs, vacant: none) and @keeps_placed(costs, old self)
+  claim @has_placed(costs, search.root)
+
   var vacant: Size? = match search.end {
     :free_column(column) => column
     :removed_row(row) => @column_of[row].take()
   }
 
   while vacant is some(column) {
+    invariant @is_sound(costs, vacant) and @keeps_placed(costs, old self)
+    invariant match vacant {
+      some(next) => search.enters_tightly(costs, old self, next)
+        and every row in 0..@column_of.size {
+          if search.rank_of(old @column_of, row)
+              <= search.rank_of(old @column_of, search.via[next]) {
+            @column_of[row] == (old @column_of)[row]
+          }
+        }
+      none => @has_placed(costs, search.root)
+    }
+
+    decreases if vacant is some(next) {
+      1 + search.rank_of(old @column_of, search.via[next])
+    } else {
+      0
+    }
+
     row = search.via[column]
     @row_of[column] = row
     vacant = replace(edit @column_of[row], column)
@@ -139,6 +235,8 @@ fn Solver.shift_along(edit self, search: Search) {
 }
 
 fn Search.new(column_count: Size) -> Search {
+  claim result.can_restart(column_count)
+
   Search {
     root: 0,
     distances: List.filled(column_count, unreached),
@@ -153,7 +251,15 @@ fn Search.new(column_count: Size) -> Search {
 }
 
 fn Search.restart(edit self, root: Size) {
-  for column in @reached {
+  proved require @can_restart(@distances.size)
+  claim @is_fresh(old @distances.size) and @root == root
+
+  for done, column in @reached {
+    invariant every each, distance in @distances {
+      (distance == unreached and @ranks[each] == 0)
+        or any at in done..@reached.size { @reached[at] == each }
+    }
+
     @distances[column] = unreached
     @ranks[column] = 0
   }
@@ -167,8 +273,24 @@ fn Search.restart(edit self, root: Size) {
 
 // Returns false if it gave up, because the path might go through another row.
 fn Search.run(edit self, costs: SparseCosts, solver: Solver, may_move_others: Bool) -> Bool {
+  proved require costs.is_valid(), @fits(costs, solver), @is_fresh(costs.additions.size)
+  claim @can_restart(costs.additions.size) and @root == old @root
+  claim if result { @is_over(costs, solver) } else { not may_move_others }
+
   var row = @root, distance: i128 = 0
   loop {
+    // This is Dijkstra's invariant, with one row reached but not yet extended.
+    invariant @has_real_paths(costs, solver, distance)
+      and @has_tried_all(costs, solver, pending: row)
+    invariant @has_reached(solver.column_of, row)
+      and distance == @distance_of(solver.column_of, row)
+    invariant @has_true_lists(costs.additions.size) and @root == old @root
+    invariant @has_true_queue() and every column in 0..@ranks.size {
+      if @is_open(column) { @has_queued(column) }
+    }
+
+    decreases @ranks.count(rank => rank == 0)
+
     @extend_from(costs, solver, row, distance)
     @enqueue_from(costs, row)
     column = @nearest_column() else return true
@@ -182,6 +304,17 @@ fn Search.run(edit self, costs: SparseCosts, solver: Solver, may_move_others: Bo
 
 // Tries each way to go on from a row that has been reached at this distance.
 fn Search.extend_from(edit self, costs: SparseCosts, solver: Solver, row: Size, distance: i128) {
+  proved require costs.is_valid(), @has_true_lists(costs.additions.size)
+  proved require @has_real_paths(costs, solver, distance),
+    @has_tried_all(costs, solver, pending: row)
+  proved require @has_reached(solver.column_of, row),
+    distance == @distance_of(solver.column_of, row)
+  claim @has_real_paths(costs, solver, distance)
+  claim @has_tried_all(costs, solver, pending: none)
+  claim @has_true_lists(costs.additions.size)
+  claim @ranks == old @ranks and @root == old @root and identical(@queue, old @queue)
+  claim @has_only_shortened(old self, row, costs.edges[row])
+
   start = distance - solver.row_prices[row]
   by_removal = start + edit_weight(costs.removals[row])
   if by_removal < @length {
@@ -189,7 +322,14 @@ fn Search.extend_from(edit self, costs: SparseCosts, solver: Solver, row: Size, 
     @length = by_removal
   }
 
-  for edge in costs.edges[row] {
+  for done, edge in costs.edges[row] {
+    invariant @has_real_paths(costs, solver, distance)
+    invariant @has_true_lists(costs.additions.size)
+    invariant @has_only_shortened(old self, row, costs.edges[row]) and @length <= by_removal
+    invariant every tried in costs.edges[row][..done] {
+      min(@length, @distances[tried.column]) <= distance + solver.slack(costs, row, tried.column)
+    }
+
     column = edge.column
     by_link = start + edge.link.weight() - solver.column_prices[column]
     if by_link < @length and by_link < @distances[column] {
@@ -202,18 +342,45 @@ fn Search.extend_from(edit self, costs: SparseCosts, solver: Solver, row: Size, 
       }
     }
   }
+
+  // Removing the row is better than any link that isn't listed.
+  prove every column in 0..@distances.size {
+    min(@length, @distances[column]) <= distance + solver.slack(costs, row, column)
+  }
 }
 
 // Queues the columns that this row has brought nearer. If it has many links, it's quicker to build
 // the heap again, in linear time. So the heap never adds a logarithm to the cubic worst case.
 fn Search.enqueue_from(edit self, costs: SparseCosts, row: Size) {
+  proved require costs.is_valid(), row < costs.edges.size
+  proved require @has_true_lists(costs.additions.size), @has_true_queue(), @length <= unreached
+  proved require every column in 0..@ranks.size {
+    if @is_open(column) {
+      @has_queued(column)
+        or (@via[column] == row and any edge in costs.edges[row] { edge.column == column })
+    }
+  }
+
+  claim @has_true_queue() and every column in 0..@ranks.size {
+    if @is_open(column) { @has_queued(column) }
+  }
+
   if costs.edges[row].size * @reached.size.bit_width() > 4 * @reached.size {
     open = @reached.filter(column => @is_open(column))
     @queue = Heap.of(open.map(column => Queued { distance: @distances[column], column }), is_nearer)
     return
   }
 
-  for edge in costs.edges[row] {
+  for done, edge in costs.edges[row] {
+    invariant @has_true_queue()
+    invariant every column in 0..@ranks.size {
+      if @is_open(column) {
+        @has_queued(column)
+          or (@via[column] == row
+            and any at in done..costs.edges[row].size { costs.edges[row][at].column == column })
+      }
+    }
+
     if @via[edge.column] == row and @is_open(edge.column) {
       @queue.push(Queued { distance: @distances[edge.column], column: edge.column }, is_nearer)
     }
@@ -228,7 +395,29 @@ fn Search.is_open(self, column: Size) -> Bool {
 
 // The nearest column that's open, or none if the search is over.
 fn Search.nearest_column(edit self) -> Size? {
+  proved require @ranks.size == @distances.size, @has_true_queue()
+  proved require every column in 0..@ranks.size {
+    if @is_open(column) { @has_queued(column) }
+  }
+
+  claim @has_true_queue()
+  claim if result is some(column) { column < @ranks.size and @is_open(column) }
+  claim every other in 0..@ranks.size {
+    if @is_open(other) {
+      result is some(column)
+        and @distances[column] <= @distances[other]
+        and (other == column or @has_queued(other))
+    }
+  }
+
   while @queue.pop(is_nearer) is some(next) {
+    invariant @has_true_queue()
+    invariant every column in 0..@ranks.size {
+      if @is_open(column) { @has_queued(column) }
+    }
+
+    decreases @queue.size
+
     if next.distance >= @length { return none }
     if @ranks[next.column] == 0 { return next.column }
   }

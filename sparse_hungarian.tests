@@ -2,7 +2,6 @@ import random
 import ./costs { Costs, Link }
 import ./hungarian
 import ./model { best_score, random_table, score_of }
-import ./sparse_costs { Edge }
 
 // A forbidden link may be listed or not, so this lists a few.
 fn listing(costs: Costs) -> SparseCosts {
