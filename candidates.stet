@@ -1,8 +1,8 @@
 // Finds the pairs of an old record and a new one that share a key, without trying every pair. As in
 // a table of costs, the old records are rows and the new ones are columns.
 
-// For each key, the positions of the records that have it.
-type Holders<K: Key> = Map<K, List<Size>>
+// For each key, the positions of the sets that have it.
+type Holders<K: Key> { by_key: Map<K, List<Size>>, key_sets: ProofOnly<List<Set<K>>> }
 
 // A key, and how many rows and columns have it.
 pub data Crowd<K: Owned> { key: K, row_count: Size, column_count: Size }
@@ -14,25 +14,61 @@ pub fn find<K: Key + Copy + Owned>(
   column_keys: [Set<K>],
   limit: Int,
 ) -> List<List<Size>> fails Crowd<K> {
+  proved require limit >= 0
+  claim fails == (pair_count(row_keys, column_keys) > limit)
+  claim if fails Crowd(crowd) { crowd.is_worst(row_keys, column_keys) }
+  claim if succeeds {
+    result.size == row_keys.size
+      and every row, columns in result { are_candidates(columns, row_keys[row], column_keys) }
+  }
+
   holders = holders_of(column_keys)
   var is_found = List.filled(column_keys.size, false)
   if are_too_many(row_keys, holders, limit, edit is_found) { fail most_crowded(row_keys, holders) }
 
   var result = List<List<Size>>()
-  for keys in row_keys { result.push(columns_with(keys, holders, edit is_found)) }
+  for done, keys in row_keys {
+    invariant is_found.size == column_keys.size and every mark in is_found { not mark }
+    invariant result.size == done
+    invariant every row, columns in result { are_candidates(columns, row_keys[row], column_keys) }
+
+    result.push(columns_with(keys, holders, edit is_found))
+  }
+
   result
 }
 
 fn holders_of<K: Key + Copy>(key_sets: [Set<K>]) -> Holders<K> {
-  var holders = Map<K, List<Size>>()
+  claim identical(result.key_sets, key_sets) and result.is_valid()
+
+  var by_key = Map<K, List<Size>>()
   for index, keys in key_sets {
-    for key in keys { holders.get_or_insert(key, []).push(index) }
+    invariant every each: K {
+      are_holders(by_key.get(each) else [], each, key_sets[..index])
+    }
+
+    for key in keys {
+      invariant every each: K {
+        are_holders(
+          by_key.get(each) else [],
+          each,
+          key_sets[..if _rest.has(each) { index } else { index + 1 }],
+        )
+      }
+
+      by_key.get_or_insert(key, []).push(index)
+    }
   }
 
-  holders
+  Holders { by_key, key_sets: proof_only(key_sets) }
 }
 
-fn count_with<K: Key>(key: K, holders: Holders<K>) -> Size { holders.get(key)?.size else 0 }
+fn count_with<K: Key>(key: K, holders: Holders<K>) -> Size {
+  proved require holders.is_valid()
+  claim result == holder_count(key, holders.key_sets)
+
+  holders.by_key.get(key)?.size else 0
+}
 
 fn are_too_many<K: Key>(
   row_keys: [Set<K>],
@@ -40,20 +76,39 @@ fn are_too_many<K: Key>(
   limit: Int,
   edit is_found: [Bool],
 ) -> Bool {
+  proved require limit >= 0, holders.is_valid()
+  proved require is_found.size == holders.key_sets.size, every mark in is_found { not mark }
+  claim every mark in is_found { not mark }
+  claim result == (pair_count(row_keys, holders.key_sets) > limit)
+
   // A row has at least as many candidates as any one of its keys gives it. That refuses a careless
   // key in linear time, even under a limit that would take minutes to count up to.
   var at_least: i128 = 0
-  for keys in row_keys {
+  for done, keys in row_keys {
+    invariant 0 <= at_least <= pair_count(row_keys[..done], holders.key_sets)
+    invariant at_least <= done * Size.largest()
+
     var most: Size = 0
-    for key in keys { most = max(most, count_with(key, holders)) }
+    for key in keys {
+      invariant most <= partner_count(keys, holders.key_sets)
+
+      prove holder_count(key, holders.key_sets) <= partner_count(keys, holders.key_sets)
+      most = max(most, count_with(key, holders))
+    }
+
     at_least += most
   }
 
   if at_least > limit { return true }
 
   var room = limit
-  for keys in row_keys {
+  for done, keys in row_keys {
+    invariant every mark in is_found { not mark }
+    invariant 0 <= room and room == limit - pair_count(row_keys[..done], holders.key_sets)
+
     count = columns_with(keys, holders, edit is_found).size
+    prove pair_count(row_keys[..done + 1], holders.key_sets)
+      <= pair_count(row_keys, holders.key_sets)
     if count > room { return true }
     room -= count
   }
@@ -63,10 +118,35 @@ fn are_too_many<K: Key>(
 
 // The key with the largest product of its counts. Of several, it's the first that the rows have.
 fn most_crowded<K: Key + Copy + Owned>(row_keys: [Set<K>], holders: Holders<K>) -> Crowd<K> {
+  proved require holders.is_valid(), pair_count(row_keys, holders.key_sets) > 0
+  claim result.is_worst(row_keys, holders.key_sets)
+
   row_holders = holders_of(row_keys)
   var worst: Crowd<K>? = none, most: i128 = 0
-  for keys in row_keys {
+  for done, keys in row_keys {
+    invariant match worst {
+      some(crowd) => crowd.is_true(row_keys, holders.key_sets)
+        and most == crowding(crowd.key, row_keys, holders.key_sets)
+      none => most == 0
+    }
+
+    invariant every row in 0..done {
+      every each in row_keys[row] { crowding(each, row_keys, holders.key_sets) <= most }
+    }
+
+    spec before = most
     for key in keys {
+      invariant match worst {
+        some(crowd) => crowd.is_true(row_keys, holders.key_sets)
+          and most == crowding(crowd.key, row_keys, holders.key_sets)
+        none => most == 0
+      }
+
+      invariant most >= before
+      invariant every each in keys {
+        _rest.has(each) or crowding(each, row_keys, holders.key_sets) <= most
+      }
+
       row_count = count_with(key, row_holders)
       column_count = count_with(key, holders)
       pairs = i128(row_count) * column_count
@@ -77,16 +157,40 @@ fn most_crowded<K: Key + Copy + Owned>(row_keys: [Set<K>], holders: Holders<K>) 
     }
   }
 
+  proof some_key_is_shared(row_keys, holders.key_sets)
   worst else panic("a candidate shares a key")
 }
 
 // The columns that have any of these keys. `is_found` is all false before and after, and is only
 // passed in so that a row needn't pay for a mark on every column.
 fn columns_with<K: Key>(keys: Set<K>, holders: Holders<K>, edit is_found: [Bool]) -> List<Size> {
+  proved require holders.is_valid()
+  proved require is_found.size == holders.key_sets.size, every mark in is_found { not mark }
+  claim every mark in is_found { not mark }
+  claim are_candidates(result, keys, holders.key_sets)
+  claim result.size == partner_count(keys, holders.key_sets)
+
   var columns = List<Size>()
   for key in keys {
-    sharing = holders.get(key) else continue
-    for column in sharing {
+    invariant are_marked(columns, is_found)
+    invariant every column in columns { share_a_key(keys, holders.key_sets[column]) }
+    invariant every each in keys {
+      _rest.has(each) or every column, others in holders.key_sets {
+        if others.has(each) { is_found[column] }
+      }
+    }
+
+    sharing = holders.by_key.get(key) else continue
+    spec before = is_found
+    for done, column in sharing {
+      invariant are_marked(columns, is_found)
+      invariant every each in columns { share_a_key(keys, holders.key_sets[each]) }
+      invariant every each, mark in before {
+        if mark { is_found[each] }
+      }
+
+      invariant every at in 0..done { is_found[sharing[at]] }
+
       if not is_found[column] {
         is_found[column] = true
         columns.push(column)
@@ -94,6 +198,114 @@ fn columns_with<K: Key>(keys: Set<K>, holders: Holders<K>, edit is_found: [Bool]
     }
   }
 
-  for column in columns { is_found[column] = false }
+  prove every column, mark in is_found { mark == share_a_key(keys, holders.key_sets[column]) }
+  prove is_found.count(mark => mark) == partner_count(keys, holders.key_sets)
+  for done, column in columns {
+    invariant every each, mark in is_found {
+      if mark {
+        any at in done..columns.size { columns[at] == each }
+      }
+    }
+
+    is_found[column] = false
+  }
+
   columns
+}
+
+// The rest of this file is for the claims, and is never built.
+
+pub spec fn share_a_key<K: Key>(keys: Set<K>, others: Set<K>) -> Bool {
+  any key in keys { others.has(key) }
+}
+
+spec fn partner_count<K: Key>(keys: Set<K>, column_keys: [Set<K>]) -> Int {
+  column_keys.count(others => share_a_key(keys, others))
+}
+
+pub spec fn pair_count<K: Key>(row_keys: [Set<K>], column_keys: [Set<K>]) -> Int {
+  row_keys.sum(keys => partner_count(keys, column_keys))
+}
+
+pub spec fn holder_count<K: Key>(key: K, key_sets: [Set<K>]) -> Int {
+  key_sets.count(keys => keys.has(key))
+}
+
+pub spec fn crowding<K: Key>(key: K, row_keys: [Set<K>], column_keys: [Set<K>]) -> Int {
+  holder_count(key, row_keys) * holder_count(key, column_keys)
+}
+
+spec fn Crowd.is_true<K: Key + Owned>(self, row_keys: [Set<K>], column_keys: [Set<K>]) -> Bool {
+  @row_count == holder_count(@key, row_keys) and @column_count == holder_count(@key, column_keys)
+}
+
+// The counts are true, and no row has a key that's more crowded.
+pub spec fn Crowd.is_worst<K: Key + Owned>(
+  self,
+  row_keys: [Set<K>],
+  column_keys: [Set<K>],
+) -> Bool {
+  @is_true(row_keys, column_keys) and every keys in row_keys {
+    every key in keys {
+      crowding(key, row_keys, column_keys) <= crowding(@key, row_keys, column_keys)
+    }
+  }
+}
+
+// These are the columns that share one of these keys, once each.
+pub spec fn are_candidates<K: Key>(columns: [Size], keys: Set<K>, column_keys: [Set<K>]) -> Bool {
+  columns.all_distinct(column => column)
+    and (every column in columns {
+      column < column_keys.size and share_a_key(keys, column_keys[column])
+    })
+    and every column, others in column_keys {
+      if share_a_key(keys, others) {
+        any each in columns { each == column }
+      }
+    }
+}
+
+// These are the positions of the sets that have this key.
+spec fn are_holders<K: Key>(indexes: [Size], key: K, key_sets: [Set<K>]) -> Bool {
+  indexes.size == holder_count(key, key_sets)
+    and (every index in indexes { index < key_sets.size and key_sets[index].has(key) })
+    and every index, keys in key_sets {
+      if keys.has(key) {
+        any each in indexes { each == index }
+      }
+    }
+}
+
+spec fn Holders.is_valid(self) -> Bool {
+  every key: K { are_holders(@by_key.get(key) else [], key, @key_sets) }
+}
+
+// These are the columns that are marked, once each.
+spec fn are_marked(columns: [Size], is_found: [Bool]) -> Bool {
+  columns.all_distinct(column => column)
+    and columns.size == is_found.count(mark => mark)
+    and (every column in columns { column < is_found.size and is_found[column] })
+    and every column, mark in is_found {
+      if mark {
+        any each in columns { each == column }
+      }
+    }
+}
+
+proof fn some_key_is_shared<K: Key>(row_keys: [Set<K>], column_keys: [Set<K>]) {
+  require pair_count(row_keys, column_keys) > 0
+  claim any keys in row_keys {
+    any key in keys { crowding(key, row_keys, column_keys) > 0 }
+  }
+
+  prove any keys in row_keys { partner_count(keys, column_keys) > 0 }
+  prove every keys in row_keys {
+    every key in keys { holder_count(key, row_keys) > 0 }
+  }
+
+  prove every keys in row_keys {
+    if partner_count(keys, column_keys) > 0 {
+      any key in keys { holder_count(key, column_keys) > 0 }
+    }
+  }
 }
