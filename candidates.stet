@@ -16,7 +16,10 @@ pub fn find<K: Key + Copy + Owned>(
 ) -> List<List<Size>> fails Crowd<K> {
   proved require limit >= 0
   claim fails == (pair_count(row_keys, column_keys) > limit)
-  claim if fails Crowd(crowd) { crowd.is_worst(row_keys, column_keys) }
+  claim if fails Crowd(crowd) {
+    is_most_crowded(crowd.key, crowd.row_count, crowd.column_count, row_keys, column_keys)
+  }
+
   claim if succeeds {
     result.size == row_keys.size
       and every row, columns in result { are_candidates(columns, row_keys[row], column_keys) }
@@ -119,7 +122,9 @@ fn are_too_many<K: Key>(
 // The key with the largest product of its counts. Of several, it's the first that the rows have.
 fn most_crowded<K: Key + Copy + Owned>(row_keys: [Set<K>], holders: Holders<K>) -> Crowd<K> {
   proved require holders.is_valid(), pair_count(row_keys, holders.key_sets) > 0
-  claim result.is_worst(row_keys, holders.key_sets)
+  claim is_most_crowded(
+    result.key, result.row_count, result.column_count, row_keys, holders.key_sets,
+  )
 
   row_holders = holders_of(row_keys)
   var worst: Crowd<K>? = none, most: i128 = 0
@@ -223,15 +228,15 @@ spec fn partner_count<K: Key>(keys: Set<K>, column_keys: [Set<K>]) -> Int {
   column_keys.count(others => share_a_key(keys, others))
 }
 
-pub spec fn pair_count<K: Key>(row_keys: [Set<K>], column_keys: [Set<K>]) -> Int {
+spec fn pair_count<K: Key>(row_keys: [Set<K>], column_keys: [Set<K>]) -> Int {
   row_keys.sum(keys => partner_count(keys, column_keys))
 }
 
-pub spec fn holder_count<K: Key>(key: K, key_sets: [Set<K>]) -> Int {
+spec fn holder_count<K: Key>(key: K, key_sets: [Set<K>]) -> Int {
   key_sets.count(keys => keys.has(key))
 }
 
-pub spec fn crowding<K: Key>(key: K, row_keys: [Set<K>], column_keys: [Set<K>]) -> Int {
+spec fn crowding<K: Key>(key: K, row_keys: [Set<K>], column_keys: [Set<K>]) -> Int {
   holder_count(key, row_keys) * holder_count(key, column_keys)
 }
 
@@ -240,20 +245,24 @@ spec fn Crowd.is_true<K: Key + Owned>(self, row_keys: [Set<K>], column_keys: [Se
 }
 
 // The counts are true, and no row has a key that's more crowded.
-pub spec fn Crowd.is_worst<K: Key + Owned>(
-  self,
+pub spec fn is_most_crowded<K: Key>(
+  key: K,
+  row_count: Int,
+  column_count: Int,
   row_keys: [Set<K>],
   column_keys: [Set<K>],
 ) -> Bool {
-  @is_true(row_keys, column_keys) and every keys in row_keys {
-    every key in keys {
-      crowding(key, row_keys, column_keys) <= crowding(@key, row_keys, column_keys)
+  row_count == holder_count(key, row_keys)
+    and column_count == holder_count(key, column_keys)
+    and every keys in row_keys {
+      every other in keys {
+        crowding(other, row_keys, column_keys) <= crowding(key, row_keys, column_keys)
+      }
     }
-  }
 }
 
 // These are the columns that share one of these keys, once each.
-pub spec fn are_candidates<K: Key>(columns: [Size], keys: Set<K>, column_keys: [Set<K>]) -> Bool {
+spec fn are_candidates<K: Key>(columns: [Size], keys: Set<K>, column_keys: [Set<K>]) -> Bool {
   columns.all_distinct(column => column)
     and (every column in columns {
       column < column_keys.size and share_a_key(keys, column_keys[column])
@@ -307,5 +316,28 @@ proof fn some_key_is_shared<K: Key>(row_keys: [Set<K>], column_keys: [Set<K>]) {
     if partner_count(keys, column_keys) > 0 {
       any key in keys { holder_count(key, column_keys) > 0 }
     }
+  }
+}
+
+// Counting pairs of records comes to the same as counting pairs of their sets of keys.
+pub proof fn records_count_as_keys<T: Exact, K: Key>(
+  rows: [T],
+  columns: [T],
+  row_keys: [Set<K>],
+  column_keys: [Set<K>],
+  is_candidate: fn(T, T) -> Bool,
+) {
+  require row_keys.size == rows.size, column_keys.size == columns.size
+  require every row, from in rows {
+    every column, to in columns {
+      is_candidate(from, to) == share_a_key(row_keys[row], column_keys[column])
+    }
+  }
+
+  claim pair_count(row_keys, column_keys)
+    == rows.sum(from => columns.count(to => is_candidate(from, to)))
+
+  prove every row, from in rows {
+    partner_count(row_keys[row], column_keys) == columns.count(to => is_candidate(from, to))
   }
 }

@@ -4,8 +4,10 @@
 // their answers up in maps, which can hold any answers at all.
 
 import ./costs { Costs, Link }
-import ./proofs/reordering { is_no_dearer, order_of }
-import ./recorddiff { Cost, RecordNotFound, Report, TotalTooLarge, WrongSize }
+import ./proofs/reordering { is_no_dearer, order_of, unshuffled }
+import ./recorddiff {
+  Cost, Limit, RecordNotFound, Report, TooManyCandidates, TotalTooLarge, WrongSize,
+}
 
 // What a record holds doesn't matter, since only the rules say what's equal to what.
 pub data Record { id: Int }
@@ -163,6 +165,17 @@ spec fn Outcome.total(self) -> Int {
 
 // The table holds what these rules say about these records.
 spec fn Rules.are_in(self, costs: Costs, old_records: [Record], new_records: [Record]) -> Bool {
+  @are_unpaired_costs_in(costs, old_records, new_records) and every row, from in old_records {
+    every column, to in new_records { costs.links[row][column] == @link(from, to) }
+  }
+}
+
+spec fn Rules.are_unpaired_costs_in(
+  self,
+  costs: Costs,
+  old_records: [Record],
+  new_records: [Record],
+) -> Bool {
   costs.removals.size == old_records.size
     and costs.additions.size == new_records.size
     and (every row, record in old_records {
@@ -171,12 +184,262 @@ spec fn Rules.are_in(self, costs: Costs, old_records: [Record], new_records: [Re
     and (every column, record in new_records {
       costs.additions[column] == (@add_costs.get(record) else 0)
     })
-    and every row, from in old_records {
-      every column, to in new_records { costs.links[row][column] == @link(from, to) }
-    }
 }
 
 spec fn Rules.link(self, from: Record, to: Record) -> Link {
   if @is_near(from, to) { return :equal }
   if @change_costs.get((from, to)) is some(cost) { :changed(cost) } else { :forbidden }
+}
+
+// The rest of this file is about comparing by keys.
+
+pub data Keys { of_old: Map<Record, List<Int>>, of_new: Map<Record, List<Int>> }
+
+pub fn Rules.diff_by_keys(
+  self,
+  old_records: [Record],
+  new_records: [Record],
+  keys: Keys,
+  limit: Limit,
+) -> Report<Record> {
+  claim never panics
+  claim terminates
+  claim (fails TooManyCandidates) == (keys.candidate_count(old_records, new_records) > limit)
+
+  recorddiff.diff_by_keys(
+    old_records,
+    new_records,
+    is_equal: (a, b) => @is_near(a, b),
+    add_cost: record => @add_costs.get(record) else 0,
+    remove_cost: record => @remove_costs.get(record) else 0,
+    change_cost: (from, to) => try @change_costs.get((from, to)),
+    old_keys: record => keys.of_old.get(record) else [],
+    new_keys: record => keys.of_new.get(record) else [],
+    limit: limit,
+  )
+}
+
+// As `diff_and_apply`, for a report by keys.
+pub fn Rules.diff_by_keys_and_apply(
+  self,
+  old_records: [Record],
+  new_records: [Record],
+  keys: Keys,
+  limit: Limit,
+  records: [Record],
+  applier: Rules,
+) -> List<Record> {
+  claim if succeeds { identical(result, new_records) }
+  claim if not (fails TooManyCandidates or fails TotalTooLarge) {
+    succeeds == any partners: List<Size> { applier.pairs_off(records, old_records, partners) }
+  }
+
+  applier.apply(@diff_by_keys(old_records, new_records, keys, limit), records)
+}
+
+// If the keys catch every pair that's equal or permitted, they don't change the total.
+pub proof fn enough_keys_keep_total(
+  rules: Rules,
+  old_records: [Record],
+  new_records: [Record],
+  keys: Keys,
+  limit: Limit,
+) {
+  require keys.candidate_count(old_records, new_records) <= limit
+  require every from in old_records {
+    every to in new_records {
+      rules.link(from, to) == :forbidden or keys.are_shared(from, to)
+    }
+  }
+
+  spec without = rules.outcome(old_records, new_records)
+  spec by_keys = rules.outcome_by_keys(old_records, new_records, keys, limit)
+  claim by_keys == some(without)
+
+  if by_keys is some(outcome) {
+    prove every costs: Costs {
+      every keyed: Costs {
+        if rules.are_in(costs, old_records, new_records)
+            and costs.is_least_total(without.total())
+            and rules.are_in_by_keys(keyed, old_records, new_records, keys)
+            and keyed.is_least_total(outcome.total()) {
+          without.total() == outcome.total()
+        }
+      }
+    } by {
+      is_no_dearer(
+        costs,
+        keyed,
+        unshuffled(old_records.size),
+        unshuffled(new_records.size),
+        without.total(),
+        outcome.total(),
+      )
+      is_no_dearer(
+        keyed,
+        costs,
+        unshuffled(old_records.size),
+        unshuffled(new_records.size),
+        outcome.total(),
+        without.total(),
+      )
+    }
+  }
+}
+
+// Shuffling either collection, or each record's keys, changes neither the total nor whether it's
+// refused, for its size or for overflow.
+pub proof fn shuffling_keeps_total_by_keys(
+  rules: Rules,
+  old_records: [Record],
+  new_records: [Record],
+  keys: Keys,
+  old_shuffled: [Record],
+  new_shuffled: [Record],
+  keys_shuffled: Keys,
+  limit: Limit,
+) {
+  require is_permutation(old_shuffled, old_records), is_permutation(new_shuffled, new_records)
+  require every record: Record {
+    is_permutation(keys_shuffled.of_old.get(record) else [], keys.of_old.get(record) else [])
+      and is_permutation(keys_shuffled.of_new.get(record) else [], keys.of_new.get(record) else [])
+  }
+
+  spec before = rules.outcome_by_keys(old_records, new_records, keys, limit)
+  spec after = rules.outcome_by_keys(old_shuffled, new_shuffled, keys_shuffled, limit)
+  claim before == after
+
+  prove every from: Record {
+    every to: Record {
+      keys_shuffled.are_shared(from, to) == keys.are_shared(from, to)
+    }
+  }
+
+  shuffling_keeps_count(old_records, new_records, keys, old_shuffled, new_shuffled, keys_shuffled)
+  if before is some(first) and after is some(second) {
+    prove every costs: Costs {
+      every shuffled: Costs {
+        if rules.are_in_by_keys(costs, old_records, new_records, keys)
+            and costs.is_least_total(first.total())
+            and rules.are_in_by_keys(shuffled, old_shuffled, new_shuffled, keys_shuffled)
+            and shuffled.is_least_total(second.total()) {
+          first.total() == second.total()
+        }
+      }
+    } by {
+      is_no_dearer(
+        costs,
+        shuffled,
+        order_of(old_records, old_shuffled),
+        order_of(new_records, new_shuffled),
+        first.total(),
+        second.total(),
+      )
+      is_no_dearer(
+        shuffled,
+        costs,
+        order_of(old_shuffled, old_records),
+        order_of(new_shuffled, new_records),
+        second.total(),
+        first.total(),
+      )
+    }
+  }
+}
+
+proof fn shuffling_keeps_count(
+  old_records: [Record],
+  new_records: [Record],
+  keys: Keys,
+  old_shuffled: [Record],
+  new_shuffled: [Record],
+  keys_shuffled: Keys,
+) {
+  require is_permutation(old_shuffled, old_records), is_permutation(new_shuffled, new_records)
+  require every from: Record {
+    every to: Record {
+      keys_shuffled.are_shared(from, to) == keys.are_shared(from, to)
+    }
+  }
+
+  claim keys_shuffled.candidate_count(old_shuffled, new_shuffled)
+    == keys.candidate_count(old_records, new_records)
+
+  prove every from in old_shuffled {
+    new_shuffled.count(to => keys_shuffled.are_shared(from, to))
+      == new_records.count(to => keys.are_shared(from, to))
+  } by {
+    count_same(
+      new_shuffled,
+      to => keys_shuffled.are_shared(from, to),
+      to => keys.are_shared(from, to),
+    )
+  }
+
+  sum_same(
+    old_shuffled,
+    from => new_shuffled.count(to => keys_shuffled.are_shared(from, to)),
+    from => new_records.count(to => keys.are_shared(from, to)),
+  )
+  permutation_sum(
+    old_shuffled,
+    old_records,
+    from => new_records.count(to => keys.are_shared(from, to)),
+  )
+}
+
+// This is none if there are too many candidates.
+pub fn Rules.outcome_by_keys(
+  self,
+  old_records: [Record],
+  new_records: [Record],
+  keys: Keys,
+  limit: Limit,
+) -> Outcome? {
+  claim never panics
+  claim terminates
+  claim (result is none) == (keys.candidate_count(old_records, new_records) > limit)
+  claim if result is some(outcome) {
+    (outcome is :refused(_)) == (outcome.total() > Int.max_value())
+  }
+
+  claim if result is some(outcome) {
+    any costs: Costs {
+      @are_in_by_keys(costs, old_records, new_records, keys)
+        and costs.is_least_total(outcome.total())
+    }
+  }
+
+  report = @diff_by_keys(old_records, new_records, keys, limit) catch refusal {
+    match refusal {
+      TooManyCandidates(_) => return none
+      TotalTooLarge { least_total } => return :refused(least_total)
+    }
+  }
+
+  :reported(report.total_cost)
+}
+
+// The table holds what these rules say about the candidates, and forbids every other pair.
+spec fn Rules.are_in_by_keys(
+  self,
+  costs: Costs,
+  old_records: [Record],
+  new_records: [Record],
+  keys: Keys,
+) -> Bool {
+  @are_unpaired_costs_in(costs, old_records, new_records) and every row, from in old_records {
+    every column, to in new_records {
+      costs.links[row][column]
+        == if keys.are_shared(from, to) { @link(from, to) } else { :forbidden }
+    }
+  }
+}
+
+spec fn Keys.are_shared(self, from: Record, to: Record) -> Bool {
+  any key in @of_old.get(from) else [] { (@of_new.get(to) else []).has(key) }
+}
+
+spec fn Keys.candidate_count(self, old_records: [Record], new_records: [Record]) -> Int {
+  old_records.sum(from => new_records.count(to => @are_shared(from, to)))
 }

@@ -3,7 +3,7 @@
 
 pub module
 
-import ./candidates
+import ./candidates { share_a_key }
 import ./costs { Costs, Link, Pairing, is_taken }
 import ./hungarian
 import ./matching
@@ -166,11 +166,102 @@ pub fn diff_by_keys<T: Copy, K: Key + Copy + Owned>(
   new_keys: fn(T) -> List<K>,
   limit: Limit,
 ) -> Report<T> fails TooManyCandidates<K> | TotalTooLarge {
-  found = candidates.find(
-    old_records.map(record => Set.of(old_keys(record))),
-    new_records.map(record => Set.of(new_keys(record))),
-    limit,
-  ) catch crowd {
+  spec old_sets = key_sets(old_records, old_keys)
+  spec new_sets = key_sets(new_records, new_keys)
+  spec asked = tabulate_candidates(
+    old_records,
+    new_records,
+    candidates.find(old_sets, new_sets, limit),
+    is_equal,
+    add_cost,
+    remove_cost,
+    change_cost,
+  ).in_full()
+
+  // It's refused for its size just when the candidates outnumber the limit.
+  claim (fails TooManyCandidates)
+    == (old_records.sum(from => new_records.count(to => is_candidate(from, to, old_keys, new_keys)))
+      > limit)
+  claim if fails TooManyCandidates(refusal) {
+    refusal.limit == limit
+      and candidates.is_most_crowded(
+        refusal.key, refusal.old_count, refusal.new_count, old_sets, new_sets,
+      )
+  }
+
+  // Records that share no key are never paired.
+  claim if succeeds {
+    every entry in result.modified {
+      is_candidate(entry.old_record, entry.new_record, old_keys, new_keys)
+    }
+  }
+
+  claim if succeeds {
+    every entry in result.unchanged {
+      is_candidate(entry.old_record, entry.new_record, old_keys, new_keys)
+    }
+  }
+
+  // The rest is as for `diff`, with a table in which every other pair is forbidden.
+  claim if not (fails TooManyCandidates) {
+    asked.removals.size == old_records.size
+      and asked.additions.size == new_records.size
+      and (every row, record in old_records { asked.removals[row] == remove_cost(record) })
+      and (every column, record in new_records { asked.additions[column] == add_cost(record) })
+      and every row, from in old_records {
+        every column, to in new_records {
+          if is_candidate(from, to, old_keys, new_keys) {
+            is_link_of(asked.links[row][column], from, to, is_equal, change_cost)
+          } else {
+            asked.links[row][column] == :forbidden
+          }
+        }
+      }
+  }
+
+  claim if succeeds { result.accounts_for(old_records, new_records, asked) }
+  claim if succeeds {
+    every other: Pairing {
+      if asked.permits(other) {
+        result.total_cost < asked.total(other)
+          or (result.total_cost == asked.total(other)
+            and result.edit_count() <= asked.edit_count(other))
+      }
+    }
+  }
+
+  claim if succeeds { asked.is_least_total(result.total_cost) }
+  claim if fails TotalTooLarge { least_total } {
+    asked.is_least_total(least_total) and least_total > Int.max_value()
+  }
+
+  claim if succeeds { result.is_in_order() }
+  claim if succeeds {
+    every change in result.modified {
+      change.cost <= remove_cost(change.old_record) + add_cost(change.new_record)
+    }
+  }
+
+  claim if succeeds { identical(result.old_records(), old_records) }
+  claim if succeeds { identical(result.new_records(), new_records) }
+
+  row_keys = key_sets(old_records, old_keys)
+  column_keys = key_sets(new_records, new_keys)
+  prove every row, from in old_records {
+    every column, to in new_records {
+      is_candidate(from, to, old_keys, new_keys) == share_a_key(row_keys[row], column_keys[column])
+    }
+  }
+
+  proof candidates.records_count_as_keys(
+    old_records,
+    new_records,
+    row_keys,
+    column_keys,
+    (from, to) => is_candidate(from, to, old_keys, new_keys),
+  )
+
+  found = candidates.find(row_keys, column_keys, limit) catch crowd {
     fail TooManyCandidates {
       limit,
       key: crowd.key,
@@ -179,24 +270,35 @@ pub fn diff_by_keys<T: Copy, K: Key + Copy + Owned>(
     }
   }
 
-  table = SparseCosts {
-    removals: old_records.map(remove_cost),
-    additions: new_records.map(add_cost),
-    edges: List.filled_by(old_records.size, row => found[row].map(column => Edge {
-      column,
-      link: link(old_records[row], new_records[column], is_equal, change_cost),
-    })),
+  table = tabulate_candidates(
+    old_records, new_records, found, is_equal, add_cost, remove_cost, change_cost,
+  )
+  spec full = table.in_full()
+  prove every row, keys in row_keys {
+    every column, others in column_keys {
+      share_a_key(keys, others) or full.links[row][column] == :forbidden
+    }
   }
 
-  report_of(
+  report = report_of(
     old_records,
     new_records,
     table.removals,
     table.additions,
     (row, column) => table.link(row, column),
     sparse_hungarian.lightest_pairing(table),
-    proof_only(table.in_full()),
+    proof_only(full),
   )
+
+  prove every entry in report.modified {
+    share_a_key(row_keys[entry.old_index], column_keys[entry.new_index])
+  }
+
+  prove every entry in report.unchanged {
+    share_a_key(row_keys[entry.old_index], column_keys[entry.new_index])
+  }
+
+  report
 }
 
 // Whether there's nothing to add, remove or modify. A total of 0 doesn't say that, since an edit
@@ -343,6 +445,54 @@ fn tabulate<T>(
   }
 }
 
+fn key_sets<T, K: Key + Copy + Owned>(records: [T], keys_of: fn(T) -> List<K>) -> List<Set<K>> {
+  claim result.size == records.size
+  claim every index, record in records {
+    every key: K { result[index].has(key) == keys_of(record).has(key) }
+  }
+
+  records.map(record => Set.of(keys_of(record)))
+}
+
+// Like `tabulate`, but it only asks about each old record with the new ones that were found for it.
+fn tabulate_candidates<T>(
+  old_records: [T],
+  new_records: [T],
+  found: [List<Size>],
+  is_equal: fn(T, T) -> Bool,
+  add_cost: fn(T) -> Cost,
+  remove_cost: fn(T) -> Cost,
+  change_cost: fn(T, T) -> Cost?,
+) -> SparseCosts {
+  proved require found.size == old_records.size
+  proved require every columns in found {
+    every column in columns { column < new_records.size }
+  }
+
+  claim result.is_valid()
+  claim result.removals.size == old_records.size and result.additions.size == new_records.size
+  claim every row, record in old_records { result.removals[row] == remove_cost(record) }
+  claim every column, record in new_records { result.additions[column] == add_cost(record) }
+  claim every row, from in old_records {
+    every column, to in new_records {
+      if found[row].has(column) {
+        is_link_of(result.link_at(row, column), from, to, is_equal, change_cost)
+      } else {
+        result.link_at(row, column) == :forbidden
+      }
+    }
+  }
+
+  SparseCosts {
+    removals: old_records.map(remove_cost),
+    additions: new_records.map(add_cost),
+    edges: List.filled_by(old_records.size, row => found[row].map(column => Edge {
+      column,
+      link: link(old_records[row], new_records[column], is_equal, change_cost),
+    })),
+  }
+}
+
 fn link<T>(from: T, to: T, is_equal: fn(T, T) -> Bool, change_cost: fn(T, T) -> Cost?) -> Link {
   if is_equal(from, to) { return :equal }
   if change_cost(from, to) is some(cost) { :changed(cost) } else { :forbidden }
@@ -446,6 +596,30 @@ fn report_of<T: Copy>(
 }
 
 // The claims above are written in terms of these definitions, which are never built.
+
+spec fn is_candidate<T, K: Key>(
+  from: T,
+  to: T,
+  old_keys: fn(T) -> List<K>,
+  new_keys: fn(T) -> List<K>,
+) -> Bool {
+  any key in old_keys(from) { new_keys(to).has(key) }
+}
+
+// Whether this link is what the user's functions say of these two records.
+spec fn is_link_of<T>(
+  given: Link,
+  from: T,
+  to: T,
+  is_equal: fn(T, T) -> Bool,
+  change_cost: fn(T, T) -> Cost?,
+) -> Bool {
+  match given {
+    :equal => is_equal(from, to)
+    :changed(cost) => not is_equal(from, to) and change_cost(from, to) == cost
+    :forbidden => not is_equal(from, to) and change_cost(from, to) is none
+  }
+}
 
 // Every record is in the report exactly once, and the report says nothing false.
 spec fn Report.accounts_for(self, old_records: [T], new_records: [T], table: Costs) -> Bool {

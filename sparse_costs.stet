@@ -9,7 +9,6 @@ pub data SparseCosts { removals: List<Cost>, additions: List<Cost>, edges: List<
   where edges.size == removals.size
 
 pub fn SparseCosts.link(self, row: Size, column: Size) -> Link {
-  proved require row < @edges.size
   claim result == @link_at(row, column)
 
   if @edges[row].find_where(edge => edge.column == column) is some(at) {

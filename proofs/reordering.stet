@@ -14,6 +14,13 @@ pub spec fn Order.is_one_to_one(self, size: Int) -> Bool {
     and every at, target in @targets { target < size and @sources[target] == at }
 }
 
+pub spec fn unshuffled(size: Size) -> Order {
+  claim result.is_one_to_one(size)
+  claim every at, source in result.sources { source == at }
+
+  Order { sources: range_list(0, size), targets: range_list(0, size) }
+}
+
 // Finds where the last item came from, and then does the same for the rest.
 pub spec fn order_of<T: Exact>(items: [T], shuffled: [T]) -> Order {
   require is_permutation(shuffled, items), items.size <= Size.max_items()
