@@ -311,12 +311,6 @@ proof fn some_key_is_shared<K: Key>(row_keys: [Set<K>], column_keys: [Set<K>]) {
   prove every keys in row_keys {
     every key in keys { holder_count(key, row_keys) > 0 }
   }
-
-  prove every keys in row_keys {
-    if partner_count(keys, column_keys) > 0 {
-      any key in keys { holder_count(key, column_keys) > 0 }
-    }
-  }
 }
 
 // Counting pairs of records comes to the same as counting pairs of their sets of keys.
@@ -336,8 +330,4 @@ pub proof fn records_count_as_keys<T: Exact, K: Key>(
 
   claim pair_count(row_keys, column_keys)
     == rows.sum(from => columns.count(to => is_candidate(from, to)))
-
-  prove every row, from in rows {
-    partner_count(row_keys[row], column_keys) == columns.count(to => is_candidate(from, to))
-  }
 }

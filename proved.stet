@@ -368,24 +368,7 @@ proof fn shuffling_keeps_count(
   prove every from in old_shuffled {
     new_shuffled.count(to => keys_shuffled.are_shared(from, to))
       == new_records.count(to => keys.are_shared(from, to))
-  } by {
-    count_same(
-      new_shuffled,
-      to => keys_shuffled.are_shared(from, to),
-      to => keys.are_shared(from, to),
-    )
   }
-
-  sum_same(
-    old_shuffled,
-    from => new_shuffled.count(to => keys_shuffled.are_shared(from, to)),
-    from => new_records.count(to => keys.are_shared(from, to)),
-  )
-  permutation_sum(
-    old_shuffled,
-    old_records,
-    from => new_records.count(to => keys.are_shared(from, to)),
-  )
 }
 
 // This is none if there are too many candidates.

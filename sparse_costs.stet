@@ -28,8 +28,6 @@ pub fn SparseCosts.transposed(self) -> SparseCosts {
 
   var edges = List.filled(@additions.size, List<Edge>())
   for row, listed in @edges {
-    invariant @is_mirrored_in(edges, rows: row)
-
     for done, edge in listed {
       invariant @is_mirrored_in(edges, rows: row)
       invariant every earlier in 0..done {

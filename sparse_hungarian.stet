@@ -47,6 +47,8 @@ type PathEnd = free_column(Size) | removed_row(Size)
 
 fn is_nearer(a: Queued, b: Queued) -> Bool { a.distance < b.distance }
 
+// Takes O(rows + columns + links) memory, and at most cubic time. There's a search for each row and
+// column, and each pass of it takes linear time at most, and settles a column that's taken.
 pub fn lightest_pairing(costs: SparseCosts) -> Pairing {
   spec full = costs.in_full()
 
@@ -115,19 +117,14 @@ fn Solver.place_all(edit self, costs: SparseCosts) {
 
   // The rows that are in nobody's way go first, so that a row with no partner can't start a chain
   // of rows that each take the next one's.
-  for root in 0..costs.removals.size {
-    invariant @is_sound(costs, vacant: none) and @keeps_placed(costs, old self)
-    invariant search.can_restart(costs.additions.size)
-
-    @place(costs, edit search, root, may_move_others: false)
-  }
+  for root in 0..costs.removals.size { @place(costs, edit search, root, may_move_others: false) }
 
   // In sorted order, each search could go over all that the last one did. In a scrambled order,
   // they soon hem each other in.
   roots = scrambled(costs.removals.size)
   for done, root in roots {
+    // The prices stay fair, and whatever has been placed stays placed.
     invariant @is_sound(costs, vacant: none) and @keeps_placed(costs, old self)
-    invariant search.can_restart(costs.additions.size)
     invariant every earlier in 0..done { @has_placed(costs, roots[earlier]) }
 
     @place(costs, edit search, root, may_move_others: true)
@@ -142,7 +139,6 @@ fn scrambled(count: Size) -> List<Size> {
   }
 
   var rows: List<Size> = List.filled_by(count, row => row), rng = random.new(0)
-  prove every row in 0..count { rows[row] == row }
   rng.shuffle(edit rows)
   rows
 }
@@ -254,12 +250,7 @@ fn Search.restart(edit self, root: Size) {
   proved require @can_restart(@distances.size)
   claim @is_fresh(old @distances.size) and @root == root
 
-  for done, column in @reached {
-    invariant every each, distance in @distances {
-      (distance == unreached and @ranks[each] == 0)
-        or any at in done..@reached.size { @reached[at] == each }
-    }
-
+  for column in @reached {
     @distances[column] = unreached
     @ranks[column] = 0
   }
@@ -282,9 +273,6 @@ fn Search.run(edit self, costs: SparseCosts, solver: Solver, may_move_others: Bo
     // This is Dijkstra's invariant, with one row reached but not yet extended.
     invariant @has_real_paths(costs, solver, distance)
       and @has_tried_all(costs, solver, pending: row)
-    invariant @has_reached(solver.column_of, row)
-      and distance == @distance_of(solver.column_of, row)
-    invariant @has_true_lists(costs.additions.size) and @root == old @root
     invariant @has_true_queue() and every column in 0..@ranks.size {
       if @is_open(column) { @has_queued(column) }
     }
@@ -326,6 +314,8 @@ fn Search.extend_from(edit self, costs: SparseCosts, solver: Solver, row: Size, 
     invariant @has_real_paths(costs, solver, distance)
     invariant @has_true_lists(costs.additions.size)
     invariant @has_only_shortened(old self, row, costs.edges[row]) and @length <= by_removal
+
+    // A link is only passed over if its column or the end is already as near.
     invariant every tried in costs.edges[row][..done] {
       min(@length, @distances[tried.column]) <= distance + solver.slack(costs, row, tried.column)
     }
@@ -411,7 +401,6 @@ fn Search.nearest_column(edit self) -> Size? {
   }
 
   while @queue.pop(is_nearer) is some(next) {
-    invariant @has_true_queue()
     invariant every column in 0..@ranks.size {
       if @is_open(column) { @has_queued(column) }
     }
