@@ -34,6 +34,20 @@ pub fn Link.weight(self) -> i128 {
   }
 }
 
+// Each row's link to its partner, or a forbidden one if it has none.
+pub fn Costs.links_in(self, pairing: [Size?]) -> List<Link> {
+  proved require @is_pairing(pairing)
+  claim result.size == pairing.size and every row, partner in pairing {
+    if partner is some(column) { result[row] == @links[row][column] }
+  }
+
+  List.filled_by(pairing.size, row => if pairing[row] is some(column) {
+    @links[row][column]
+  } else {
+    :forbidden
+  })
+}
+
 // The rest of this file says what a pairing is and what it costs, for the claims. It's never built.
 
 // Whether every row has an entry, and each column that's named exists and is named only once.

@@ -135,13 +135,14 @@ pub fn diff<T: Copy>(
   }
 
   table = tabulate(old_records, new_records, is_equal, add_cost, remove_cost, change_cost)
+  pairing = hungarian.lightest_pairing(table)
   report_of(
     old_records,
     new_records,
+    pairing,
+    table.links_in(pairing),
     table.removals,
     table.additions,
-    (row, column) => table.links[row][column],
-    hungarian.lightest_pairing(table),
     proof_only(table),
   )
 }
@@ -280,13 +281,14 @@ pub fn diff_by_keys<T: Copy, K: Key + Copy + Owned>(
     }
   }
 
+  pairing = sparse_hungarian.lightest_pairing(table)
   report = report_of(
     old_records,
     new_records,
+    pairing,
+    table.links_in(pairing),
     table.removals,
     table.additions,
-    (row, column) => table.link(row, column),
-    sparse_hungarian.lightest_pairing(table),
     proof_only(full),
   )
 
@@ -498,22 +500,24 @@ fn link<T>(from: T, to: T, is_equal: fn(T, T) -> Bool, change_cost: fn(T, T) -> 
   if change_cost(from, to) is some(cost) { :changed(cost) } else { :forbidden }
 }
 
-// The costs may come from either kind of table. `table` has the same ones, for the claims.
+// `links` has each row's link to its partner. The costs may come from either kind of table, and
+// `table` has the same ones, for the claims.
 fn report_of<T: Copy>(
   old_records: [T],
   new_records: [T],
+  pairing: Pairing,
+  links: [Link],
   removals: [Cost],
   additions: [Cost],
-  link_at: fn(Size, Size) -> Link,
-  pairing: Pairing,
   table: ProofOnly<Costs>,
 ) -> Report<T> fails TotalTooLarge {
   proved require table.permits(pairing)
   proved require table.removals.size == old_records.size, table.additions.size == new_records.size
   proved require removals == table.removals, additions == table.additions
-  proved require every row, partner in pairing {
-    if partner is some(column) { link_at(row, column) == table.links[row][column] }
-  }
+  proved require links.size == pairing.size,
+    every row, partner in pairing {
+      if partner is some(column) { links[row] == table.links[row][column] }
+    }
 
   claim fails == (table.total(pairing) > Int.max_value())
   claim if fails TotalTooLarge { least_total } { least_total == table.total(pairing) }
@@ -557,7 +561,7 @@ fn report_of<T: Copy>(
 
     is_paired[new_index] = true
     new_record = new_records[new_index]
-    match link_at(old_index, new_index) {
+    match links[old_index] {
       :equal => report.unchanged.push(Unchanged { old_index, new_index, old_record, new_record })
       :changed(cost) => {
         report.modified.push(Modification { old_index, new_index, old_record, new_record, cost })

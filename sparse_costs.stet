@@ -8,14 +8,17 @@ pub data Edge { column: Size, link: Link }
 pub data SparseCosts { removals: List<Cost>, additions: List<Cost>, edges: List<List<Edge>> }
   where edges.size == removals.size
 
-pub fn SparseCosts.link(self, row: Size, column: Size) -> Link {
-  claim result == @link_at(row, column)
-
-  if @edges[row].find_where(edge => edge.column == column) is some(at) {
-    @edges[row][at].link
-  } else {
-    :forbidden
+// Each row's link to its partner, or a forbidden one if it has none.
+pub fn SparseCosts.links_in(self, pairing: [Size?]) -> List<Link> {
+  proved require pairing.size == @edges.size
+  claim result.size == pairing.size and every row, partner in pairing {
+    if partner is some(column) { result[row] == @link_at(row, column) }
   }
+
+  List.filled_by(pairing.size, row => {
+    at = @edges[row].find_where(edge => pairing[row] == edge.column) else return :forbidden
+    @edges[row][at].link
+  })
 }
 
 // The same table, with its rows as columns and its columns as rows.
