@@ -9,7 +9,7 @@ pub data Crowd<K: Owned> { key: K, row_count: Size, column_count: Size }
 
 // Lists the columns that each row shares a key with, once each. If there are more than `limit`
 // in all, it fails with the most crowded key. It counts first, so that a refusal stores none.
-pub fn find<K: Key + Copy + Owned>(
+internal fn find<K: Key + Copy + Owned>(
   row_keys: [Set<K>],
   column_keys: [Set<K>],
   limit: Int,

@@ -35,7 +35,7 @@ pub fn Link.weight(self) -> i128 {
 }
 
 // Each row's link to its partner, or a forbidden one if it has none.
-pub fn Costs.links_in(self, pairing: [Size?]) -> List<Link> {
+internal fn Costs.links_in(self, pairing: [Size?]) -> List<Link> {
   proved require @is_pairing(pairing)
   claim result.size == pairing.size and every row, partner in pairing {
     if partner is some(column) { result[row] == @links[row][column] }

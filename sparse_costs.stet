@@ -9,7 +9,7 @@ pub data SparseCosts { removals: List<Cost>, additions: List<Cost>, edges: List<
   where edges.size == removals.size
 
 // Each row's link to its partner, or a forbidden one if it has none.
-pub fn SparseCosts.links_in(self, pairing: [Size?]) -> List<Link> {
+internal fn SparseCosts.links_in(self, pairing: [Size?]) -> List<Link> {
   proved require pairing.size == @edges.size
   claim result.size == pairing.size and every row, partner in pairing {
     if partner is some(column) { result[row] == @link_at(row, column) }
@@ -22,7 +22,7 @@ pub fn SparseCosts.links_in(self, pairing: [Size?]) -> List<Link> {
 }
 
 // The same table, with its rows as columns and its columns as rows.
-pub fn SparseCosts.transposed(self) -> SparseCosts {
+internal fn SparseCosts.transposed(self) -> SparseCosts {
   proved require @is_valid()
   claim result.is_valid() and result.removals == @additions and result.additions == @removals
   claim every row in 0..@removals.size {

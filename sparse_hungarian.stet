@@ -49,7 +49,7 @@ fn is_nearer(a: Queued, b: Queued) -> Bool { a.distance < b.distance }
 
 // Takes O(rows + columns + links) memory, and at most cubic time. There's a search for each row and
 // column, and each pass of it takes linear time at most, and settles a column that's taken.
-pub fn lightest_pairing(costs: SparseCosts) -> Pairing {
+internal fn lightest_pairing(costs: SparseCosts) -> Pairing {
   spec full = costs.in_full()
 
   proved require costs.is_valid()

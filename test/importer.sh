@@ -1,0 +1,31 @@
+#!/bin/sh
+# A program that adds this package has to pass `stet prove` without redoing the package's proofs. It
+# has to redo them, and fails, if a `pub` function in any module has a `proved require`. So those
+# that have one are `internal`.
+set -eu
+
+package=$PWD
+scratch=$(mktemp -d)
+trap 'rm -rf "$scratch"' EXIT
+
+stet new "$scratch/user" tool empty
+cd "$scratch/user"
+stet add "$package" local/recorddiff
+
+cat > src/main.stet <<'END'
+import local/recorddiff
+
+fn parity(number: Int) -> List<Bool> { [number % 2 == 0] }
+
+fn main() {
+  plain = recorddiff.diff([1, 2], [2, 4], (a, b) => a == b, _ => 5, _ => 5, (_, _) => 1)
+  keyed = recorddiff.diff_by_keys(
+    [1, 2], [2, 4], (a, b) => a == b, _ => 5, _ => 5, (_, _) => 1, parity, parity, limit: 2,
+  )
+
+  Console.print("{plain.total_cost} {keyed.total_cost}")
+}
+END
+
+stet prove
+test "$(stet run src/main.stet)" = "1 10"
