@@ -3,12 +3,13 @@
 ## Open questions about the spec
 - By keys, time must be close to linear when each record has "a clear best partner, if any". I take
   that to mean that the cheapest report leaves it with that partner, or with none. If adding and
-  removing cost far more than a change, and differ widely between records, the cheapest report moves
-  long chains of records so as to leave out a cheaper one. That's only held to the cubic bound.
+  removing cost far more than a change, the cheapest report can move long chains of records off
+  their nearest partners. That's only held to the cubic bound, and 200,000 such records took up to
+  47 s. Is that enough?
 
 ## Rules that must always hold
-These are for both `diff` and `diff_by_keys`. By keys, an old record and a new one are a candidate if
-they share a key, and only a pairing of candidates is permitted.
+These are for both `diff` and `diff_by_keys`. By keys, an old record and a new one are a candidate
+if they share a key, and only a pairing of candidates is permitted.
 
 1. Applying a report gives exactly my new collection, in its order, or fails. It succeeds on my old
    collection in any order, whatever my equality test is, and fails on any collection that can't be
@@ -22,16 +23,16 @@ they share a key, and only a pairing of candidates is permitted.
    refused.
 6. I never get a wrong total from overflow, and I'm refused for it only if the least total doesn't
    fit.
-7. Time is at most cubic in the number of records, and memory at most quadratic, given a few keys for
-   each. `apply`'s memory is linear, and so is its time in the order that `diff` saw. With a
+7. Time is at most cubic in the number of records, and memory at most quadratic, given a few keys
+   for each. `apply`'s memory is linear, and so is its time in the order that `diff` saw. With a
    symmetric, transitive test it takes quadratic time at most, whether it succeeds or fails.
 8. A report by keys pairs only candidates, even among equal records. If my keys catch every pair
    that's equal or that I permit, its total is the same as without keys.
 9. I'm refused for size exactly when the candidates outnumber my limit, counting each pair once, and
-   those that I'd forbid too. That comes before any question about equality or cost, and is quick and
-   takes little memory, however far the limit is exceeded.
-10. By keys, my equality test and change cost are asked only about candidates. Either way, each of my
-    functions is asked at most once about each record or pair.
+   those that I'd forbid too. That comes before any question about equality or cost, and is quick
+   and takes little memory, however far the limit is exceeded.
+10. By keys, my equality test and change cost are asked only about candidates. Either way, each of
+    my functions is asked at most once about each record or pair.
 11. By keys, memory is in proportion to the records, their keys and the candidates. Time is close to
     linear when each record has a few candidates and a clear best partner, if any. 200,000 such
     records on each side take under 10 seconds and 1 GB in an optimized build.

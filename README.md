@@ -51,6 +51,9 @@ total cost 33
 demo/contacts.stet compares two address books. Build and run it with
 `stet build demo/contacts.stet -o tmp/contacts && tmp/contacts`.
 
+`diff` looks at every pair of records. For more than a few thousand, [compare by
+keys](#comparing-by-keys).
+
 ## What you bring
 
 | Argument | What it says |
@@ -107,9 +110,107 @@ duplicates as separate records.
   - Records that all cost different amounts to add, where every change costs the same small amount.
     That's slow even if the two collections are the same.
 
+## Comparing by keys
+
+`diff_by_keys` takes `diff`'s arguments and three more. It only looks at **candidates**, which are
+an old record and a new one that share a key.
+
+| Argument | What it says |
+|-|-|
+| `old_keys(old)`, `new_keys(new)` | A record's keys, as a list. It may be empty, and a repeated key counts once. A key can be of any type that a Map can have, if it doesn't borrow. |
+| `limit` | The most candidates that you'll allow, which is 0 or more. A pair that shares several keys is one candidate. |
+
+Among candidates, the rules above hold, and the report and `apply` are the same. `is_equal` and
+`change_cost` are only asked about candidates, and each function at most once about each record or
+pair.
+
+**If your keys miss a true pair, it's reported as a removal and an addition,** with no warning, even
+if the two records are equal. If they catch every pair that's equal or that you permit, the total is
+the same as `diff`'s.
+
+**For contacts,** use each field that could identify someone. Mark it with its field, so that a name
+can't match an email, and leave out blanks, which everyone without a phone would share. This misses
+anyone whose fields have all changed.
+
+```stet
+data Contact { name: Text, phone: Text, email: Text }
+type Field = name(Text) | phone(Text) | email(Text)
+
+fn fields_of(contact: Contact) -> List<Field> {
+  var keys = List<Field>()
+  if not contact.name.is_blank() { keys.push(:name(contact.name)) }
+  if not contact.phone.is_blank() { keys.push(:phone(contact.phone)) }
+  if not contact.email.is_blank() { keys.push(:email(contact.email)) }
+  keys
+}
+
+fn fields_changed(from: Contact, to: Contact) -> recorddiff.Cost? {
+  Int(from.name != to.name) + Int(from.phone != to.phone) + Int(from.email != to.email)
+}
+
+fn compare_contacts(before: [Contact], after: [Contact]) -> recorddiff.Report<Contact> {
+  recorddiff.diff_by_keys(
+    before,
+    after,
+    is_equal: (a, b) => a == b,
+    add_cost: _ => 3,
+    remove_cost: _ => 3,
+    change_cost: fields_changed,
+    old_keys: fields_of,
+    new_keys: fields_of,
+    limit: 1_000_000,
+  )
+}
+```
+
+**For a grid,** make a cell as wide as the longest move that you permit. An old object lists its
+cell and the eight around it, and a new one only its own. That misses no move in the first example.
+
+```stet
+fn cell_of(spot: Spot) -> (Int, Int) { (spot.x.floor_div(20), spot.y.floor_div(20)) }
+
+fn cells_around(spot: Spot) -> List<(Int, Int)> {
+  (x, y) = cell_of(spot)
+  List.filled_by(9, at => (x + at % 3 - 1, y + at / 3 - 1))
+}
+
+fn compare_frames(first: [Spot], second: [Spot]) -> recorddiff.Report<Spot> {
+  recorddiff.diff_by_keys(
+    first,
+    second,
+    is_equal: (a, b) => a == b,
+    add_cost: _ => 15,
+    remove_cost: _ => 15,
+    change_cost: move_cost,
+    old_keys: cells_around,
+    new_keys: spot => [cell_of(spot)],
+    limit: 5_000_000,
+  )
+}
+```
+
+- **Too many candidates.** If there are more than `limit`, counting those that you'd forbid, it
+  fails with `TooManyCandidates { limit, key, old_count, new_count }` before it asks about any
+  equality or cost. `key` is the most crowded one, with the largest product of its two counts. Of
+  several, it's the first, reading the old records and each one's keys in order. The failure's
+  message shows the key, so mind that if keys are private and you log it.
+- **A refusal stores no candidates.** It takes linear time if each old record's most widely shared
+  key is enough to pass the limit. Otherwise it counts up to the limit, which took 6 s for a
+  billion.
+- **Size.** Memory is in proportion to the records, their keys and the candidates, at about 40 bytes
+  a candidate. With a few keys for each record, time is at most cubic. It's close to linear if each
+  record has a few candidates and a clear best partner, if any. On our machine, with 200,000 records
+  a side, contacts took 1.5 s, a chain of numbers 0.4 s and a grid 2 s, each in under 350 MB.
+- **`apply` doesn't use keys.** At this size, give it the old collection in its original order,
+  since another order takes quadratic time.
+- **Keep adding and removing near the cost of the largest change that you believe in.** If they cost
+  far more, the cheapest report moves long chains of records off their nearest partners, to save a
+  removal or to make a cheaper one, and that's slow to find. A grid of 200,000 then took 11 s when
+  3% left and 3% arrived, and 47 s when 3% left and removals differed widely in cost.
+
 ## What's proved
 
-For any costs, forbidden pairings and equality test, including a tolerance:
+Of `diff` and `apply`, for any costs, forbidden pairings and equality test, including a tolerance:
 
 - Every old and every new record is in the report exactly once, with its true position and cost, and
   the total is the sum of the entries. Only equal records are unchanged, and no forbidden
@@ -125,27 +226,46 @@ For any costs, forbidden pairings and equality test, including a tolerance:
 - It fails with `WrongSize` exactly when the sizes differ, and that holds both sizes.
   `RecordNotFound` names the first old record that can't have a partner as well as those before it.
 - `diff` and `apply` end and don't panic, if your functions do the same and memory lasts.
-- To place each old record, the solver makes at most min(n, m) + 1 passes. The work in a pass is
-  only tested.
+- To place each old record, `diff`'s solver makes at most min(n, m) + 1 passes. The work in a pass
+  is only tested.
 
-**Where the proofs stop.** The solver's cover any table of costs. The rest are checked for a
-stand-in record type, whose costs and equality come from arbitrary tables (proved.stet), and not for
-your own type. It has no floats, so a record that isn't equal to itself stands for a NaN. They take
-it that your functions always give the same answer to the same question. Nothing is proved about
-time or memory, beyond the number of passes.
+Of `diff_by_keys`, for any of those, and any keys and limit:
+
+- It pairs only candidates. The first four points above hold of it too, among pairings of
+  candidates, unless it's refused for its size.
+- It's refused for its size exactly when the candidates outnumber the limit. The failure has that
+  limit, and a key with its true counts, and no key is more crowded. Which key wins a tie is only
+  tested.
+- If the keys catch every pair that's equal or permitted, and the limit is enough, its total or its
+  refusal for overflow is the same as `diff`'s.
+- Shuffling either collection, or any record's keys, changes neither the total nor whether it's
+  refused, for its size or for overflow.
+- Applying its report gives the very records of the new collection or fails, and succeeds exactly on
+  a collection that can be paired off with the old one.
+- It ends and doesn't panic, if your functions do the same and memory lasts.
+
+**Where the proofs stop.** The two solvers' cover any table of costs. The rest are checked for a
+stand-in record type, whose costs, equality and whole-number keys come from arbitrary tables
+(proved.stet), and not for your own types. It has no floats, so a record that isn't equal to itself
+stands for a NaN. They take it that your functions always give the same answer to the same question.
+Nothing is proved about time or memory, beyond the number of passes.
 
 ## What's only tested
 
 - **How time and memory grow.** growth.tests counts steps and allocated bytes on seven patterns of
   costs, at two sizes, for square, tall and wide inputs. It does the same for `apply` under six
-  equality tests, and when it fails. It holds both to the bounds above.
+  equality tests, and when it fails, and for `diff_by_keys` on chains, grids, one key for all, and
+  refusals. It holds them all to the bounds above.
 - **Real time and memory.** test/large.stet runs up to 2,000 by 2,000 and 100,000 by 2 records, and
   applies a report to 5,000 under a tolerance. It fails if an easy input takes five times as long as
   the worst case of 500 by 500, or, on Linux, if an optimized build's peak is over 12 bytes a pair
-  plus 8 MB. The times and sizes given above were measured by hand.
-- That `diff` asks each question once, that a shuffled copy gives an empty report, and the failures'
-  messages.
-- Records with real NaNs. The tests also compare `diff` and `apply` with trying every pairing, and
-  `diff` with another solver.
+  plus 8 MB. test/large_by_keys.stet runs 200,000 records a side, as contacts, chains, a grid and
+  refusals, and fails if one takes over 10 s in an optimized build or, on Linux, over 1 GB. The
+  times and sizes given above were measured by hand.
+- That each question is asked once. By keys, that equality and change costs are only asked about
+  candidates, and not at all before a refusal.
+- That a shuffled copy gives an empty report, and the failures' messages.
+- Records with real NaNs. The tests also compare `diff`, `diff_by_keys` and `apply` with trying
+  every pairing, and each solver with another.
 
 One rule is checked at run time, which is that a `Cost` isn't negative.
