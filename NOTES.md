@@ -1,15 +1,16 @@
 # Notes
 
 ## Open questions about the spec
-- By keys, time must be close to linear when each record has "a clear best partner, if any". I take
-  that to mean that the cheapest report leaves it with that partner, or with none. If adding and
-  removing cost far more than a change, the cheapest report can move long chains of records off
-  their nearest partners. That's only held to the cubic bound, and 200,000 such records took up to
-  47 s. Is that enough?
+- A shortlist is "the N cheapest" partners, but what if several tie for the last place? Choosing
+  among them by position would let a shuffle change the total, against rule 5 and SPEC.md. So they
+  all stay, and a shortlist can then be longer than N. With N = 1, 10 may become either 9 or 11. Is
+  that what you want? Dropping them all would keep rule 5 too, but then [5, 5] to [5, 5] would be two
+  removals and two additions.
 
 ## Rules that must always hold
 These are for both `diff` and `diff_by_keys`. By keys, an old record and a new one are a candidate
-if they share a key, and only a pairing of candidates is permitted.
+if they share a key, and only a pairing of candidates is permitted. If I give a shortlist length, a
+pairing that's off the old record's shortlist counts as one that I forbade.
 
 1. Applying a report gives exactly my new collection, in its order, or fails. It succeeds on my old
    collection in any order, whatever my equality test is, and fails on any collection that can't be
@@ -27,21 +28,29 @@ if they share a key, and only a pairing of candidates is permitted.
    for each. `apply`'s memory is linear, and so is its time in the order that `diff` saw. With a
    symmetric, transitive test it takes quadratic time at most, whether it succeeds or fails.
 8. A report by keys pairs only candidates, even among equal records. If my keys catch every pair
-   that's equal or that I permit, its total is the same as without keys.
+   that's equal or that I permit, and no shortlist drops one, its total is the same as without keys.
 9. I'm refused for size exactly when the candidates outnumber my limit, counting each pair once, and
-   those that I'd forbid too. That comes before any question about equality or cost, and is quick
-   and takes little memory, however far the limit is exceeded.
+   those that I'd forbid or a shortlist would drop too. That comes before any question about
+   equality or cost, and is quick and takes little memory, however far the limit is exceeded.
 10. By keys, my equality test and change cost are asked only about candidates. Either way, each of
     my functions is asked at most once about each record or pair.
 11. By keys, memory is in proportion to the records, their keys and the candidates. Time is close to
     linear when each record has a few candidates and a clear best partner, if any. 200,000 such
-    records on each side take under 10 seconds and 1 GB in an optimized build.
+    records on each side take under 10 seconds and 1 GB in an optimized build. Where the cheapest
+    report moves long chains of records off their best partners, only the cubic bound applies.
+12. With a shortlist length N, which is 1 or more, a report pairs each old record only with a partner
+    on its shortlist, and no pairing that keeps to the shortlists is cheaper. An old record's possible
+    partners are its candidates that I don't forbid. One is on its shortlist if fewer than N of them
+    are cheaper, by the change cost alone, where an equal record costs 0. New records have no
+    shortlists.
+13. If no old record has more than N possible partners, the total is the same as without a shortlist.
 
 ## Other rules that a user would notice
 - A report's lists are in order of `old_index`, apart from `added`, which is in order of
   `new_index`.
 - A pair of equal records can't be forbidden or priced. To keep two records apart, the equality test
-  has to tell them apart, or they have to share no key.
+  has to tell them apart, or they have to share no key. A shortlist never drops such a pair, since
+  nothing is cheaper, and a change that costs 0 ties with it.
 - `diff` and `diff_by_keys` may choose differently among reports that tie on cost and edits.
 - Equal records needn't be paired, since the least total decides. If A to B and B to C are cheap and
   A to C is dear, then [A, B] becomes [B, C] by two modifications.
