@@ -1,8 +1,8 @@
 // Tests `diff_by_keys` as a user sees it.
 
 import ./recorddiff {
-  Addition, Cost, Limit, Modification, Removal, Report, TooManyCandidates, TotalTooLarge, Unchanged,
-  diff, diff_by_keys,
+  Addition, Cost, Limit, Modification, Removal, Report, ShortlistLength, TooManyCandidates,
+  TotalTooLarge, Unchanged, diff, diff_by_keys,
 }
 
 const ample = Int.max_value()
@@ -114,6 +114,7 @@ fn diff_numbers<K: Key + Copy + Owned>(
   limit: Limit = ample,
   price: Cost = 10,
   forbidden: (Int, Int)? = none,
+  shortlist: ShortlistLength? = none,
 ) -> Report<Int> {
   diff_by_keys(
     old_numbers,
@@ -125,6 +126,7 @@ fn diff_numbers<K: Key + Copy + Owned>(
     old_keys: old_keys,
     new_keys: new_keys,
     limit: limit,
+    shortlist: shortlist,
   )
 }
 
@@ -216,4 +218,129 @@ test "the refusal's message shows even a blank key" {
   expect "{TooManyCandidates<Text> { limit: 5, key: "", old_count: 2, new_count: 3 }}"
     == "there are more candidates than the limit of 5, and the most crowded key is \"\", "
       + "in 2 of the old records and 3 of the new"
+}
+
+fn diff_shortlisted(
+  old_numbers: [Int],
+  new_numbers: [Int],
+  shortlist: ShortlistLength?,
+  price: Cost = 100,
+  limit: Limit = ample,
+) -> Report<Int> {
+  diff_numbers(old_numbers, new_numbers, one_key, one_key, limit, price, shortlist: shortlist)
+}
+
+test "a shortlist stops a chain of moves, at the price of a removal and an addition" {
+  expect summary(diff_shortlisted([0, 10, 20], [9, 19, 29], none)) == "0>9 10>19 20>29 for 27"
+  expect summary(diff_shortlisted([0, 10, 20], [9, 19, 29], 2)) == "0>9 10>19 20>29 for 27"
+
+  report = diff_shortlisted([0, 10, 20], [9, 19, 29], 1)
+  expect summary(report) == "10>9 20>19 -0 +29 for 202"
+  expect report.apply([20, 0, 10], (a, b) => a == b) == [9, 19, 29]
+}
+
+test "new records have no shortlists" {
+  expect summary(diff_shortlisted([0, 10], [7, 11], 1)) == "0>7 10>11 for 8"
+  expect summary(diff_shortlisted([7, 11], [0, 10], 1)) == "11>10 -7 +0 for 201"
+}
+
+test "an equal record takes a place on the shortlist" {
+  expect summary(diff_shortlisted([5, 6], [8, 6], 1)) == "=6 -5 +8 for 200"
+  expect summary(diff_shortlisted([5, 6], [8, 6], 2)) == "=6 5>8 for 3"
+}
+
+test "a record that's forbidden, or shares no key, takes no place on the shortlist" {
+  report = diff_numbers(
+    [10],
+    [11, 13, 17],
+    old_keys: one_key,
+    new_keys: number => if number == 11 { no_keys(number) } else { one_key(number) },
+    price: 100,
+    forbidden: (10, 13),
+    shortlist: 1,
+  )
+
+  expect summary(report) == "10>17 +11 +13 for 207"
+}
+
+test "a shortlist goes by the change cost alone" {
+  (length, expected) =
+    each((1, "10>11 +15 for 1001"), (2, "10>15 +11 for 105"), (1_000_000_000, "10>15 +11 for 105"))
+  report = diff_by_keys(
+    [10],
+    [15, 11],
+    is_equal: (a, b) => a == b,
+    add_cost: number => if number == 15 { 1000 } else { 100 },
+    remove_cost: _ => 100,
+    change_cost: (from, to) => (from - to).abs(),
+    old_keys: one_key,
+    new_keys: one_key,
+    limit: ample,
+    shortlist: length,
+  )
+
+  expect summary(report) == expected
+}
+
+test "the limit counts candidates that a shortlist would drop, before any equality or cost" {
+  expect diff_shortlisted([0, 10, 20], [9, 19, 29], 1, limit: 9).total_cost == 202
+  expect diff_by_keys(
+    [0, 10, 20],
+    [9, 19, 29],
+    is_equal: (_, _) => panic("equality was asked"),
+    add_cost: _ => panic("the cost of adding was asked"),
+    remove_cost: _ => panic("the cost of removing was asked"),
+    change_cost: (_, _) => panic("the cost of a change was asked"),
+    old_keys: one_key,
+    new_keys: one_key,
+    limit: 8,
+    shortlist: 1,
+  ) fails TooManyCandidates { limit: 8, key: 0, old_count: 3, new_count: 3 }
+}
+
+test "a shortlist can raise the least total until it doesn't fit" {
+  most = Int.max_value()
+  expect diff_shortlisted([0, 10, 20], [9, 19, 29], 2, price: most).total_cost == 27
+  expect diff_shortlisted([0, 10, 20], [9, 19, 29], 1, price: most) fails TotalTooLarge {
+    least_total: 18446744073709551616,
+  }
+}
+
+test "partners that tie for the last place all stay, so their order doesn't change the total" {
+  new_numbers: List<Int> = each([9, 11], [11, 9])
+  expect summary(diff_shortlisted([10, 8], new_numbers, 1)) == "10>11 8>9 for 2"
+  expect summary(diff_shortlisted([10, 12], new_numbers, 1)) == "10>9 12>11 for 2"
+}
+
+test "partners that tie each take a place" {
+  expect diff_shortlisted([10, 10, 10], [9, 11, 12], 2).total_cost == 202
+  expect diff_shortlisted([10, 10, 10], [9, 11, 12], 3).total_cost == 4
+}
+
+test "duplicates stay unchanged, even if they outnumber the places on a shortlist" {
+  expect diff_shortlisted([5, 5, 5], [5, 5, 5], 1).is_empty()
+}
+
+test "with a shortlist, no question is asked twice" {
+  var compared = List<Int>(), changed = List<Int>()
+  _ = diff_by_keys(
+    [2],
+    [1, 2, 4],
+    is_equal: (from, to) => {
+      compared.push(to)
+      from == to
+    },
+    add_cost: _ => 100,
+    remove_cost: _ => 100,
+    change_cost: (from, to) => {
+      changed.push(to)
+      (from - to).abs()
+    },
+    old_keys: one_key,
+    new_keys: one_key,
+    limit: ample,
+    shortlist: 1,
+  )
+
+  expect compared == [1, 2, 4] and changed == [1, 4]
 }

@@ -6,6 +6,15 @@ pub type Cost = Int where 0 <= it
 // How one old record could become one new record.
 pub type Link = equal | changed(Cost) | forbidden
 
+// What it costs to use this link, or none if it's forbidden.
+pub fn Link.cost(self) -> Cost? {
+  match self {
+    :equal => 0
+    :changed(cost) => cost
+    :forbidden => none
+  }
+}
+
 pub data Costs { removals: List<Cost>, additions: List<Cost>, links: List<List<Link>> }
   where links.size == removals.size and every row in links { row.size == additions.size }
 

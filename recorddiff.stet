@@ -7,6 +7,7 @@ import ./candidates { share_a_key }
 import ./costs { Costs, Link, Pairing, is_taken }
 import ./hungarian
 import ./matching
+import ./shortlists
 import ./sparse_costs { Edge, SparseCosts }
 import ./sparse_hungarian
 
@@ -15,6 +16,9 @@ pub type Cost = costs.Cost
 
 // The most candidates that `diff_by_keys` may look at, which is 0 or more.
 pub type Limit = Int where 0 <= it
+
+// How many of its cheapest partners `diff_by_keys` keeps for each old record, which is 1 or more.
+pub type ShortlistLength = shortlists.Length
 
 // Each old record is in exactly one of `removed`, `modified` and `unchanged`, which are in order of
 // `old_index`. Each new record is in exactly one of `added`, `modified` and `unchanged`, and
@@ -153,6 +157,10 @@ pub fn diff<T: Copy>(
 //
 // If there are more candidates than `limit`, it fails before it asks about any equality or cost.
 //
+// With a `shortlist` of N, an old record can only be paired with its N cheapest candidates that
+// aren't forbidden, and any that tie with the last of those. That goes by the change cost alone,
+// and an equal record costs 0. It can raise the total, and `limit` still counts every candidate.
+//
 // Its memory is in proportion to the records, their keys and the candidates. With a few keys for
 // each record, its time is at most cubic. It's close to linear if each record has a few candidates
 // and a clear best partner, if any.
@@ -166,6 +174,7 @@ pub fn diff_by_keys<T: Copy, K: Key + Copy + Owned>(
   old_keys: fn(T) -> List<K>,
   new_keys: fn(T) -> List<K>,
   limit: Limit,
+  shortlist: ShortlistLength? = none,
 ) -> Report<T> fails TooManyCandidates<K> | TotalTooLarge {
   spec old_sets = key_sets(old_records, old_keys)
   spec new_sets = key_sets(new_records, new_keys)
@@ -271,9 +280,10 @@ pub fn diff_by_keys<T: Copy, K: Key + Copy + Owned>(
     }
   }
 
-  table = tabulate_candidates(
+  unrestricted = tabulate_candidates(
     old_records, new_records, found, is_equal, add_cost, remove_cost, change_cost,
   )
+  table = shortlists.restrict(unrestricted, shortlist)
   spec full = table.in_full()
   prove every row, keys in row_keys {
     every column, others in column_keys {
