@@ -36,6 +36,28 @@ fn best_from(costs: Costs, row: Int, free: [Int]) -> Score {
   best
 }
 
+// Each row takes its cheapest links, a price at a time, until it has `length` or none are left. The
+// rest are forbidden.
+pub fn with_shortlists(take costs: Costs, length: Int) -> Costs {
+  links = costs.links.map(row => {
+    var kept = List.filled(row.size, Link.forbidden), left = copy row
+    while kept.count(link => link != :forbidden) < length {
+      least = left.filter_map(price_of).min() else break
+      for column, link in row {
+        if price_of(link) == least { swap(edit kept[column], edit left[column]) }
+      }
+    }
+
+    kept
+  })
+
+  Costs { ..costs, links }
+}
+
+fn price_of(link: Link) -> Int? {
+  if link is :changed(cost) { cost } else if link is :equal { 0 } else { none }
+}
+
 // Also checks that the pairing is a permitted one.
 pub fn score_of(costs: Costs, pairing: Pairing) -> Score {
   expect pairing.size == costs.removals.size

@@ -1,5 +1,5 @@
 import random
-import ./model { Score, best_score, most_pairs }
+import ./model { Score, best_score, most_pairs, with_shortlists }
 
 // Adding and removing each cost `price`, and a change costs the square of the difference.
 fn diff_numbers(old_numbers: [Int], new_numbers: [Int], price: Cost) -> Report<Int> {
@@ -147,6 +147,10 @@ fn Prices.best_score(
   new_records: [Kind],
   likeness: Likeness = same_kind,
 ) -> Score {
+  best_score(@table(old_records, new_records, likeness))
+}
+
+fn Prices.table(self, old_records: [Kind], new_records: [Kind], likeness: Likeness) -> Costs {
   links = old_records.map(from => new_records.map(to => match @change[from][to] {
     _ if likeness[from][to] => Link.equal
     some(cost) => Link.changed(cost)
@@ -154,7 +158,7 @@ fn Prices.best_score(
   }))
 
   removals = old_records.map(kind => @remove[kind])
-  best_score(Costs { removals, additions: new_records.map(kind => @add[kind]), links })
+  Costs { removals, additions: new_records.map(kind => @add[kind]), links }
 }
 
 fn small_prices(seed: Int) -> Prices {
@@ -564,6 +568,13 @@ fn Keys.are_shared(self, from: Kind, to: Kind) -> Bool {
   @of_old[from].any(key => @of_new[to].has(key))
 }
 
+fn Keys.shuffled(self, seed: Int) -> Keys {
+  var keys = copy self
+  for edit tags in keys.of_old { tags = shuffled(tags, seed) }
+  for edit tags in keys.of_new { tags = shuffled(tags, ~seed) }
+  keys
+}
+
 fn small_keys(seed: Int) -> Keys {
   var rng = random.new(seed), keys = Keys { of_old: [[], [], [], []], of_new: [[], [], [], []] }
   for kind in 0..4 {
@@ -581,6 +592,7 @@ fn Prices.diff_by_keys(
   keys: Keys,
   limit: Limit = Int.max_value(),
   likeness: Likeness = same_kind,
+  shortlist: ShortlistLength? = none,
 ) -> Report<Kind> {
   diff_by_keys(
     old_records,
@@ -598,17 +610,18 @@ fn Prices.diff_by_keys(
     old_keys: kind => keys.of_old[kind],
     new_keys: kind => keys.of_new[kind],
     limit: limit,
+    shortlist: shortlist,
   )
 }
 
 // To the model, a pair that isn't a candidate is unequal and forbidden.
-fn Prices.best_score_by_keys(
+fn Prices.table_by_keys(
   self,
   old_records: [Kind],
   new_records: [Kind],
   keys: Keys,
   likeness: Likeness,
-) -> Score {
+) -> Costs {
   var prices = copy self, among_candidates = copy likeness
   for from in 0..4 {
     for to in 0..4 {
@@ -619,7 +632,7 @@ fn Prices.best_score_by_keys(
     }
   }
 
-  prices.best_score(old_records, new_records, among_candidates)
+  prices.table(old_records, new_records, among_candidates)
 }
 
 test "a report by keys is as good as the best of every permitted pairing of candidates" (
@@ -632,7 +645,7 @@ test "a report by keys is as good as the best of every permitted pairing of cand
   keys = small_keys(~seed)
   for prices in [any_prices, small_prices(seed)] {
     for likeness in [same_kind, any_likeness] {
-      best = prices.best_score_by_keys(old_records, new_records, keys, likeness)
+      best = best_score(prices.table_by_keys(old_records, new_records, keys, likeness))
       report = prices.diff_by_keys(
         old_records,
         new_records,
@@ -686,9 +699,7 @@ test "shuffling the records or their keys changes neither the total nor the limi
   report = prices.diff_by_keys(old_records, new_records, keys, count)
   expect prices.diff_by_keys(old_records, new_records, keys, count) == report
 
-  var other_keys = copy keys
-  for edit tags in other_keys.of_old { tags = shuffled(tags, seed) }
-  for edit tags in other_keys.of_new { tags = shuffled(tags, ~seed) }
+  other_keys = keys.shuffled(seed)
   other_old = shuffled(old_records, seed)
   other_new = shuffled(new_records, ~seed)
   expect prices.diff_by_keys(other_old, other_new, other_keys, count).total_cost
@@ -701,4 +712,78 @@ test "shuffling the records or their keys changes neither the total nor the limi
       count - 1,
     ) fails TooManyCandidates { .. }
   }
+}
+
+test "a report keeps to the shortlists, and is as good as the best of every pairing that does" (
+  any_prices: Prices,
+  any_likeness: Likeness,
+  seed: Int,
+  old_records: Records,
+  new_records: Records,
+) {
+  keys = small_keys(~seed)
+  for prices in [any_prices, small_prices(seed)] {
+    for likeness in [same_kind, any_likeness] {
+      for length in 1..=3 {
+        table =
+          with_shortlists(prices.table_by_keys(old_records, new_records, keys, likeness), length)
+        best = best_score(table)
+        report = prices.diff_by_keys(
+          old_records,
+          new_records,
+          keys,
+          likeness: likeness,
+          shortlist: length,
+        ) catch TotalTooLarge { least_total } {
+          expect best.cost > Int.max_value() and least_total == best.cost
+          continue
+        }
+
+        expect report.total_cost == best.cost
+        expect report.added.size + report.removed.size + report.modified.size == best.edits
+        for entry in report.modified {
+          expect table.links[entry.old_index][entry.new_index] == :changed(entry.cost)
+        }
+
+        expect report.unchanged.all(
+          entry => table.links[entry.old_index][entry.new_index] == :equal
+        )
+        expect report.apply(shuffled(old_records, seed), (a, b) => likeness[a][b]) == new_records
+      }
+    }
+  }
+}
+
+test "with a shortlist, shuffling the records or their keys doesn't change the total" (
+  seed: Int,
+  old_records: List<Kind>,
+  new_records: List<Kind>,
+) {
+  prices = small_prices(seed)
+  keys = small_keys(~seed)
+  other_old = shuffled(old_records, seed)
+  other_new = shuffled(new_records, ~seed)
+  for length in 1..=3 {
+    expect prices.diff_by_keys(
+      other_old,
+      other_new,
+      keys.shuffled(seed),
+      shortlist: length,
+    ).total_cost
+      == prices.diff_by_keys(old_records, new_records, keys, shortlist: length).total_cost
+  }
+}
+
+test "a shortlist with room for every possible partner doesn't change the total" (
+  seed: Int,
+  old_records: List<Kind>,
+  new_records: List<Kind>,
+) {
+  prices = small_prices(seed)
+  keys = small_keys(~seed)
+  table = prices.table_by_keys(old_records, new_records, keys, same_kind)
+  var length = 1
+  for row in table.links { length = max(length, row.count(link => link != :forbidden)) }
+  expect prices.diff_by_keys(old_records, new_records, keys, shortlist: length).total_cost
+    == prices.diff_by_keys(old_records, new_records, keys).total_cost
 }
