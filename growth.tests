@@ -4,7 +4,9 @@
 import random
 import runtime
 import sim
-import ./recorddiff { Cost, RecordNotFound, Report, TooManyCandidates, diff, diff_by_keys }
+import ./recorddiff {
+  Cost, RecordNotFound, Report, ShortlistLength, TooManyCandidates, diff, diff_by_keys,
+}
 
 data Usage { steps: Int, bytes: Int }
 
@@ -180,7 +182,13 @@ fn Price.of(self, position: Int) -> Cost {
 
 // The records are cells of a grid, which is a chain if it's 1 wide. Each is a candidate for those
 // around it, but is nearest to its own cell. Every 20th may be missing from either side.
-fn grid_usage(count: Size, width: Int, price: Price, gaps: (Bool, Bool)) -> Usage {
+fn grid_usage(
+  count: Size,
+  width: Int,
+  price: Price,
+  gaps: (Bool, Bool),
+  shortlist: ShortlistLength?,
+) -> Usage {
   old_cells = positions(count).filter(cell => not gaps.0 or cell % 20 != 3)
   new_cells = positions(count).filter(cell => not gaps.1 or cell % 20 != 12)
   usage_of(() => {
@@ -194,13 +202,19 @@ fn grid_usage(count: Size, width: Int, price: Price, gaps: (Bool, Bool)) -> Usag
       old_keys: cell => [cell - width, cell - 1, cell, cell + 1, cell + width],
       new_keys: cell => [Int(cell)],
       limit: 5 * count,
+      shortlist: shortlist,
     )
   })
 }
 
-fn expect_linear_on_grid(width: Int, price: Price, gaps: (Bool, Bool)) {
-  small = grid_usage(1000, width, price, gaps)
-  large = grid_usage(4000, width, price, gaps)
+fn expect_linear_on_grid(
+  width: Int,
+  price: Price,
+  gaps: (Bool, Bool),
+  shortlist: ShortlistLength? = none,
+) {
+  small = grid_usage(1000, width, price, gaps, shortlist)
+  large = grid_usage(4000, width, price, gaps, shortlist)
   expect_growth(small.steps, large.steps, power: 1)
   expect_growth(small.bytes, large.bytes, power: 1)
 }
@@ -212,6 +226,10 @@ test "by keys, clear best partners take linear time and memory, whatever adding 
 test "so they do if some records have no partner, even where that's dear" {
   gaps = each((true, false), (false, true), (true, true))
   expect_linear_on_grid(width: each(1, 31), each(Price.cheap, :dear), gaps)
+}
+
+test "so they do with a shortlist, however long it is" {
+  expect_linear_on_grid(width: 31, :dear, gaps: (true, true), shortlist: each(1, 2, 1_000_000_000))
 }
 
 fn refusal_usage(count: Size, limit: Int) -> Usage {

@@ -2,7 +2,7 @@
 // they really take. large_optimized.sh runs this as it would ship.
 
 import random
-import recorddiff { Cost, Limit, Report, TooManyCandidates }
+import recorddiff { Cost, Limit, Report, ShortlistLength, TooManyCandidates }
 import runtime
 import unix
 import ./support/usage { cpu_time, peak_memory }
@@ -87,7 +87,13 @@ fn check_contacts() {
   }
 }
 
-fn diff_numbers(old_numbers: [Int], new_numbers: [Int], price: Cost, limit: Limit) -> Report<Int> {
+fn diff_numbers(
+  old_numbers: [Int],
+  new_numbers: [Int],
+  price: Cost,
+  limit: Limit,
+  shortlist: ShortlistLength? = none,
+) -> Report<Int> {
   recorddiff.diff_by_keys(
     old_numbers,
     new_numbers,
@@ -98,6 +104,7 @@ fn diff_numbers(old_numbers: [Int], new_numbers: [Int], price: Cost, limit: Limi
     old_keys: number => [number / 10 - 1, number / 10, number / 10 + 1],
     new_keys: number => [number / 10],
     limit: limit,
+    shortlist: shortlist,
   )
 }
 
@@ -132,6 +139,19 @@ fn check_chains() {
   })
 }
 
+fn check_shortlist() {
+  numbers = List.filled_by(size, at => 10 * at)
+  moved = numbers.map(number => number + 9)
+  check("a shortlist keeps each number to its nearest", () => {
+    report = diff_numbers(numbers, moved, price: 1_000_000, limit: 3 * size, shortlist: 1)
+    report.total_cost == 2_199_999
+      and report.removed.map(entry => entry.record) == [0]
+      and report.added.map(entry => entry.record) == [1_999_999]
+      and report.modified.size == 199_999
+      and report.modified.all(change => change.new_record == change.old_record - 1)
+  })
+}
+
 data Spot { x: Int, y: Int }
 
 fn check_grid() {
@@ -162,6 +182,7 @@ fn check_grid() {
 fn main() {
   check_contacts()
   check_chains()
+  check_shortlist()
   check_grid()
 
   if unix.Process.system() == :linux {
