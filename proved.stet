@@ -5,9 +5,11 @@
 
 import ./costs { Costs, Link }
 import ./proofs/reordering { is_no_dearer, order_of, unshuffled }
+import ./proofs/shortlisting { ample_length_keeps_total, is_no_dearer_shortlisted }
 import ./recorddiff {
-  Cost, Limit, RecordNotFound, Report, TooManyCandidates, TotalTooLarge, WrongSize,
+  Cost, Limit, RecordNotFound, Report, ShortlistLength, TooManyCandidates, TotalTooLarge, WrongSize,
 }
+import ./shortlists
 
 // What a record holds doesn't matter, since only the rules say what's equal to what.
 pub data Record { id: Int }
@@ -201,6 +203,7 @@ pub fn Rules.diff_by_keys(
   new_records: [Record],
   keys: Keys,
   limit: Limit,
+  shortlist: ShortlistLength?,
 ) -> Report<Record> {
   claim never panics
   claim terminates
@@ -216,6 +219,7 @@ pub fn Rules.diff_by_keys(
     old_keys: record => keys.of_old.get(record) else [],
     new_keys: record => keys.of_new.get(record) else [],
     limit: limit,
+    shortlist: shortlist,
   )
 }
 
@@ -226,6 +230,7 @@ pub fn Rules.diff_by_keys_and_apply(
   new_records: [Record],
   keys: Keys,
   limit: Limit,
+  shortlist: ShortlistLength?,
   records: [Record],
   applier: Rules,
 ) -> List<Record> {
@@ -234,7 +239,7 @@ pub fn Rules.diff_by_keys_and_apply(
     succeeds == any partners: List<Size> { applier.pairs_off(records, old_records, partners) }
   }
 
-  applier.apply(@diff_by_keys(old_records, new_records, keys, limit), records)
+  applier.apply(@diff_by_keys(old_records, new_records, keys, limit, shortlist), records)
 }
 
 // If the keys catch every pair that's equal or permitted, they don't change the total.
@@ -253,7 +258,7 @@ pub proof fn enough_keys_keep_total(
   }
 
   spec without = rules.outcome(old_records, new_records)
-  spec by_keys = rules.outcome_by_keys(old_records, new_records, keys, limit)
+  spec by_keys = rules.outcome_by_keys(old_records, new_records, keys, limit, shortlist: none)
   claim by_keys == some(without)
 
   if by_keys is some(outcome) {
@@ -262,11 +267,12 @@ pub proof fn enough_keys_keep_total(
         if rules.are_in(costs, old_records, new_records)
             and costs.is_least_total(without.total())
             and rules.are_in_by_keys(keyed, old_records, new_records, keys)
-            and keyed.is_least_total(outcome.total()) {
+            and shortlists.is_least_total(keyed, none, outcome.total()) {
           without.total() == outcome.total()
         }
       }
     } by {
+      ample_length_keeps_total(keyed, none, outcome.total())
       is_no_dearer(
         costs,
         keyed,
@@ -287,6 +293,63 @@ pub proof fn enough_keys_keep_total(
   }
 }
 
+// If no old record has more possible partners than a shortlist holds, it doesn't change the total.
+pub proof fn ample_shortlist_keeps_total(
+  rules: Rules,
+  old_records: [Record],
+  new_records: [Record],
+  keys: Keys,
+  limit: Limit,
+  length: ShortlistLength,
+) {
+  require every from in old_records {
+    new_records.count(to => keys.are_shared(from, to) and rules.link(from, to) != :forbidden)
+      <= length
+  }
+
+  spec without = rules.outcome_by_keys(old_records, new_records, keys, limit, shortlist: none)
+  spec shortlisted = rules.outcome_by_keys(old_records, new_records, keys, limit, length)
+  claim shortlisted == without
+
+  if without is some(first) and shortlisted is some(second) {
+    prove every costs: Costs {
+      every other: Costs {
+        if rules.are_in_by_keys(costs, old_records, new_records, keys)
+            and shortlists.is_least_total(costs, none, first.total())
+            and rules.are_in_by_keys(other, old_records, new_records, keys)
+            and shortlists.is_least_total(other, length, second.total()) {
+          first.total() == second.total()
+        }
+      }
+    } by {
+      prove every row, from in old_records {
+        other.links[row].count(link => link != :forbidden) == new_records.count(
+          to => keys.are_shared(from, to) and rules.link(from, to) != :forbidden
+        )
+      }
+
+      ample_length_keeps_total(costs, none, first.total())
+      ample_length_keeps_total(other, length, second.total())
+      is_no_dearer(
+        costs,
+        other,
+        unshuffled(old_records.size),
+        unshuffled(new_records.size),
+        first.total(),
+        second.total(),
+      )
+      is_no_dearer(
+        other,
+        costs,
+        unshuffled(old_records.size),
+        unshuffled(new_records.size),
+        second.total(),
+        first.total(),
+      )
+    }
+  }
+}
+
 // Shuffling either collection, or each record's keys, changes neither the total nor whether it's
 // refused, for its size or for overflow.
 pub proof fn shuffling_keeps_total_by_keys(
@@ -298,6 +361,7 @@ pub proof fn shuffling_keeps_total_by_keys(
   new_shuffled: [Record],
   keys_shuffled: Keys,
   limit: Limit,
+  shortlist: ShortlistLength?,
 ) {
   require is_permutation(old_shuffled, old_records), is_permutation(new_shuffled, new_records)
   require every record: Record {
@@ -305,8 +369,8 @@ pub proof fn shuffling_keeps_total_by_keys(
       and is_permutation(keys_shuffled.of_new.get(record) else [], keys.of_new.get(record) else [])
   }
 
-  spec before = rules.outcome_by_keys(old_records, new_records, keys, limit)
-  spec after = rules.outcome_by_keys(old_shuffled, new_shuffled, keys_shuffled, limit)
+  spec before = rules.outcome_by_keys(old_records, new_records, keys, limit, shortlist)
+  spec after = rules.outcome_by_keys(old_shuffled, new_shuffled, keys_shuffled, limit, shortlist)
   claim before == after
 
   prove every from: Record {
@@ -320,26 +384,28 @@ pub proof fn shuffling_keeps_total_by_keys(
     prove every costs: Costs {
       every shuffled: Costs {
         if rules.are_in_by_keys(costs, old_records, new_records, keys)
-            and costs.is_least_total(first.total())
+            and shortlists.is_least_total(costs, shortlist, first.total())
             and rules.are_in_by_keys(shuffled, old_shuffled, new_shuffled, keys_shuffled)
-            and shuffled.is_least_total(second.total()) {
+            and shortlists.is_least_total(shuffled, shortlist, second.total()) {
           first.total() == second.total()
         }
       }
     } by {
-      is_no_dearer(
+      is_no_dearer_shortlisted(
         costs,
         shuffled,
         order_of(old_records, old_shuffled),
         order_of(new_records, new_shuffled),
+        shortlist,
         first.total(),
         second.total(),
       )
-      is_no_dearer(
+      is_no_dearer_shortlisted(
         shuffled,
         costs,
         order_of(old_shuffled, old_records),
         order_of(new_shuffled, new_records),
+        shortlist,
         second.total(),
         first.total(),
       )
@@ -378,6 +444,7 @@ pub fn Rules.outcome_by_keys(
   new_records: [Record],
   keys: Keys,
   limit: Limit,
+  shortlist: ShortlistLength?,
 ) -> Outcome? {
   claim never panics
   claim terminates
@@ -389,11 +456,11 @@ pub fn Rules.outcome_by_keys(
   claim if result is some(outcome) {
     any costs: Costs {
       @are_in_by_keys(costs, old_records, new_records, keys)
-        and costs.is_least_total(outcome.total())
+        and shortlists.is_least_total(costs, shortlist, outcome.total())
     }
   }
 
-  report = @diff_by_keys(old_records, new_records, keys, limit) catch refusal {
+  report = @diff_by_keys(old_records, new_records, keys, limit, shortlist) catch refusal {
     match refusal {
       TooManyCandidates(_) => return none
       TotalTooLarge { least_total } => return :refused(least_total)

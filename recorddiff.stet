@@ -178,7 +178,7 @@ pub fn diff_by_keys<T: Copy, K: Key + Copy + Owned>(
 ) -> Report<T> fails TooManyCandidates<K> | TotalTooLarge {
   spec old_sets = key_sets(old_records, old_keys)
   spec new_sets = key_sets(new_records, new_keys)
-  spec asked = tabulate_candidates(
+  spec answers = tabulate_candidates(
     old_records,
     new_records,
     candidates.find(old_sets, new_sets, limit),
@@ -186,7 +186,9 @@ pub fn diff_by_keys<T: Copy, K: Key + Copy + Owned>(
     add_cost,
     remove_cost,
     change_cost,
-  ).in_full()
+  )
+  spec possible = answers.in_full()
+  spec asked = shortlists.restrict(answers, shortlist).in_full()
 
   // It's refused for its size just when the candidates outnumber the limit.
   claim (fails TooManyCandidates)
@@ -212,23 +214,36 @@ pub fn diff_by_keys<T: Copy, K: Key + Copy + Owned>(
     }
   }
 
-  // The rest is as for `diff`, with a table in which every other pair is forbidden.
+  // `possible` has what the user's functions say of the candidates, and forbids every other pair.
   claim if not (fails TooManyCandidates) {
-    asked.removals.size == old_records.size
-      and asked.additions.size == new_records.size
-      and (every row, record in old_records { asked.removals[row] == remove_cost(record) })
-      and (every column, record in new_records { asked.additions[column] == add_cost(record) })
+    possible.removals.size == old_records.size
+      and possible.additions.size == new_records.size
+      and (every row, record in old_records { possible.removals[row] == remove_cost(record) })
+      and (every column, record in new_records { possible.additions[column] == add_cost(record) })
       and every row, from in old_records {
         every column, to in new_records {
           if is_candidate(from, to, old_keys, new_keys) {
-            is_link_of(asked.links[row][column], from, to, is_equal, change_cost)
+            is_link_of(possible.links[row][column], from, to, is_equal, change_cost)
           } else {
-            asked.links[row][column] == :forbidden
+            possible.links[row][column] == :forbidden
           }
         }
       }
   }
 
+  // An old record is only paired with a partner on its shortlist, as an equal one always is.
+  claim if succeeds {
+    every entry in result.modified {
+      shortlists.has_place(
+        possible.links[entry.old_index][entry.new_index],
+        possible.links[entry.old_index],
+        shortlist,
+      )
+    }
+  }
+
+  // The rest is as for `diff`, with a table that only permits what's on the shortlists.
+  claim if not (fails TooManyCandidates) { shortlists.is_restriction(asked, possible, shortlist) }
   claim if succeeds { result.accounts_for(old_records, new_records, asked) }
   claim if succeeds {
     every other: Pairing {
@@ -478,10 +493,10 @@ fn tabulate_candidates<T>(
 ) -> SparseCosts {
   proved require found.size == old_records.size
   proved require every columns in found {
-    every column in columns { column < new_records.size }
+    columns.all_distinct(column => column) and every column in columns { column < new_records.size }
   }
 
-  claim result.is_valid()
+  claim result.is_valid() and result.has_no_repeats()
   claim result.removals.size == old_records.size and result.additions.size == new_records.size
   claim every row, record in old_records { result.removals[row] == remove_cost(record) }
   claim every column, record in new_records { result.additions[column] == add_cost(record) }

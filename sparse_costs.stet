@@ -55,6 +55,11 @@ pub spec fn SparseCosts.is_valid(self) -> Bool {
   }
 }
 
+// No row lists a column twice.
+pub spec fn SparseCosts.has_no_repeats(self) -> Bool {
+  every listed in @edges { listed.all_distinct(edge => edge.column) }
+}
+
 pub spec fn SparseCosts.link_at(self, row: Int, column: Int) -> Link {
   opaque
 

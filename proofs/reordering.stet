@@ -108,7 +108,7 @@ proof fn carrying_keeps_total(
   )
 }
 
-proof fn order_keeps_sum(order: Order, before: fn(Int) -> Int, after: fn(Int) -> Int) {
+pub proof fn order_keeps_sum(order: Order, before: fn(Int) -> Int, after: fn(Int) -> Int) {
   spec size = order.sources.size
 
   require order.is_one_to_one(size)
