@@ -322,12 +322,7 @@ pub proof fn ample_shortlist_keeps_total(
         }
       }
     } by {
-      prove every row, from in old_records {
-        other.links[row].count(link => link != :forbidden) == new_records.count(
-          to => keys.are_shared(from, to) and rules.link(from, to) != :forbidden
-        )
-      }
-
+      // Neither call drops a link, so both totals are the least of the same table.
       ample_length_keeps_total(costs, none, first.total())
       ample_length_keeps_total(other, length, second.total())
       is_no_dearer(

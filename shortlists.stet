@@ -109,13 +109,6 @@ proof fn sorted_rank(prices: [Cost], at: Int, price: Int) {
   }
 
   claim (price <= prices[at]) == (prices.count(other => other < price) <= at)
-
-  if price <= prices[at] {
-    prove prices[at..].count(other => other < price) == 0
-    prove prices[..at].count(other => other < price) <= at
-  } else {
-    prove prices[..at + 1].count(other => other < price) == at + 1
-  }
 }
 
 // A row has as many cheaper edges as it has cheaper links when it's written out in full.

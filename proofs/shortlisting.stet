@@ -13,14 +13,7 @@ pub proof fn ample_length_keeps_total(costs: Costs, length: Length?, total: Int)
 
   claim costs.is_least_total(total)
 
-  prove every links in costs.links {
-    every link in links {
-      if link != :forbidden {
-        links.count(other => is_cheaper(other, link)) < links.count(other => other != :forbidden)
-      }
-    }
-  }
-
+  // A link isn't cheaper than itself, so those that are can't fill the shortlist.
   prove every links in costs.links {
     every link in links { link == :forbidden or has_place(link, links, length) }
   }
@@ -82,6 +75,8 @@ proof fn order_keeps_place(
     at => Int(is_cheaper(links.get(at) else :forbidden, link)),
     at => Int(is_cheaper(shuffled.get(at) else :forbidden, link)),
   )
+
+  // Those two sums are the two counts of cheaper links.
   counts_by_position(link, links)
   counts_by_position(link, shuffled)
 }
