@@ -112,13 +112,14 @@ duplicates as separate records.
 
 ## Comparing by keys
 
-`diff_by_keys` takes `diff`'s arguments and three more. It only looks at **candidates**, which are
+`diff_by_keys` takes `diff`'s arguments and those below. It only looks at **candidates**, which are
 an old record and a new one that share a key.
 
 | Argument | What it says |
 |-|-|
 | `old_keys(old)`, `new_keys(new)` | A record's keys, as a list. It may be empty, and a repeated key counts once. A key can be of any type that a Map can have, if it doesn't borrow. |
 | `limit` | The most candidates that you'll allow, which is 0 or more. A pair that shares several keys is one candidate. |
+| `shortlist` | Optional. How many of its cheapest partners an old record may choose from. See [Shortlists](#shortlists). |
 
 Among candidates, the rules above hold, and the report and `apply` are the same. `is_equal` and
 `change_cost` are only asked about candidates, and each function at most once about each record or
@@ -126,7 +127,7 @@ pair.
 
 **If your keys miss a true pair, it's reported as a removal and an addition,** with no warning, even
 if the two records are equal. If they catch every pair that's equal or that you permit, the total is
-the same as `diff`'s.
+the same as `diff`'s, unless you give a shortlist.
 
 **For contacts,** use each field that could identify someone. Mark it with its field, so that a name
 can't match an email, and leave out blanks, which everyone without a phone would share. This misses
@@ -206,7 +207,48 @@ fn compare_frames(first: [Spot], second: [Spot]) -> recorddiff.Report<Spot> {
 - **Keep adding and removing near the cost of the largest change that you believe in.** If they cost
   far more, the cheapest report moves long chains of records off their nearest partners, to save a
   removal or to make a cheaper one, and that's slow to find. A grid of 200,000 then took 11 s when
-  3% left and 3% arrived, and 47 s when 3% left and removals differed widely in cost.
+  3% left and 3% arrived, and 47 s when 3% left and removals differed widely in cost. If losing a
+  record really is dear, a shortlist can cut those chains.
+
+### Shortlists
+
+With `shortlist: N`, an old record can only be left unchanged or modified with one of its N cheapest
+partners. Here, on the same grid, losing an object is dear, but each can only become one of its two
+nearest, whether it's in a crowd or in the open.
+
+```stet
+fn compare_crowds(first: [Spot], second: [Spot]) -> recorddiff.Report<Spot> {
+  recorddiff.diff_by_keys(
+    first,
+    second,
+    is_equal: (a, b) => a == b,
+    add_cost: _ => 1000,
+    remove_cost: _ => 1000,
+    change_cost: move_cost,
+    old_keys: cells_around,
+    new_keys: spot => [cell_of(spot)],
+    limit: 5_000_000,
+    shortlist: 2,
+  )
+}
+```
+
+**A shortlist can raise the total, and can drop a true pair,** with no warning. Say that objects at
+0, 10 and 20 really move to 9, 19 and 29, which costs 27. With `shortlist: 1` above, 10 becomes 9,
+20 becomes 19, 0 is removed and 29 is added, for 2,002. A total that's raised too far is refused for
+overflow.
+
+- **An old record's possible partners** are its candidates, apart from those that you forbid.
+  They're ranked by the change cost alone. An equal record costs 0, and takes a place like any
+  other. Any pairing that's off the shortlist counts as forbidden, and the record can always be
+  removed. New records have no shortlists.
+- **Partners that tie for the last place all stay,** so that shuffling the records can't change the
+  total. A shortlist can then be longer than N, and drops nothing if all the partners cost the same.
+- **N is 1 or more,** and a smaller one panics. If it comes from outside, check it with
+  `ShortlistLength.of(n) else …`. Passing `none` is the same as leaving it out.
+- **`limit` still counts every candidate,** since each is still priced and takes memory. On our
+  machine, with 200,000 records a side, a chain of numbers took 0.1 s with N = 1, and crowded frames
+  0.6 s and 240 MB with N = 2.
 
 ## What's proved
 
@@ -229,15 +271,19 @@ Of `diff` and `apply`, for any costs, forbidden pairings and equality test, incl
 - To place each old record, `diff`'s solver makes at most min(n, m) + 1 passes. The work in a pass
   is only tested.
 
-Of `diff_by_keys`, for any of those, and any keys and limit:
+Of `diff_by_keys`, for any of those, and any keys, limit and shortlist:
 
-- It pairs only candidates. The first four points above hold of it too, among pairings of
-  candidates, unless it's refused for its size.
+- It pairs only candidates. With a shortlist of N, it only gives an old record a partner if fewer
+  than N of its possible partners are cheaper. The first four points above hold of it too, among the
+  pairings that keep to those rules, unless it's refused for its size.
+- A shortlist never drops an equal candidate.
+- If no old record has more than N possible partners, a shortlist changes neither the total nor
+  whether it's refused.
 - It's refused for its size exactly when the candidates outnumber the limit. The failure has that
   limit, and a key with its true counts, and no key is more crowded. Which key wins a tie is only
   tested.
-- If the keys catch every pair that's equal or permitted, and the limit is enough, its total or its
-  refusal for overflow is the same as `diff`'s.
+- If the keys catch every pair that's equal or permitted, the limit is enough and there's no
+  shortlist, its total or its refusal for overflow is the same as `diff`'s.
 - Shuffling either collection, or any record's keys, changes neither the total nor whether it's
   refused, for its size or for overflow.
 - Applying its report gives the very records of the new collection or fails, and succeeds exactly on
@@ -254,18 +300,19 @@ Nothing is proved about time or memory, beyond the number of passes.
 
 - **How time and memory grow.** growth.tests counts steps and allocated bytes on seven patterns of
   costs, at two sizes, for square, tall and wide inputs. It does the same for `apply` under six
-  equality tests, and when it fails, and for `diff_by_keys` on chains, grids, one key for all, and
-  refusals. It holds them all to the bounds above.
+  equality tests, and when it fails, and for `diff_by_keys` on chains, grids, one key for all,
+  shortlists and refusals. It holds them all to the bounds above.
 - **Real time and memory.** test/large.stet runs up to 2,000 by 2,000 and 100,000 by 2 records, and
   applies a report to 5,000 under a tolerance. It fails if an easy input takes five times as long as
   the worst case of 500 by 500, or, on Linux, if an optimized build's peak is over 12 bytes a pair
-  plus 8 MB. test/large_by_keys.stet runs 200,000 records a side, as contacts, chains, a grid and
-  refusals, and fails if one takes over 10 s in an optimized build or, on Linux, over 1 GB. The
-  times and sizes given above were measured by hand.
+  plus 8 MB. test/large_by_keys.stet runs 200,000 records a side, as contacts, chains, a grid, a
+  shortlist and refusals, and fails if one takes over 10 s in an optimized build or, on Linux, over
+  1 GB. The times and sizes given above were measured by hand.
 - That each question is asked once. By keys, that equality and change costs are only asked about
   candidates, and not at all before a refusal.
 - That a shuffled copy gives an empty report, and the failures' messages.
 - Records with real NaNs. The tests also compare `diff`, `diff_by_keys` and `apply` with trying
   every pairing, and each solver with another.
 
-One rule is checked at run time, which is that a `Cost` isn't negative.
+It's checked at run time that a `Cost` or a `Limit` isn't negative, and that a `ShortlistLength` is
+1 or more.
