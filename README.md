@@ -252,49 +252,55 @@ overflow.
 
 ## What's proved
 
-Of `diff` and `apply`, for any costs, forbidden pairings and equality test, including a tolerance:
+These hold for any costs, forbidden pairs, keys and equality test, including a tolerance. A pairing
+is **permitted** if it has no pair that you forbid. By keys, each of its pairs must also be a
+candidate, and be on the old record's shortlist if you give a length.
+
+Of both `diff` and `diff_by_keys`:
 
 - Every old and every new record is in the report exactly once, with its true position and cost, and
-  the total is the sum of the entries. Only equal records are unchanged, and no forbidden
-  pairing is used. Each list is in order of position, and `is_empty()` says whether there are edits.
+  the total is the sum of the entries. Each list is in order of position, and `is_empty()` says
+  whether there are no edits.
+- The report's pairing is permitted, and only equal records are unchanged.
 - No permitted pairing is cheaper, or as cheap with fewer edits.
 - A modification never costs more than removing and adding.
-- `diff` is refused only when no permitted pairing has a total that fits, and `TotalTooLarge` then
-  holds the least total.
-- Shuffling either collection, or both, changes neither the total nor whether it's refused.
-- Applying the report to any collection gives the very records of the new one, in order, or fails.
-- It succeeds exactly when that collection can be paired off with the old one, by `apply`'s own
-  test. So it succeeds on the old collection in any order, whatever the two tests are.
-- It fails with `WrongSize` exactly when the sizes differ, and that holds both sizes.
-  `RecordNotFound` names the first old record that can't have a partner as well as those before it.
-- `diff` and `apply` end and don't panic, if your functions do the same and memory lasts.
-- To place each old record, `diff`'s solver makes at most min(n, m) + 1 passes. The work in a pass
-  is only tested.
+- You get `TotalTooLarge` only when no permitted pairing has a total that fits, and it holds the
+  least total.
+- Shuffling either collection, or any record's keys, changes neither the total nor whether you're
+  refused. It may change which records are paired.
 
-Of `diff_by_keys`, for any of those, and any keys, limit and shortlist:
+Of `diff_by_keys`:
 
-- It pairs only candidates. With a shortlist of N, it only gives an old record a partner if fewer
-  than N of its possible partners are cheaper. The first four points above hold of it too, among the
-  pairings that keep to those rules, unless it's refused for its size.
-- A shortlist never drops an equal candidate.
+- You get `TooManyCandidates` exactly when the candidates outnumber the limit. It holds that limit,
+  and a key with its true counts, and no key is more crowded. Which key wins a tie is only tested.
+- If the keys catch every pair that's equal or that you don't forbid, the limit isn't exceeded and
+  there's no shortlist, the total or the refusal for overflow is the same as `diff`'s.
+- A possible partner is on a shortlist of N exactly when fewer than N others are cheaper. So ties
+  can make it longer than N, and an equal candidate is always on it, though it needn't be chosen.
 - If no old record has more than N possible partners, a shortlist changes neither the total nor
-  whether it's refused.
-- It's refused for its size exactly when the candidates outnumber the limit. The failure has that
-  limit, and a key with its true counts, and no key is more crowded. Which key wins a tie is only
-  tested.
-- If the keys catch every pair that's equal or permitted, the limit is enough and there's no
-  shortlist, its total or its refusal for overflow is the same as `diff`'s.
-- Shuffling either collection, or any record's keys, changes neither the total nor whether it's
-  refused, for its size or for overflow.
-- Applying its report gives the very records of the new collection or fails, and succeeds exactly on
-  a collection that can be paired off with the old one.
-- It ends and doesn't panic, if your functions do the same and memory lasts.
+  whether you're refused.
 
-**Where the proofs stop.** The two solvers' cover any table of costs. The rest are checked for a
-stand-in record type, whose costs, equality and whole-number keys come from arbitrary tables
-(proved.stet), and not for your own types. It has no floats, so a record that isn't equal to itself
-stands for a NaN. They take it that your functions always give the same answer to the same question.
-Nothing is proved about time or memory, beyond the number of passes.
+Of `apply`, on a report from either that you haven't edited:
+
+- On any collection, it gives the very records of the new one, in order, or fails.
+- It succeeds exactly when that collection can be paired off with the old one. So it succeeds on the
+  old collection in any order, whatever test you give it. Two records can be partners if that test
+  calls them equal, **or if neither is equal to itself,** as when both hold a NaN, however else they
+  differ.
+- You get `WrongSize`, with both sizes, exactly when they differ. `RecordNotFound` names the first
+  old record that can't have a partner as well as those before it.
+
+All three end and don't panic, if your functions do the same and memory lasts. A negative cost or
+limit, or a shortlist below 1, panics in your own code, before the package gets it.
+
+**Where the proofs stop.**
+
+- They aren't run on your own types. They use a stand-in record type, whose costs, equality and
+  whole-number keys can be anything at all (proved.stet). It has no floats, so a record that isn't
+  equal to itself stands for a NaN.
+- They assume that your functions always give the same answer to the same question.
+- The bounds on time and memory are only tested. All that's proved of them is that `diff` makes at
+  most min(n, m) + 1 passes in its search for each old record's partner.
 
 ## What's only tested
 
