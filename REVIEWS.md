@@ -52,3 +52,95 @@ README.md or NOTES.md names each of these, so I don't count them as bugs, but ea
   records against three, households that share a phone, borrowed records, keys that differ only in
   their high bits, a key with a quote and a line break, and negative costs, limits and shortlists.
 - Printing each question on a small case. None was asked twice, and only keys before a refusal.
+
+## 2027-01-06, a second review, of 5f5b2e8
+
+The code is the same, so the bug above still stands. I found no wrong answer, two inputs that take
+minutes where a second would do, and a failure to prove in programs that import the package. The
+figures are from optimized builds of such programs.
+
+### Bug 1: two frames can take over five minutes by keys, though the report moves no chain
+
+- **Input.** Objects on a 440 by 440 lattice, of which 3% leave, and some faint double detections
+  that are cheaper to lose. For each i below 193,600:
+  - An old object is at (10 × (i % 440), 10 × (i / 440)), and costs 1,000,000 to remove.
+  - Unless i % 31 is 0, a new object is 1 further along x, and costs 1,000,000 to add.
+  - If i % 31 is 15, the old object has a double, 3 further along x, which is only in the old
+    collection. It costs 15 + (i × 7,919) % 100,000 to remove.
+
+  The old collection lists the doubles first and then the others, each in order of i, as the new one
+  is. That's 199,845 old records and 187,354 new. Equality is `==`, and a change costs the distance
+  along x plus that along y. The keys are README.md's for a grid, with cells 10 wide, so an old
+  record has at most nine candidates. The limit is 10,000,000, and there's no shortlist.
+- **Right answer.** Each of the 187,354 objects that stay moves by 1 to its nearest partner, and the
+  other 12,491 records are removed, for 6,558,222,564, in under 10 s. NOTES.md's rule 11 promises
+  that time. Its exception, and README.md's warning on dear removals, are for a cheapest report that
+  moves long chains of records off their best partners. This one moves none.
+- **What it did.** It gave that report after **340 s,** or 314 s with the old collection shuffled.
+  **With the doubles listed last, it took 1 s.** Time grows about as the square: a lattice of 110 by
+  110 took 1.3 s, and one of 220 by 220 took 27 s.
+- **Nearby inputs.** With a shortlist of 1 or 2 it took under a second, for the same total. With
+  1,000 in place of 1,000,000, and 900 in place of 100,000, it took 4 s.
+
+### Bug 2: so can a chain of numbers with one removal cost, in an order chosen to be slow
+
+This won't happen by chance, but matters if a stranger supplies the records.
+
+- **Input.** Old is 10 × i for i below 180,000, and 100 × i + 5 for i below 18,000. New is
+  10 × i + 1 for i below 180,000. Equality, change costs and keys are as in bug 1, with every y at 0,
+  and adding or removing costs 1,000,000,000. To order the old collection, shuffle the list of 0 to
+  197,999 with `random.new(0)`, and put the kth smallest number at the position that's kth in it.
+- **Right answer.** The 18,000 are removed and the rest go up by 1, in under 10 s, by rule 11 again.
+- **What it did.** I stopped it after **400 s.** In sorted order it took 0.4 s. An eighth as many
+  records, ordered the same way, took 2.5 s, and a quarter took 12 s. With `shortlist: 2` the whole
+  input took 0.5 s.
+
+### Bug 3: an importer whose proofs need `diff`'s claims can't be proved
+
+The compiler says that this may be a gap in Stet, so the package may not be at fault.
+
+- **Input.** A new program adds the package, and its `main` calls this module:
+
+  ```stet
+  must not panic
+
+  import local/recorddiff
+
+  pub fn total(a: [Int], b: [Int]) -> Int {
+    recorddiff.diff(a, b, (x, y) => x == y, _ => 1, _ => 1, (_, _) => 1).total_cost
+  }
+  ```
+- **Right answer.** It proves, since README.md says that `diff` is proved not to panic. README.md
+  says that the proofs "aren't run on your own types", but here they are, and they fail.
+- **What it did.** `stet prove`, with or without `--thorough`, and `stet release` all fail with
+  "the claim at deps/local.recorddiff/recorddiff.stet:542 isn't proved". `stet prove` fails there
+  too with a record type, with `diff_by_keys`, and with no `must` line but a claim of the caller's
+  that the removed, modified and unchanged entries add up to `a.size`. It passes with
+  `must only panic explicitly`, and so does `stet prove deps`. A program with no such line or claim
+  can be released.
+
+### More for the owner to decide
+
+7. **Editing a report can reorder what `apply` gives, with no warning.** Take the report from
+   [10, 20, 30] to [100, 200, 10, 20, 31], where adding or removing costs 3 and a change costs the
+   distance. With its additions dropped, `apply` gives [10, 31, 20]. With its modification dropped,
+   it fails with `WrongSize`. NOTES.md allows both, but an app that lets someone accept only some of
+   the edits would meet them, and README.md doesn't warn of it.
+8. **README.md's keys for contacts miss more than "anyone whose fields have all changed".** A wholly
+   blank contact has no keys, so comparing a book with itself removes and adds it. A contact with
+   only a name, changed from Ann to Anne, is removed and added too. The general warning on missed
+   pairs covers both.
+
+### What else I tried
+
+- 17 record types, including optionals, trees, Sets, Maps, `Frozen`, 512 floats and a record with no
+  fields, and 10 key types, including optionals, bytes, decimals and i128. Totals, `apply` and the
+  key in each refusal were right.
+- 160 chains and narrow strips of 200,000, with free removals and dear additions or the reverse,
+  costs that rise or fall along the chain, and records that leave or arrive in one region. The
+  slowest took 2.1 s.
+- 5,000 small cases whose equality, costs and keys were drawn afresh at each question, which the
+  proofs rule out. Nothing panicked, each total was the sum of its entries, and `apply` gave the new
+  collection or failed. A `diff` inside another's change cost works too.
+- Memory for 3 to 26 million candidates was 39 to 51 bytes each, near README.md's 40.
+- I didn't try a build for JavaScript or a browser.
