@@ -1,11 +1,7 @@
 # Notes
 
 ## Open questions about the spec
-- A shortlist is "the N cheapest" partners, but what if several tie for the last place? Choosing
-  among them by position would let a shuffle change the total, against rule 5 and SPEC.md. So they
-  all stay, and a shortlist can then be longer than N. With N = 1, 10 may become either 9 or 11. Is
-  that what you want? Dropping them all would keep rule 5 too, but then [5, 5] to [5, 5] would be
-  two removals and two additions.
+None.
 
 ## Rules that must always hold
 These are for both `diff` and `diff_by_keys`. By keys, an old record and a new one are a candidate
@@ -41,8 +37,8 @@ pairing that's off the old record's shortlist counts as one that I forbade.
 12. With a shortlist length N, which is 1 or more, a report pairs each old record only with a
     partner on its shortlist, and no pairing that keeps to the shortlists is cheaper. An old
     record's possible partners are its candidates that I don't forbid. One is on its shortlist if
-    fewer than N of them are cheaper, by the change cost alone, where an equal record costs 0. New
-    records have no shortlists.
+    fewer than N of them are cheaper, by the change cost alone, where an equal record costs 0. So all
+    that tie for the last place stay. New records have no shortlists.
 13. If no old record has more than N possible partners, the total is the same as without a
     shortlist.
 

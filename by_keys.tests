@@ -312,6 +312,15 @@ test "partners that tie for the last place all stay, so their order doesn't chan
   expect summary(diff_shortlisted([10, 12], new_numbers, 1)) == "10>9 12>11 for 2"
 }
 
+test "ties let a whole chain move, in any order of either collection" {
+  orders = [[0, 10, 20], [0, 20, 10], [10, 0, 20], [10, 20, 0], [20, 0, 10], [20, 10, 0]]
+  old_numbers = orders[each(0..6)]
+  new_numbers = orders[each(0..6)].map(number => number + 5)
+  report = diff_shortlisted(old_numbers, new_numbers, 1)
+  expect report.total_cost == 15 and report.modified.size == 3
+  expect report.modified.all(change => change.new_record == change.old_record + 5)
+}
+
 test "partners that tie each take a place" {
   expect diff_shortlisted([10, 10, 10], [9, 11, 12], 2).total_cost == 202
   expect diff_shortlisted([10, 10, 10], [9, 11, 12], 3).total_cost == 4
