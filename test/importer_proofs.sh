@@ -32,6 +32,11 @@ pub fn by_keys(before: [Int], after: [Int]) -> Int {
 pub fn of_parts(before: [Part], after: [Part]) -> Int {
   recorddiff.diff(before, after, (a, b) => a == b, _ => 1, _ => 1, (_, _) => 1).total_cost
 }
+
+pub fn rebuilt(before: [Part], after: [Part]) -> List<Part> {
+  report = recorddiff.diff(before, after, (a, b) => a == b, _ => 1, _ => 1, (_, _) => 1)
+  report.apply(before, (a, b) => a == b)
+}
 END
 
 write_claim() {
@@ -58,14 +63,15 @@ fn main() {
   plain = totals.of_numbers(before, after)
   keyed = totals.by_keys(before, after)
   named = totals.of_parts(parts(before), parts(after))
-  Console.print("{plain} {keyed} {named} {entries.of_old(before, after)}")
+  is_rebuilt = totals.rebuilt(parts(before), parts(after)) == parts(after)
+  Console.print("{plain} {keyed} {named} {is_rebuilt} {entries.of_old(before, after)}")
 }
 END
 
 write_claim "before.size"
 stet prove
 stet release
-test "$(out/main)" = "1 1 1 2"
+test "$(out/main)" = "1 1 1 true 2"
 
 write_claim "before.size + 1"
 if stet prove > verdict.txt 2>&1; then exit 1; fi
