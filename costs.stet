@@ -59,6 +59,18 @@ internal fn Costs.links_in(self, pairing: [Size?]) -> List<Link> {
 
 // The rest of this file says what a pairing is and what it costs, for the claims. It's never built.
 
+// The solvers' rules use these in place of `edit_weight` and `Link.weight`. If a `proved require`
+// calls any code, even a closure, an importer can't prove that the package doesn't panic.
+pub spec fn weight_of_edit(cost: Cost) -> Int { cost * scale + 1 }
+
+pub spec fn weight_of_link(link: Link) -> Int {
+  match link {
+    :equal => 0
+    :changed(cost) => weight_of_edit(cost)
+    :forbidden => forbidden_weight
+  }
+}
+
 // Whether every row has an entry, and each column that's named exists and is named only once.
 pub spec fn Costs.is_pairing(self, pairing: [Size?]) -> Bool {
   pairing.size == @removals.size and every row, partner in pairing {

@@ -11,7 +11,7 @@
 
 part proofs/invariants
 
-import ./costs { Costs, Pairing, edit_weight, weight_limit }
+import ./costs { Costs, Pairing, edit_weight, weight_limit, weight_of_edit, weight_of_link }
 import ./proofs/duality
 
 // Longer than any path.

@@ -44,7 +44,8 @@ pub fn first_unmatched<T>(rows: [T], columns: [T], can_pair: fn(T, T) -> Bool) -
 
   for root in 0..rows.size {
     // The rows so far each have a column of their own.
-    invariant matcher.fits(rows, columns, can_pair) and matcher.column_of.size == root
+    invariant matcher.fits(rows.size, columns.size) and matcher.column_of.size == root
+    invariant is_matching(matcher.column_of, rows, columns, can_pair)
 
     if not matcher.place_next(rows, columns, can_pair) { return root }
   }
@@ -54,8 +55,11 @@ pub fn first_unmatched<T>(rows: [T], columns: [T], can_pair: fn(T, T) -> Bool) -
 
 // Returns false if there's no way to make room for the next row.
 fn Matcher.place_next<T>(edit self, rows: [T], columns: [T], can_pair: fn(T, T) -> Bool) -> Bool {
-  proved require @fits(rows, columns, can_pair), @column_of.size < rows.size
-  claim @fits(rows, columns, can_pair)
+  spec was_matching = is_matching(old @column_of, rows, columns, can_pair)
+
+  proved require @fits(rows.size, columns.size), @column_of.size < rows.size
+  claim @fits(rows.size, columns.size)
+  claim if was_matching { is_matching(@column_of, rows, columns, can_pair) }
   claim @column_of.size == (old @column_of).size + Int(result)
   claim result or every other: List<Size> {
     if is_matching(other, rows, columns, can_pair) { other.size <= @column_of.size }
@@ -70,7 +74,7 @@ fn Matcher.place_next<T>(edit self, rows: [T], columns: [T], can_pair: fn(T, T) 
     invariant every done in 0..at { @is_dead_end(@visits[done].row, rows, columns, can_pair) }
     decreases rows.size - at
 
-    proof visits_are_few(self, rows, columns, can_pair)
+    proof visits_are_few(self, rows.size, columns.size)
     if @free_column(@visits[at].row, rows, columns, can_pair) is some(column) {
       @shift_along(at, column, rows, columns, can_pair)
       return true
@@ -139,8 +143,12 @@ fn Matcher.extend_from<T>(
   columns: [T],
   can_pair: fn(T, T) -> Bool,
 ) {
-  proved require @has_real_paths(rows, columns, can_pair), at < @visits.size
-  claim @has_real_paths(rows, columns, can_pair)
+  proved require @has_tree(rows.size, columns.size), at < @visits.size
+  claim @has_tree(rows.size, columns.size)
+  claim if (old self).has_real_paths(rows, columns, can_pair) {
+    @has_real_paths(rows, columns, can_pair)
+  }
+
   claim @column_of == old @column_of and @is_taken == old @is_taken
   claim (old @visits).is_prefix_of(@visits)
   claim every holder, column in @column_of {
@@ -167,21 +175,27 @@ fn Matcher.shift_along<T>(
   columns: [T],
   can_pair: fn(T, T) -> Bool,
 ) {
-  proved require @has_real_paths(rows, columns, can_pair), end < @visits.size
-  proved require free < columns.size,
-    not @is_taken[free],
-    can_pair(rows[@visits[end].row], columns[free])
-  claim @fits(rows, columns, can_pair) and @column_of.size == (old @column_of).size + 1
+  spec is_permitted = is_matching(old @column_of, rows, columns, can_pair)
+    and (old self).has_real_paths(rows, columns, can_pair)
+    and can_pair(rows[(old @visits)[end].row], columns[free])
+
+  proved require @has_tree(rows.size, columns.size), end < @visits.size
+  proved require free < columns.size, not @is_taken[free]
+  claim @fits(rows.size, columns.size) and @column_of.size == (old @column_of).size + 1
+  claim if is_permitted { is_matching(@column_of, rows, columns, can_pair) }
 
   @is_taken[free] = true
   var at = end, vacant = free
   while at > 0 {
     // One column is vacant, the row here can have it, and the rows before it haven't moved yet.
     invariant at <= end and @column_of.size == (old @column_of).size
-    invariant is_matching(@column_of, rows, columns, can_pair)
-    invariant vacant < columns.size
-      and not @column_of.has(vacant)
-      and can_pair(rows[@visits[at].row], columns[vacant])
+    invariant are_distinct_columns(@column_of, columns.size)
+    invariant vacant < columns.size and not @column_of.has(vacant)
+    invariant if is_permitted {
+      is_matching(@column_of, rows, columns, can_pair)
+        and can_pair(rows[@visits[at].row], columns[vacant])
+    }
+
     invariant every column, is_taken in @is_taken {
       is_taken == (column == vacant or @column_of.has(column))
     }

@@ -127,9 +127,11 @@ pub fn diff<T: Copy>(
     }
   }
 
-  // `apply` can get both collections back from the report.
-  claim if succeeds { identical(result.old_records(), old_records) }
-  claim if succeeds { identical(result.new_records(), new_records) }
+  // `apply` can get both collections back from the report. Saying so by `Report.old_records` would
+  // stop the proofs of an importer that never calls `apply`.
+  claim if succeeds {
+    result.holds_old(old_records) and result.holds_new(new_records)
+  }
 
   // It only refuses if no permitted pairing has a total that fits.
   claim if fails {
@@ -267,8 +269,9 @@ pub fn diff_by_keys<T: Copy, K: Key + Copy + Owned>(
     }
   }
 
-  claim if succeeds { identical(result.old_records(), old_records) }
-  claim if succeeds { identical(result.new_records(), new_records) }
+  claim if succeeds {
+    result.holds_old(old_records) and result.holds_new(new_records)
+  }
 
   row_keys = key_sets(old_records, old_keys)
   column_keys = key_sets(new_records, new_keys)

@@ -2,14 +2,23 @@
 
 part of matching
 
+// A `proved require` can only use the first three of these. If it called `can_pair`, an importer
+// couldn't prove that `apply` doesn't panic.
+spec fn are_distinct_columns(column_of: [Size], column_count: Int) -> Bool {
+  every row, column in column_of {
+    column < column_count and every earlier in 0..row { column_of[earlier] != column }
+  }
+}
+
 // The columns that are taken are just those that the placed rows have, and only the rows in the
 // last search are marked.
-spec fn Matcher.fits<T: Exact>(self, rows: [T], columns: [T], can_pair: fn(T, T) -> Bool) -> Bool {
-  is_matching(@column_of, rows, columns, can_pair)
-    and @is_taken.size == columns.size
+spec fn Matcher.fits(self, row_count: Int, column_count: Int) -> Bool {
+  @column_of.size <= row_count
+    and are_distinct_columns(@column_of, column_count)
+    and @is_taken.size == column_count
     and (every column, is_taken in @is_taken { is_taken == @column_of.has(column) })
-    and @is_visited.size == rows.size
-    and (every visit in @visits { visit.row < rows.size })
+    and @is_visited.size == row_count
+    and (every visit in @visits { visit.row < row_count })
     and every row, is_visited in @is_visited {
       if is_visited {
         any visit in @visits { visit.row == row }
@@ -17,23 +26,29 @@ spec fn Matcher.fits<T: Exact>(self, rows: [T], columns: [T], can_pair: fn(T, T)
     }
 }
 
-// The search starts at the root. It has each other row once, after one that could have its column.
-spec fn Matcher.has_real_paths<T: Exact>(
-  self,
-  rows: [T],
-  columns: [T],
-  can_pair: fn(T, T) -> Bool,
-) -> Bool {
-  @fits(rows, columns, can_pair)
+// The search starts at the root. It has each other row once, after the one that wants its column.
+spec fn Matcher.has_tree(self, row_count: Int, column_count: Int) -> Bool {
+  @fits(row_count, column_count)
     and @visits.size > 0
     and @visits[0].row == @column_of.size
     and every at in 1..@visits.size {
       @visits[at].row < @column_of.size
         and @is_visited[@visits[at].row]
         and @visits[at].wanted_by < at
-        and can_pair(rows[@visits[@visits[at].wanted_by].row], columns[@column_of[@visits[at].row]])
         and every earlier in 0..at { @visits[earlier].row != @visits[at].row }
     }
+}
+
+// Each row in the search could have the columns that it wants.
+spec fn Matcher.has_real_paths<T: Exact>(
+  self,
+  rows: [T],
+  columns: [T],
+  can_pair: fn(T, T) -> Bool,
+) -> Bool {
+  @has_tree(rows.size, columns.size) and every at in 1..@visits.size {
+    can_pair(rows[@visits[@visits[at].wanted_by].row], columns[@column_of[@visits[at].row]])
+  }
 }
 
 // Each column that this row can have is held by a row in the search.
@@ -44,7 +59,7 @@ spec fn Matcher.is_dead_end<T: Exact>(
   columns: [T],
   can_pair: fn(T, T) -> Bool,
 ) -> Bool {
-  @fits(rows, columns, can_pair)
+  @fits(rows.size, columns.size)
     and row < rows.size
     and (every column, is_taken in @is_taken {
       is_taken or not can_pair(rows[row], columns[column])
@@ -55,13 +70,8 @@ spec fn Matcher.is_dead_end<T: Exact>(
 }
 
 // The root holds no column, so a search has no more rows than the root and those that are placed.
-proof fn visits_are_few<T: Exact>(
-  matcher: Matcher,
-  rows: [T],
-  columns: [T],
-  can_pair: fn(T, T) -> Bool,
-) {
-  require matcher.has_real_paths(rows, columns, can_pair)
+proof fn visits_are_few(matcher: Matcher, row_count: Int, column_count: Int) {
+  require matcher.has_tree(row_count, column_count)
   claim matcher.visits.size <= matcher.column_of.size + 1
 
   pigeonhole_in_range(matcher.visits, visit => visit.row, 0, matcher.column_of.size + 1)

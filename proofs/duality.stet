@@ -1,18 +1,18 @@
 // Why the Hungarian method works: a pairing whose every edit weighs exactly its prices is the best.
 // This module is only for proofs, and none of it is built.
 
-import ../costs { Cost, Costs, edit_weight, is_taken, scale }
+import ../costs { Cost, Costs, is_taken, scale, weight_of_edit, weight_of_link }
 
 // No price is more than leaving its record unpaired weighs, and no link weighs less than its
 // prices.
 pub spec fn are_fair(costs: Costs, row_prices: [i128], column_prices: [i128]) -> Bool {
   row_prices.size == costs.removals.size
     and column_prices.size == costs.additions.size
-    and (every row, price in row_prices { price <= edit_weight(costs.removals[row]) })
-    and (every column, price in column_prices { price <= edit_weight(costs.additions[column]) })
+    and (every row, price in row_prices { price <= weight_of_edit(costs.removals[row]) })
+    and (every column, price in column_prices { price <= weight_of_edit(costs.additions[column]) })
     and every row in 0..row_prices.size {
       every column in 0..column_prices.size {
-        row_prices[row] + column_prices[column] <= costs.links[row][column].weight()
+        row_prices[row] + column_prices[column] <= weight_of_link(costs.links[row][column])
       }
     }
 }
@@ -28,12 +28,13 @@ pub spec fn is_tight(
     and are_fair(costs, row_prices, column_prices)
     and (every row, partner in pairing {
       match partner {
-        some(column) => row_prices[row] + column_prices[column] == costs.links[row][column].weight()
-        none => row_prices[row] == edit_weight(costs.removals[row])
+        some(column) =>
+          row_prices[row] + column_prices[column] == weight_of_link(costs.links[row][column])
+        none => row_prices[row] == weight_of_edit(costs.removals[row])
       }
     })
     and every column, price in column_prices {
-      is_taken(pairing, column) or price == edit_weight(costs.additions[column])
+      is_taken(pairing, column) or price == weight_of_edit(costs.additions[column])
     }
 }
 

@@ -15,13 +15,13 @@ spec fn Solver.fits(self, costs: Costs) -> Bool {
 spec fn Solver.slack(self, costs: Costs, row: Size, column: Size) -> Int {
   require @fits(costs), row < @column_of.size, column < @row_of.size
 
-  costs.links[row][column].weight() - @row_prices[row] - @column_prices[column]
+  weight_of_link(costs.links[row][column]) - @row_prices[row] - @column_prices[column]
 }
 
 spec fn Solver.removal_slack(self, costs: Costs, row: Size) -> Int {
   require @fits(costs), row < @column_of.size
 
-  edit_weight(costs.removals[row]) - @row_prices[row]
+  weight_of_edit(costs.removals[row]) - @row_prices[row]
 }
 
 // The first `count` rows are placed, and all that's been chosen for them has no slack. While rows
@@ -41,7 +41,7 @@ spec fn Solver.has_placed(self, costs: Costs, count: Int, vacant: Size?) -> Bool
     and every column, holder in @row_of {
       vacant == column or match holder {
         some(row) => row < @column_of.size and @column_of[row] == column
-        none => @column_prices[column] == edit_weight(costs.additions[column])
+        none => @column_prices[column] == weight_of_edit(costs.additions[column])
       }
     }
 }

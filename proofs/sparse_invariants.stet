@@ -7,11 +7,11 @@ part of sparse_hungarian
 spec fn Solver.are_fair(self, costs: SparseCosts) -> Bool {
   @row_prices.size == costs.removals.size
     and @column_prices.size == costs.additions.size
-    and (every row, price in @row_prices { price <= edit_weight(costs.removals[row]) })
-    and (every column, price in @column_prices { price <= edit_weight(costs.additions[column]) })
+    and (every row, price in @row_prices { price <= weight_of_edit(costs.removals[row]) })
+    and (every column, price in @column_prices { price <= weight_of_edit(costs.additions[column]) })
     and every row in 0..@row_prices.size {
       every column in 0..@column_prices.size {
-        @row_prices[row] + @column_prices[column] <= costs.link_at(row, column).weight()
+        @row_prices[row] + @column_prices[column] <= weight_of_link(costs.link_at(row, column))
       }
     }
 }
@@ -29,13 +29,13 @@ spec fn Solver.fits(self, costs: SparseCosts) -> Bool {
 spec fn Solver.slack(self, costs: SparseCosts, row: Size, column: Size) -> Int {
   require row < @row_prices.size, column < @column_prices.size
 
-  costs.link_at(row, column).weight() - @row_prices[row] - @column_prices[column]
+  weight_of_link(costs.link_at(row, column)) - @row_prices[row] - @column_prices[column]
 }
 
 spec fn Solver.removal_slack(self, costs: SparseCosts, row: Size) -> Int {
   require row < @row_prices.size, row < costs.removals.size
 
-  edit_weight(costs.removals[row]) - @row_prices[row]
+  weight_of_edit(costs.removals[row]) - @row_prices[row]
 }
 
 // The rows and columns agree on their pairs, which have no slack. While rows are being shifted, one
@@ -60,7 +60,7 @@ spec fn Solver.is_sound(self, costs: SparseCosts, vacant: Size?) -> Bool {
 spec fn Solver.has_placed(self, costs: SparseCosts, row: Int) -> Bool {
   require 0 <= row < @column_of.size, row < @row_prices.size, row < costs.removals.size
 
-  @column_of[row] is not none or @row_prices[row] == edit_weight(costs.removals[row])
+  @column_of[row] is not none or @row_prices[row] == weight_of_edit(costs.removals[row])
 }
 
 // Each row that was placed still is. So is each column, since one that's free was free before, at
@@ -112,7 +112,7 @@ spec fn Search.has_true_lists(self, column_count: Int) -> Bool {
 
 // The queue is a heap, and has no column nearer than it really is.
 spec fn Search.has_true_queue(self) -> Bool {
-  is_heap(@queue.items(), is_nearer) and every entry in @queue.items() {
+  is_heap(@queue.items(), (a, b) => a.distance < b.distance) and every entry in @queue.items() {
     entry.column < @distances.size and @distances[entry.column] <= entry.distance
   }
 }
