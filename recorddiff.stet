@@ -10,6 +10,7 @@ import ./matching
 import ./shortlists
 import ./sparse_costs { Edge, SparseCosts }
 import ./sparse_hungarian
+import ./untabulated
 
 // A whole number that's 0 or more. `Cost.of(n)` returns none for a negative one.
 pub type Cost = costs.Cost
@@ -273,6 +274,30 @@ pub fn diff_by_keys<T: Copy, K: Key + Copy + Owned>(
     result.holds_old(old_records) and result.holds_new(new_records)
   }
 
+  // An importer's proof can't name those tables, so these say two of the rules without them.
+  claim if succeeds and shortlist is none {
+    untabulated.is_unbeaten(
+      result.total_cost,
+      old_records,
+      new_records,
+      add_cost,
+      remove_cost,
+      (from, to) => link_by_keys(from, to, is_equal, change_cost, old_keys, new_keys),
+    )
+  }
+
+  claim if succeeds {
+    every entry in result.modified {
+      untabulated.is_shortlisted(
+        entry.old_record,
+        entry.cost,
+        new_records,
+        (from, to) => link_by_keys(from, to, is_equal, change_cost, old_keys, new_keys),
+        shortlist,
+      )
+    }
+  }
+
   row_keys = key_sets(old_records, old_keys)
   column_keys = key_sets(new_records, new_keys)
   prove every row, from in old_records {
@@ -301,6 +326,7 @@ pub fn diff_by_keys<T: Copy, K: Key + Copy + Owned>(
   unrestricted = tabulate_candidates(
     old_records, new_records, found, is_equal, add_cost, remove_cost, change_cost,
   )
+  spec priced = unrestricted.in_full()
   table = shortlists.restrict(unrestricted, shortlist)
   spec full = table.in_full()
   prove every row, keys in row_keys {
@@ -327,6 +353,21 @@ pub fn diff_by_keys<T: Copy, K: Key + Copy + Owned>(
   prove every entry in report.unchanged {
     share_a_key(row_keys[entry.old_index], column_keys[entry.new_index])
   }
+
+  prove every entry in report.modified {
+    shortlists.has_place(:changed(entry.cost), priced.links[entry.old_index], shortlist)
+  }
+
+  proof untabulated.table_agrees(
+    priced,
+    old_records,
+    new_records,
+    add_cost,
+    remove_cost,
+    (from, to) => link_by_keys(from, to, is_equal, change_cost, old_keys, new_keys),
+    report.total_cost,
+    shortlist,
+  )
 
   report
 }
@@ -636,6 +677,19 @@ spec fn is_candidate<T, K: Key>(
   new_keys: fn(T) -> List<K>,
 ) -> Bool {
   any key in old_keys(from) { new_keys(to).has(key) }
+}
+
+spec fn link_by_keys<T, K: Key>(
+  from: T,
+  to: T,
+  is_equal: fn(T, T) -> Bool,
+  change_cost: fn(T, T) -> Cost?,
+  old_keys: fn(T) -> List<K>,
+  new_keys: fn(T) -> List<K>,
+) -> Link {
+  if not is_candidate(from, to, old_keys, new_keys) { return :forbidden }
+  if is_equal(from, to) { return :equal }
+  if change_cost(from, to) is some(cost) { :changed(cost) } else { :forbidden }
 }
 
 // Whether this link is what the user's functions say of these two records.
