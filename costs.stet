@@ -33,9 +33,15 @@ pub const weight_limit: i128 = 1 << 121
 // This outweighs a removal and an addition together, so the lightest pairing never has such a link.
 const forbidden_weight: i128 = 2 * weight_limit
 
-pub fn edit_weight(cost: Cost) -> i128 { i128(cost) * scale + 1 }
+pub fn edit_weight(cost: Cost) -> i128 {
+  claim result == weight_of_edit(cost)
+
+  i128(cost) * scale + 1
+}
 
 pub fn Link.weight(self) -> i128 {
+  claim result == weight_of_link(self)
+
   match self {
     :equal => 0
     :changed(cost) => edit_weight(cost)

@@ -43,6 +43,8 @@ fn cheapest(edges: [Edge], length: Length) -> List<Edge> {
         and prices.count(other => other < price)
           == edges.count(other => is_cheaper(other.link, edge.link))
     }
+  } by {
+    if edge.link.cost() is some(price) { prices_count_as_edges(edges, edge.link, price) }
   }
 
   if prices.size <= length { return edges }
@@ -109,6 +111,15 @@ proof fn sorted_rank(prices: [Cost], at: Int, price: Int) {
   }
 
   claim (price <= prices[at]) == (prices.count(other => other < price) <= at)
+}
+
+proof fn prices_count_as_edges(edges: [Edge], than: Link, price: Cost) {
+  require than.cost() == price
+  decreases edges.size
+  claim edges.filter_map(edge => edge.link.cost()).count(other => other < price)
+    == edges.count(edge => is_cheaper(edge.link, than))
+
+  if edges.size > 0 { prices_count_as_edges(edges[..edges.size - 1], than, price) }
 }
 
 // A row has as many cheaper edges as it has cheaper links when it's written out in full.

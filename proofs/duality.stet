@@ -106,26 +106,39 @@ proof fn prices_bound_weight(
   }
 
   each_column_counts_once(pairing, column_prices)
-  prove every row in 0..row_prices.size {
-    price_at(row_prices, row) + partner_price(pairing, column_prices, row)
-      <= weight_of(costs.row_edit(pairing, row))
-  }
-
-  prove every column in 0..column_prices.size {
-    leftover_price(pairing, column_prices, column) <= weight_of(costs.column_edit(pairing, column))
-  }
-
+  rows = range_list(0, row_prices.size)
+  columns = range_list(0, column_prices.size)
+  sums_add(
+    rows,
+    row => price_at(row_prices, row),
+    row => partner_price(pairing, column_prices, row),
+  )
+  sum_le(
+    rows,
+    row => price_at(row_prices, row) + partner_price(pairing, column_prices, row),
+    row => weight_of(costs.row_edit(pairing, row)),
+  )
+  sum_le(
+    columns,
+    column => leftover_price(pairing, column_prices, column),
+    column => weight_of(costs.column_edit(pairing, column)),
+  )
   if is_tight(costs, pairing, row_prices, column_prices) {
-    prove every row in 0..row_prices.size {
-      price_at(row_prices, row) + partner_price(pairing, column_prices, row)
-        == weight_of(costs.row_edit(pairing, row))
-    }
-
-    prove every column in 0..column_prices.size {
-      leftover_price(pairing, column_prices, column)
-        == weight_of(costs.column_edit(pairing, column))
-    }
+    sum_same(
+      rows,
+      row => price_at(row_prices, row) + partner_price(pairing, column_prices, row),
+      row => weight_of(costs.row_edit(pairing, row)),
+    )
+    sum_same(
+      columns,
+      column => leftover_price(pairing, column_prices, column),
+      column => weight_of(costs.column_edit(pairing, column)),
+    )
   }
+}
+
+proof fn sums_add(indexes: [Int], first: fn(Int) -> Int, second: fn(Int) -> Int) {
+  claim indexes.sum(at => first(at) + second(at)) == indexes.sum(first) + indexes.sum(second)
 }
 
 // A column is either one row's partner or left over.
