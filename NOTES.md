@@ -41,6 +41,7 @@ pairing that's off the old record's shortlist counts as one that I forbade.
     that tie for the last place stay. New records have no shortlists.
 13. If no old record has more than N possible partners, the total is the same as without a
     shortlist.
+14. What README.md says an importer can rely on, an importer can prove, with its own types too.
 
 ## Other rules that a user would notice
 - A report's lists are in order of `old_index`, apart from `added`, which is in order of

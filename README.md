@@ -295,12 +295,71 @@ limit, or a shortlist below 1, panics in your own code, before the package gets 
 
 **Where the proofs stop.**
 
-- They aren't run on your own types. They use a stand-in record type, whose costs, equality and
-  whole-number keys can be anything at all (proved.stet). It has no floats, so a record that isn't
-  equal to itself stands for a NaN.
+- They use a stand-in record type, whose costs, equality and whole-number keys can be anything at
+  all (proved.stet). It has no floats, so a record that isn't equal to itself stands for a NaN.
+  They're only run on your own types if you rely on them, as below.
 - They assume that your functions always give the same answer to the same question.
 - The bounds on time and memory are only tested. All that's proved of them is that `diff` makes at
   most min(n, m) + 1 passes in its search for each old record's partner.
+
+### Relying on the proofs
+
+If your module says `must not panic`, or claims something about a report, `stet prove` does the
+proofs that it needs again, for your own records, keys and functions. That can take a minute the
+first time.
+
+```stet
+must not panic
+
+import local/recorddiff
+
+pub fn old_entries(before: [Int], after: [Int]) -> Int {
+  claim if succeeds { result == before.size }
+
+  report = recorddiff.diff(before, after, (a, b) => a == b, _ => 1, _ => 1, (_, _) => 1)
+  report.removed.size + report.modified.size + report.unchanged.size
+}
+```
+
+**You can prove these,** with or without keys. slow/importer_promises.sh has a wording of each that
+needs no proof steps, for you to copy.
+
+- All three functions end and don't panic, provided that yours are proved to do the same.
+- Every record is in the report once, with its true position and cost. The lists are in order, and
+  the total is their sum.
+- Only equal records are unchanged, no pair is forbidden, and no modification costs more than
+  removing and adding.
+- With no shortlist, no permitted pairing is cheaper. With one, each modification keeps to it.
+- The total in a `TotalTooLarge` doesn't fit in an Int.
+- You get `TooManyCandidates` exactly when the candidates outnumber the limit, with its key's true
+  counts.
+- `apply` gives the new collection, and succeeds exactly when the records can be paired off.
+
+**Don't count on proving the rest for your own types.** Those rules need lemmas or tables that are
+private to the package:
+
+- Any that compares two calls: that shuffling, enough keys or a long enough shortlist leaves the
+  total as it is.
+- That `apply` succeeds on any shuffle of the old collection, unless you show the pairing, and which
+  record `RecordNotFound` names.
+- That no pairing within the shortlists is cheaper, that ties go to the fewest edits, and that a
+  `TotalTooLarge` holds the least total.
+- That no key is more crowded than a refusal's.
+
+Write `tested claim` for one of those, which `stet test` checks and a release accepts. `stet prove
+deps` proves them all again on the stand-in type.
+
+```stet
+fn total(before: [Int], after: [Int]) -> Int {
+  recorddiff.diff(before, after, (a, b) => a == b, _ => 1, _ => 1, (_, _) => 1).total_cost
+}
+
+pub fn total_in_any_order(before: [Int], after: [Int]) -> Int {
+  tested claim if succeeds { result == total(before.reversed(), after) }
+
+  total(before, after)
+}
+```
 
 ## What's only tested
 
@@ -314,6 +373,8 @@ limit, or a shortlist below 1, panics in your own code, before the package gets 
   plus 8 MB. test/large_by_keys.stet runs 200,000 records a side, as contacts, chains, a grid, a
   shortlist and refusals, and fails if one takes over 10 s in an optimized build or, on Linux, over
   1 GB. The times and sizes given above were measured by hand.
+- That an importer can prove what's listed above. test/importer_proofs.sh and
+  slow/importer_promises.sh try it with numbers, and with records of a name and a number.
 - That each question is asked once. By keys, that equality and change costs are only asked about
   candidates, and not at all before a refusal.
 - That a shuffled copy gives an empty report, and the failures' messages.
