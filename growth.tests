@@ -257,6 +257,55 @@ test "a careless key is refused in linear time and memory, even by a limit that 
   expect_growth(small.bytes, large.bytes, power: 1)
 }
 
+// Each record has its own number as a key. So each has one candidate, whatever else it lists.
+type MoreKeys = no_more | shared_with_partner | shared_with_nobody
+
+fn MoreKeys.of(self, record: Size, is_old: Bool) -> List<Int> {
+  more = match self {
+    :no_more => List<Int>()
+    :shared_with_partner => List.filled_by(30, at => -1 - 30 * record - at)
+    :shared_with_nobody =>
+      List.filled_by(30, at => (30 * record + at + 1) << if is_old { 20 } else { 40 })
+  }
+
+  more + [Int(record)]
+}
+
+const keyed_count = 500
+
+fn bytes_with(old_keys: MoreKeys, new_keys: MoreKeys, limit: Int) -> Int {
+  records = positions(keyed_count)
+  sim.bytes_allocated(() => {
+    _ = diff_by_keys(
+      records,
+      records,
+      is_equal: (a, b) => a == b,
+      add_cost: _ => 1,
+      remove_cost: _ => 1,
+      change_cost: (_, _) => 1,
+      old_keys: record => old_keys.of(record, is_old: true),
+      new_keys: record => new_keys.of(record, is_old: false),
+      limit: limit,
+    ) catch TooManyCandidates(_) {
+      expect limit < keyed_count
+      return
+    }
+
+    expect limit >= keyed_count
+  })
+}
+
+test "however the keys are spread, a refusal takes no more memory than the comparison" {
+  (old_keys, new_keys) = (each(MoreKeys.all), each(MoreKeys.all))
+  expect bytes_with(old_keys, new_keys, keyed_count - 1)
+    <= bytes_with(old_keys, new_keys, keyed_count)
+}
+
+test "keys take the same memory, to within a tenth, whichever side lists them" {
+  (first, second) = (each(MoreKeys.all), each(MoreKeys.all))
+  expect bytes_with(first, second, keyed_count) <= bytes_with(second, first, keyed_count) * 11 / 10
+}
+
 // One key makes every pair a candidate.
 fn one_key_usage(pattern: Pattern, count: Size) -> Usage {
   records = positions(count)
