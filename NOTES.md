@@ -27,12 +27,14 @@ pairing that's off the old record's shortlist counts as one that I forbade.
    that's equal or that I permit, and no shortlist drops one, its total is the same as without keys.
 9. I'm refused for size exactly when the candidates outnumber my limit, counting each pair once, and
    those that I'd forbid or a shortlist would drop too. That comes before any question about
-   equality or cost, and is quick and takes little memory, however far the limit is exceeded.
+   equality or cost, and is quick, however far the limit is exceeded. It takes no more memory than
+   the comparison would, to within a tenth.
 10. By keys, my equality test and change cost are asked only about candidates. Either way, each of
     my functions is asked at most once about each record or pair.
 11. By keys, memory is in proportion to the records, their keys and the candidates. Time is close to
     linear when each record has a few candidates and a clear best partner, if any. 200,000 such
-    records on each side take under 10 seconds and 1 GB in an optimized build. Where the cheapest
+    records on each side take under 10 seconds and 1 GB in an optimized build, with up to 6 million
+    short keys in all, whichever side lists them. Where the cheapest
     report moves long chains of records off their best partners, only the cubic bound applies.
 12. With a shortlist length N, which is 1 or more, a report pairs each old record only with a
     partner on its shortlist, and no pairing that keeps to the shortlists is cheaper. An old

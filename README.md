@@ -195,13 +195,18 @@ fn compare_frames(first: [Spot], second: [Spot]) -> recorddiff.Report<Spot> {
   equality or cost. `key` is the most crowded one, with the largest product of its two counts. Of
   several, it's the first, reading the old records and each one's keys in order. The failure's
   message shows the key, so mind that if keys are private and you log it.
-- **A refusal stores no candidates.** It takes linear time if each old record's most widely shared
-  key is enough to pass the limit. Otherwise it counts up to the limit, which took 6 s for a
-  billion.
+- **A refusal stores no candidates,** and takes no more memory than the comparison would. It does
+  hold every key, so `limit` doesn't protect you from too many of those. It takes linear time if
+  each old record's most widely shared key is enough to pass the limit. Otherwise it counts up to
+  the limit, which took 6 s for a billion.
 - **Size.** Memory is in proportion to the records, their keys and the candidates, at about 40 bytes
   a candidate. With a few keys for each record, time is at most cubic. It's close to linear if each
   record has a few candidates and a clear best partner, if any. On our machine, with 200,000 records
   a side, contacts took 1.5 s, a chain of numbers 0.4 s and a grid 2 s, each in under 350 MB.
+- **1 GB allows for 6 million short keys in all,** with a few candidates for each record. For 200,000
+  records a side, that's 30 keys between an old record and a new one. Text keys such as "5,0,10"
+  then took 500 MB if either side had nearly all of them, and 850 MB if each had half. Longer keys
+  take more, and 27 on both sides took 1.5 GB.
 - **`apply` doesn't use keys.** At this size, give it the old collection in its original order,
   since another order takes quadratic time.
 - **Keep adding and removing near the cost of the largest change that you believe in.** If they cost
@@ -321,10 +326,10 @@ pub fn old_entries(before: [Int], after: [Int]) -> Int {
 }
 ```
 
-**You can prove these,** with or without keys. slow/importer_promises.sh has a wording of each that
-needs no proof steps, for you to copy.
+**You can prove these,** with or without keys, if your own functions are proved to end and not to
+panic. slow/importer_promises.sh has a wording of each that needs no proof steps, for you to copy.
 
-- All three functions end and don't panic, provided that yours are proved to do the same.
+- All three functions end and don't panic.
 - Every record is in the report once, with its true position and cost. The lists are in order, and
   the total is their sum.
 - Only equal records are unchanged, no pair is forbidden, and no modification costs more than
@@ -366,13 +371,15 @@ pub fn total_in_any_order(before: [Int], after: [Int]) -> Int {
 - **How time and memory grow.** growth.tests counts steps and allocated bytes on seven patterns of
   costs, at two sizes, for square, tall and wide inputs. It does the same for `apply` under six
   equality tests, and when it fails, and for `diff_by_keys` on chains, grids, one key for all,
-  shortlists and refusals. It holds them all to the bounds above.
+  shortlists and refusals. It holds them all to the bounds above. For nine ways to spread the keys,
+  it checks that neither a refusal nor swapping the sides takes more memory.
 - **Real time and memory.** test/large.stet runs up to 2,000 by 2,000 and 100,000 by 2 records, and
   applies a report to 5,000 under a tolerance. It fails if an easy input takes five times as long as
   the worst case of 500 by 500, or, on Linux, if an optimized build's peak is over 12 bytes a pair
   plus 8 MB. test/large_by_keys.stet runs 200,000 records a side, as contacts, chains, a grid, a
   shortlist and refusals, and fails if one takes over 10 s in an optimized build or, on Linux, over
-  1 GB. The times and sizes given above were measured by hand.
+  1 GB. test/many_keys.sh checks the peak with 27 keys on either side, and that of a refusal. The
+  times and sizes given above were measured by hand.
 - That an importer can prove what's listed above. test/importer_proofs.sh and
   slow/importer_promises.sh try it with numbers, and with records of a name and a number.
 - That each question is asked once. By keys, that equality and change costs are only asked about

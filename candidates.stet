@@ -1,8 +1,11 @@
 // Finds the pairs of an old record and a new one that share a key, without trying every pair. As in
 // a table of costs, the old records are rows and the new ones are columns.
 
-// For each key, the positions of the sets that have it.
-type Holders<K: Key> { by_key: Map<K, List<Size>>, key_sets: ProofOnly<List<Set<K>>> }
+// Who has each key that both sides have. It may list other keys too. `key_sets` is the columns'.
+type Holders<K: Key> { by_key: Map<K, Group>, key_sets: ProofOnly<List<Set<K>>> }
+
+// Only a refusal counts the rows. It does that here, so that it needs no memory of its own.
+type Group { columns: List<Size> = [], row_count: Size = 0 }
 
 // A key, and how many rows and columns have it.
 pub data Crowd<K: Owned> { key: K, row_count: Size, column_count: Size }
@@ -25,7 +28,7 @@ internal fn find<K: Key + Copy + Owned>(
       and every row, columns in result { are_candidates(columns, row_keys[row], column_keys) }
   }
 
-  holders = holders_of(column_keys)
+  holders = holders_of(row_keys, column_keys)
   var is_found = List.filled(column_keys.size, false)
   if are_too_many(row_keys, holders, limit, edit is_found) { fail most_crowded(row_keys, holders) }
 
@@ -41,36 +44,71 @@ internal fn find<K: Key + Copy + Owned>(
   result
 }
 
-fn holders_of<K: Key + Copy>(key_sets: [Set<K>]) -> Holders<K> {
-  claim identical(result.key_sets, key_sets) and result.is_valid()
+// Only a key that both sides have makes a candidate, so this lists the keys of the side with fewer.
+fn holders_of<K: Key + Copy>(row_keys: [Set<K>], column_keys: [Set<K>]) -> Holders<K> {
+  claim identical(result.key_sets, column_keys) and result.is_valid(row_keys)
+  claim every _, group in result.by_key { group.row_count == 0 }
 
-  var by_key = Map<K, List<Size>>()
-  for index, keys in key_sets {
-    invariant every each: K {
-      are_holders(by_key.get(each) else [], each, key_sets[..index])
-    }
-
-    for key in keys {
-      invariant every each: K {
-        are_holders(
-          by_key.get(each) else [],
-          each,
-          key_sets[..if _rest.has(each) { index } else { index + 1 }],
-        )
+  var by_key = Map<K, Group>()
+  is_by_rows = key_count(row_keys) < key_count(column_keys)
+  if is_by_rows {
+    for done, keys in row_keys {
+      invariant every _, group in by_key { group.row_count == 0 and group.columns.is_empty() }
+      invariant every row in 0..done {
+        every each in row_keys[row] { by_key.has(each) }
       }
 
-      by_key.get_or_insert(key, []).push(index)
+      spec before = by_key
+      for key in keys {
+        invariant every _, group in by_key { group.row_count == 0 and group.columns.is_empty() }
+        invariant every each, _ in before { by_key.has(each) }
+        invariant every each in keys { _rest.has(each) or by_key.has(each) }
+
+        by_key[key] = Group {}
+      }
     }
   }
 
-  Holders { by_key, key_sets: proof_only(key_sets) }
+  spec listed = by_key
+  for index, keys in column_keys {
+    invariant every _, group in by_key { group.row_count == 0 }
+    invariant every each: K {
+      if listed.has(each) or not is_by_rows {
+        are_holders(columns_at(by_key, each), each, column_keys[..index])
+      }
+    }
+
+    invariant every each, _ in listed { by_key.has(each) }
+
+    for key in keys {
+      invariant every _, group in by_key { group.row_count == 0 }
+      invariant every each: K {
+        if listed.has(each) or not is_by_rows {
+          are_holders(
+            columns_at(by_key, each),
+            each,
+            column_keys[..if _rest.has(each) { index } else { index + 1 }],
+          )
+        }
+      }
+
+      invariant every each, _ in listed { by_key.has(each) }
+
+      if is_by_rows and not by_key.has(key) { continue }
+      by_key.get_or_insert(key, Group {}).columns.push(index)
+    }
+  }
+
+  Holders { by_key, key_sets: proof_only(column_keys) }
 }
 
+fn key_count<K: Key>(key_sets: [Set<K>]) -> i128 { key_sets.sum(keys => i128(keys.size)) }
+
 fn count_with<K: Key>(key: K, holders: Holders<K>) -> Size {
-  proved require holders.is_valid()
+  proved require holders.knows(key)
   claim result == holder_count(key, holders.key_sets)
 
-  holders.by_key.get(key)?.size else 0
+  holders.by_key.get(key)?.columns.size else 0
 }
 
 fn are_too_many<K: Key>(
@@ -79,7 +117,7 @@ fn are_too_many<K: Key>(
   limit: Int,
   edit is_found: [Bool],
 ) -> Bool {
-  proved require limit >= 0, holders.is_valid()
+  proved require limit >= 0, holders.is_valid(row_keys)
   proved require is_found.size == holders.key_sets.size, every mark in is_found { not mark }
   claim every mark in is_found { not mark }
   claim result == (pair_count(row_keys, holders.key_sets) > limit)
@@ -119,14 +157,52 @@ fn are_too_many<K: Key>(
   false
 }
 
+// Fills in each group's `row_count`.
+fn count_rows<K: Key>(row_keys: [Set<K>], edit by_key: Map<K, Group>) {
+  proved require every _, group in by_key { group.row_count == 0 }
+  claim every key: K {
+    is_counted(by_key, old by_key, key, holder_count(key, row_keys))
+  }
+
+  for done, keys in row_keys {
+    invariant every each: K {
+      is_counted(by_key, old by_key, each, holder_count(each, row_keys[..done]))
+    }
+
+    for key in keys {
+      invariant every each: K {
+        is_counted(
+          by_key,
+          old by_key,
+          each,
+          holder_count(each, row_keys[..done]) + Int(keys.has(each) and not _rest.has(each)),
+        )
+      }
+
+      if edit by_key.get(key) is some(group) { group.row_count += 1 }
+    }
+
+    prove every each: K {
+      holder_count(each, row_keys[..done + 1])
+        == holder_count(each, row_keys[..done]) + Int(keys.has(each))
+    }
+  }
+}
+
 // The key with the largest product of its counts. Of several, it's the first that the rows have.
-fn most_crowded<K: Key + Copy + Owned>(row_keys: [Set<K>], holders: Holders<K>) -> Crowd<K> {
-  proved require holders.is_valid(), pair_count(row_keys, holders.key_sets) > 0
+fn most_crowded<K: Key + Copy + Owned>(row_keys: [Set<K>], take holders: Holders<K>) -> Crowd<K> {
+  proved require holders.is_valid(row_keys), pair_count(row_keys, holders.key_sets) > 0
+  proved require every _, group in holders.by_key { group.row_count == 0 }
   claim is_most_crowded(
-    result.key, result.row_count, result.column_count, row_keys, holders.key_sets,
+    result.key,
+    result.row_count,
+    result.column_count,
+    row_keys,
+    (old holders).key_sets,
   )
 
-  row_holders = holders_of(row_keys)
+  count_rows(row_keys, edit holders.by_key)
+  prove holders.is_valid(row_keys)
   var worst: Crowd<K>? = none, most: i128 = 0
   for done, keys in row_keys {
     invariant match worst {
@@ -152,9 +228,10 @@ fn most_crowded<K: Key + Copy + Owned>(row_keys: [Set<K>], holders: Holders<K>) 
         _rest.has(each) or crowding(each, row_keys, holders.key_sets) <= most
       }
 
-      row_count = count_with(key, row_holders)
+      row_count = holders.by_key.get(key)?.row_count else 0
       column_count = count_with(key, holders)
       pairs = i128(row_count) * column_count
+      prove pairs == crowding(key, row_keys, holders.key_sets)
       if pairs > most {
         worst = Crowd { key, row_count, column_count }
         most = pairs
@@ -169,7 +246,7 @@ fn most_crowded<K: Key + Copy + Owned>(row_keys: [Set<K>], holders: Holders<K>) 
 // The columns that have any of these keys. `is_found` is all false before and after, and is only
 // passed in so that a row needn't pay for a mark on every column.
 fn columns_with<K: Key>(keys: Set<K>, holders: Holders<K>, edit is_found: [Bool]) -> List<Size> {
-  proved require holders.is_valid()
+  proved require every key in keys { holders.knows(key) }
   proved require is_found.size == holders.key_sets.size, every mark in is_found { not mark }
   claim every mark in is_found { not mark }
   claim are_candidates(result, keys, holders.key_sets)
@@ -185,7 +262,7 @@ fn columns_with<K: Key>(keys: Set<K>, holders: Holders<K>, edit is_found: [Bool]
       }
     }
 
-    sharing = holders.by_key.get(key) else continue
+    sharing = holders.by_key.get(key)?.columns else continue
     spec before = is_found
     for done, column in sharing {
       invariant are_marked(columns, is_found)
@@ -285,8 +362,29 @@ spec fn are_holders<K: Key>(indexes: [Size], key: K, key_sets: [Set<K>]) -> Bool
     }
 }
 
-spec fn Holders.is_valid(self) -> Bool {
-  every key: K { are_holders(@by_key.get(key) else [], key, @key_sets) }
+spec fn columns_at<K: Key>(by_key: Map<K, Group>, key: K) -> [Size] {
+  if by_key.get(key) is some(group) { group.columns } else { [] }
+}
+
+// The key has the columns that it had before, and if it's listed, this many rows.
+spec fn is_counted<K: Key>(
+  by_key: Map<K, Group>,
+  before: Map<K, Group>,
+  key: K,
+  row_count: Int,
+) -> Bool {
+  group = by_key.get(key) else return not before.has(key)
+  group.row_count == row_count and group.columns == columns_at(before, key)
+}
+
+spec fn Holders.knows(self, key: K) -> Bool {
+  are_holders(columns_at(@by_key, key), key, @key_sets)
+}
+
+spec fn Holders.is_valid(self, row_keys: [Set<K>]) -> Bool {
+  every keys in row_keys {
+    every key in keys { @knows(key) }
+  }
 }
 
 // These are the columns that are marked, once each.

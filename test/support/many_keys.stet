@@ -7,7 +7,7 @@ import ./usage { cpu_time, peak_memory }
 data WrongAnswer {}
 data TooSlow { taken: Duration }
 
-data Spot { x: Int, y: Int, z: Int }
+data Spot { x: Size, y: Size, z: Size }
 
 const size = 200_000
 
