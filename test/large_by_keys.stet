@@ -179,11 +179,86 @@ fn check_grid() {
   })
 }
 
+data Object { x: Size, y: Size, price: Cost }
+
+fn diff_objects(old_objects: [Object], new_objects: [Object]) -> Report<Object> {
+  recorddiff.diff_by_keys(
+    old_objects,
+    new_objects,
+    is_equal: (a, b) => a == b,
+    add_cost: object => object.price,
+    remove_cost: object => object.price,
+    change_cost: (from, to) => (from.x - to.x).abs() + (from.y - to.y).abs(),
+    old_keys: object => List.filled_by(
+      9,
+      at => (object.x / 10 + at % 3 - 1, object.y / 10 + at / 3 - 1),
+    ),
+    new_keys: object => [(object.x / 10, object.y / 10)],
+    limit: 10_000_000,
+  )
+}
+
+fn check_doubles() {
+  var objects = List<Object>(), doubles = List<Object>(), moved = List<Object>()
+  for at in 0..193_600 {
+    object = Object { x: 10 * (at % 440), y: 10 * (at / 440), price: 1_000_000 }
+    objects.push(object)
+    if at % 31 != 0 { moved.push(Object { ..object, x: object.x + 1 }) }
+    if at % 31 == 15 {
+      doubles.push(Object { ..object, x: object.x + 3, price: 15 + at * 7919 % 100_000 })
+    }
+  }
+
+  orders = [
+    ("first", doubles + objects),
+    ("last", objects + doubles),
+    ("anywhere", shuffled(objects + doubles)),
+  ]
+
+  for (place, detected) in orders {
+    check("objects leave, and faint doubles are listed {place}", () => {
+      report = diff_objects(detected, moved)
+      report.total_cost == 6_558_222_564
+        and report.modified.count(change => change.cost == 1) == 187_354
+        and report.removed.size == 12_491
+        and report.removed.count(entry => entry.cost < 1_000_000) == 6245
+    })
+
+    check("the same, with the frames swapped", () => {
+      report = diff_objects(moved, detected)
+      report.total_cost == 6_558_222_564 and report.added.size == 12_491
+    })
+  }
+}
+
+// The second order is the one that the solver's own shuffle turns back into the first.
+fn check_crafted_order() {
+  price = 1_000_000_000
+  numbers = List.filled_by(180_000, at => 10 * at) + List.filled_by(18_000, at => 100 * at + 5)
+  in_order = numbers.sorted().map(x => Object { x, y: 0, price })
+  moved = List.filled_by(180_000, at => Object { x: 10 * at + 1, y: 0, price })
+
+  var places = List.filled_by(in_order.size, at => at), crafted = copy in_order, rng = random.new(0)
+  rng.shuffle(edit places)
+  for rank, place in places { crafted[place] = in_order[rank] }
+
+  for (order, objects) in [("sorted", in_order), ("crafted", crafted)] {
+    check("a chain with extra numbers, in a {order} order", () => {
+      report = diff_objects(objects, moved)
+      report.total_cost == 18_000_000_180_000
+        and report.removed.size == 18_000
+        and report.modified.all(change => change.new_record.x == change.old_record.x + 1)
+    })
+  }
+}
+
 fn main() {
   check_contacts()
   check_chains()
   check_shortlist()
   check_grid()
+  check_doubles()
+  check_crafted_order()
 
   if unix.Process.system() == :linux {
     peak_bytes = peak_memory()
