@@ -232,6 +232,93 @@ test "so they do with a shortlist, however long it is" {
   expect_linear_on_grid(width: 31, :dear, gaps: (true, true), shortlist: each(1, 2, 1_000_000_000))
 }
 
+// In a frame, each object has moved by 1, but about one in twenty has a spare record at its place.
+// A double is nearer to the object's partner than the object is, or farther. A thief has no partner
+// of its own, and takes that of the next object, which is then the spare one.
+type Spare = near_double | far_double | thief
+
+// What a spare record costs. Every other record is dear.
+type SparePrice = free | dear | rising | falling | scattered
+
+fn SparePrice.of(self, position: Int) -> Cost {
+  match self {
+    :free => 0
+    :dear => edit_cost
+    :rising => 15 + 1000 * position
+    :falling => 10_000_000 - 1000 * position
+    :scattered => Price.scattered.of(position)
+  }
+}
+
+// `unshuffled` is the order that the solver's own shuffle turns back into the sorted one.
+type Order = sorted | spares_first | spares_last | shuffled | unshuffled
+
+data Object { cell: Int, offset: Int, price: Cost, is_spare: Bool = false }
+
+fn Order.of(self, objects: [Object]) -> List<Object> {
+  var places = positions(objects.size), rng = random.new(0)
+  rng.shuffle(edit places)
+  match self {
+    :sorted => objects
+    :spares_first => objects.sorted_by(object => not object.is_spare)
+    :spares_last => objects.sorted_by(object => object.is_spare)
+    :shuffled => places.map(place => objects[place])
+    :unshuffled =>
+      positions(objects.size).sorted_by(rank => places[rank]).map(rank => objects[rank])
+  }
+}
+
+data Frames { width: Int, spare: Spare, price: SparePrice, order: Order, is_swapped: Bool }
+
+fn Frames.usage(self, count: Size) -> Usage {
+  var before = List<Object>(), after = List<Object>()
+  for cell in 0..count {
+    object = Object { cell, offset: 0, price: edit_cost }
+    spare = Object { ..object, price: @price.of(cell), is_spare: true }
+    if cell % 20 == 4 and @spare != :thief {
+      before.push(Object { ..spare, offset: if @spare == :near_double { 1 } else { 3 } })
+    }
+
+    before.push(if cell % 20 == 4 and @spare == :thief { spare } else { object })
+
+    // Some objects just leave.
+    if cell % 20 != 3 { after.push(Object { ..object, offset: 1 }) }
+  }
+
+  before = @order.of(before)
+  if @is_swapped { swap(edit before, edit after) }
+  usage_of(() => {
+    _ = diff_by_keys(
+      before,
+      after,
+      is_equal: (_, _) => false,
+      add_cost: object => object.price,
+      remove_cost: object => object.price,
+      change_cost: (from, to) => (from.offset - to.offset).abs()
+        + if from.cell == to.cell { 0 } else { 10 },
+      old_keys: object => [0, -1, 1, -@width, @width].map(step => object.cell + step),
+      new_keys: object => [object.cell],
+      limit: 10 * count,
+    )
+  })
+}
+
+test "they do in any order, whatever the spare records cost, on whichever side they are" {
+  set_time_limit(120s)
+  frames = Frames {
+    width: each(1, 31),
+    spare: each(Spare.all),
+    price: each(SparePrice.all),
+    order: each(Order.all),
+    is_swapped: each(false, true),
+  }
+
+  small = frames.usage(500)
+  large = frames.usage(2000)
+  expect_growth(small.steps, large.steps, power: 1)
+  expect_growth(small.bytes, large.bytes, power: 1)
+}
+
 fn refusal_usage(count: Size, limit: Int) -> Usage {
   records = positions(count)
   usage_of(() => {
