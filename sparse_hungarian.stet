@@ -6,8 +6,10 @@
 // started at the weight of adding it, the rows would all chase the dearest ones. A column that no
 // row takes is then too cheap to be added, so once the rows are placed, the columns that are left
 // are placed in the same way, with the table turned over.
+//
+// Where the searches would be long, sweep.stet guesses how they'd come out.
 
-part proofs/sparse_invariants
+part sweep, proofs/sparse_invariants
 
 import random
 import ./costs { Pairing, edit_weight, weight_limit, weight_of_edit, weight_of_link }
@@ -45,6 +47,22 @@ type Search {
 type Queued { distance: i128, column: Size }
 type PathEnd = free_column(Size) | removed_row(Size)
 
+// How far a search may go before it gives up.
+type Reach = first_step | nearby | anywhere
+
+// Nothing is assumed of these but their sizes.
+type Guess { column_of: Pairing, column_prices: List<i128> }
+
+// A search is nearby until it has settled eight times as many columns as its rows have links, on
+// average. So it may go all through a group whose records are all linked, where a sweep is slower.
+fn Reach.allows(self, settled: Size, links: i128) -> Bool {
+  match self {
+    :first_step => false
+    :nearby => i128(settled) * settled < 8 * links
+    :anywhere => true
+  }
+}
+
 fn is_nearer(a: Queued, b: Queued) -> Bool { a.distance < b.distance }
 
 // Takes O(rows + columns + links) memory, and at most cubic time. There's a search for each row and
@@ -66,11 +84,17 @@ internal fn lightest_pairing(costs: SparseCosts) -> Pairing {
     }
   }
 
+  turned_costs = costs.transposed()
   var solver = Solver.new(costs)
-  solver.place_all(costs)
-
+  solver.head_start(costs, turned_costs)
   var turned = solver.transposed()
-  turned.place_all(costs.transposed())
+  turned.head_start(turned_costs, costs)
+
+  // A guess isn't trusted to have placed anything, or to have left it placed.
+  solver = turned.transposed()
+  _ = solver.place_all(costs, :anywhere)
+  turned = solver.transposed()
+  _ = turned.place_all(turned_costs, :anywhere)
 
   prove duality.is_tight(full, turned.row_of, turned.column_prices, turned.row_prices)
   prove every other: Pairing {
@@ -107,17 +131,53 @@ fn Solver.is_placed(self, costs: SparseCosts, row: Size) -> Bool {
   @column_of[row] is not none or @row_prices[row] == edit_weight(costs.removals[row])
 }
 
-// Any order of the rows gives a lightest pairing, but the order decides how long the searches are.
-fn Solver.place_all(edit self, costs: SparseCosts) {
-  proved require costs.is_valid(), @is_sound(costs, vacant: none)
-  claim @is_sound(costs, vacant: none) and @keeps_placed(costs, old self)
-  claim every row in 0..costs.removals.size { @has_placed(costs, row) }
-
-  var search = Search.new(costs.additions.size)
-
+// Places rows one at a time while their searches are short, and leaves the rest to a sweep. That
+// places them all, unless it gives up.
+fn Solver.head_start(edit self, costs: SparseCosts, turned: SparseCosts) {
   // The rows that are in nobody's way go first, so that a row with no partner can't start a chain
   // of rows that each take the next one's.
-  for root in 0..costs.removals.size { @place(costs, edit search, root, may_move_others: false) }
+  var search = Search.new(costs.additions.size)
+  for root in 0..costs.removals.size { _ = @place(costs, edit search, root, :first_step) }
+
+  if not @place_all(costs, :nearby) { self = Solver.of_guess(costs, @sweep(costs, turned)) }
+}
+
+// Makes any prices fair, and keeps just the pairs that then have no slack.
+fn Solver.of_guess(costs: SparseCosts, guess: Guess) -> Solver {
+  var solver = Solver.new(costs)
+  for column, price in guess.column_prices {
+    solver.column_prices[column] = price.clamp(-weight_limit, edit_weight(costs.additions[column]))
+  }
+
+  for row, edges in costs.edges {
+    var price = edit_weight(costs.removals[row])
+    for edge in edges {
+      price = min(price, edge.link.weight() - solver.column_prices[edge.column])
+    }
+
+    solver.row_prices[row] = price
+
+    edge = edges.first_where(edge => guess.column_of[row] == edge.column) else continue
+    has_no_slack = edge.link.weight() == price + solver.column_prices[edge.column]
+    if has_no_slack and solver.row_of[edge.column] is none {
+      solver.column_of[row] = edge.column
+      solver.row_of[edge.column] = row
+    }
+  }
+
+  solver
+}
+
+// Returns false as soon as a search goes beyond this reach. Any order of the rows gives a lightest
+// pairing, but the order decides how long the searches are.
+fn Solver.place_all(edit self, costs: SparseCosts, reach: Reach) -> Bool {
+  proved require costs.is_valid(), @is_sound(costs, vacant: none)
+  claim @is_sound(costs, vacant: none) and @keeps_placed(costs, old self)
+  claim if reach == :anywhere {
+    every row in 0..costs.removals.size { @has_placed(costs, row) }
+  }
+
+  var search = Search.new(costs.additions.size)
 
   // In sorted order, each search could go over all that the last one did. In a scrambled order,
   // they soon hem each other in.
@@ -127,8 +187,10 @@ fn Solver.place_all(edit self, costs: SparseCosts) {
     invariant @is_sound(costs, vacant: none) and @keeps_placed(costs, old self)
     invariant every earlier in 0..done { @has_placed(costs, roots[earlier]) }
 
-    @place(costs, edit search, root, may_move_others: true)
+    if not @place(costs, edit search, root, reach) { return false }
   }
+
+  true
 }
 
 // The seed is fixed, so that the same input always gives the same pairing.
@@ -148,19 +210,20 @@ fn Solver.place(
   costs: SparseCosts,
   edit search: Search,
   root: Size,
-  may_move_others: Bool,
-) {
+  reach: Reach,
+) -> Bool {
   proved require costs.is_valid(), @is_sound(costs, vacant: none), root < costs.removals.size
   proved require search.can_restart(costs.additions.size)
   claim @is_sound(costs, vacant: none) and @keeps_placed(costs, old self)
   claim search.can_restart(costs.additions.size)
-  claim if may_move_others { @has_placed(costs, root) }
+  claim if result { @has_placed(costs, root) } else { reach != :anywhere }
 
-  if @is_placed(costs, root) { return }
+  if @is_placed(costs, root) { return true }
   search.restart(root)
-  if not search.run(costs, self, may_move_others) { return }
+  if not search.run(costs, self, reach) { return false }
   @reprice(costs, search)
   @shift_along(costs, search)
+  true
 }
 
 // Moves the prices so that every link on the shortest path weighs exactly its prices.
@@ -262,13 +325,13 @@ fn Search.restart(edit self, root: Size) {
   @length = unreached
 }
 
-// Returns false if it gave up, because the path might go through another row.
-fn Search.run(edit self, costs: SparseCosts, solver: Solver, may_move_others: Bool) -> Bool {
+// Returns false if it gave up, because the path might go beyond this reach.
+fn Search.run(edit self, costs: SparseCosts, solver: Solver, reach: Reach) -> Bool {
   proved require costs.is_valid(), @fits(costs, solver), @is_fresh(costs.additions.size)
   claim @can_restart(costs.additions.size) and @root == old @root
-  claim if result { @is_over(costs, solver) } else { not may_move_others }
+  claim if result { @is_over(costs, solver) } else { reach != :anywhere }
 
-  var row = @root, distance: i128 = 0
+  var row = @root, distance: i128 = 0, links: i128 = 0
   loop {
     // This is Dijkstra's invariant, with one row reached but not yet extended.
     invariant @has_real_paths(costs, solver, distance)
@@ -282,7 +345,8 @@ fn Search.run(edit self, costs: SparseCosts, solver: Solver, may_move_others: Bo
     @extend_from(costs, solver, row, distance)
     @enqueue_from(costs, row)
     column = @nearest_column() else return true
-    if not may_move_others { return false }
+    links += costs.edges[row].size
+    if not reach.allows(@settled.size, links) { return false }
     row = solver.row_of[column] else panic("only a taken column is nearer than the end")
     distance = @distances[column]
     @settled.push(column)

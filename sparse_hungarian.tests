@@ -77,3 +77,63 @@ test "it agrees with the other solver on tables that are too large to search" {
       == score_of(costs, hungarian.lightest_pairing(costs))
   }
 }
+
+fn finished(costs: SparseCosts, take start: Solver) -> Pairing {
+  var solver = start
+  _ = solver.place_all(costs, :anywhere)
+  var turned = solver.transposed()
+  _ = turned.place_all(costs.transposed(), :anywhere)
+  turned.row_of
+}
+
+test "a wrong guess doesn't change the score" (seed: Int, rows: Few, columns: Few) {
+  costs = random_table(seed, rows, columns, 0, 5)
+  var rng = random.new(seed)
+  prices = [0, edit_weight(2), -edit_weight(3), i128.min_value(), i128.max_value()]
+  guess = Guess {
+    column_of: List.filled_by(rows, _ => Size.of(rng.between(-1, columns + 1))),
+    column_prices: List.filled_by(columns, _ => prices[rng.below(prices.size)]),
+  }
+
+  table = listing(costs)
+  expect score_of(costs, finished(table, Solver.of_guess(table, guess))) == best_score(costs)
+}
+
+// Each row is linked to the columns near its own position, so that searches are long.
+fn banded_table(seed: Int, rows: Size, columns: Size, highest: Int) -> Costs {
+  var costs = random_table(seed, rows, columns, 0, highest)
+  for row, edit links in costs.links {
+    for column, edit link in links {
+      if (column - row * columns / rows).abs() > 2 {
+        link = :forbidden
+      } else if link is :changed(cost) {
+        link = :changed(cost % 7)
+      }
+    }
+  }
+
+  costs
+}
+
+test "sweeps alone place every row and column, as well as the other solver does" {
+  highest = each(3, 100, 1_000_000, Int.max_value() - 1)
+  for seed in 0..20 {
+    costs = banded_table(seed, 50 + 2 * seed, 90 - 2 * seed, highest)
+    (table, turned_table) = (listing(costs), listing(costs).transposed())
+    turned = Solver.of_guess(table, Solver.new(table).sweep(table, turned_table)).transposed()
+    solver = Solver.of_guess(turned_table, turned.sweep(turned_table, table))
+    expect every column in 0..costs.additions.size { solver.is_placed(turned_table, column) }
+
+    result = solver.transposed()
+    expect every row in 0..costs.removals.size { result.is_placed(table, row) }
+    expect score_of(costs, result.column_of) == score_of(costs, hungarian.lightest_pairing(costs))
+  }
+}
+
+test "it agrees with the other solver where long searches hand over to a sweep" {
+  for seed in 0..10 {
+    costs = banded_table(seed, 150 + 10 * seed, 240 - 10 * seed, highest: 1_000_000)
+    expect score_of(costs, lightest_pairing(listing(costs)))
+      == score_of(costs, hungarian.lightest_pairing(costs))
+  }
+}
