@@ -9,7 +9,7 @@
 //
 // Where the searches would be long, sweep.stet guesses how they'd come out.
 
-part sweep, proofs/sparse_invariants
+part sweep, proofs/sparse_invariants, proofs/sweep_invariants
 
 import random
 import ./costs { Pairing, edit_weight, weight_limit, weight_of_edit, weight_of_link }
@@ -134,6 +134,9 @@ fn Solver.is_placed(self, costs: SparseCosts, row: Size) -> Bool {
 // Places rows one at a time while their searches are short, and leaves the rest to a sweep. That
 // places them all, unless it gives up.
 fn Solver.head_start(edit self, costs: SparseCosts, turned: SparseCosts) {
+  proved require are_turned(costs, turned), @is_sound(costs, vacant: none)
+  claim @is_sound(costs, vacant: none)
+
   // The rows that are in nobody's way go first, so that a row with no partner can't start a chain
   // of rows that each take the next one's.
   var search = Search.new(costs.additions.size)
@@ -144,28 +147,56 @@ fn Solver.head_start(edit self, costs: SparseCosts, turned: SparseCosts) {
 
 // Makes any prices fair, and keeps just the pairs that then have no slack.
 fn Solver.of_guess(costs: SparseCosts, guess: Guess) -> Solver {
-  var solver = Solver.new(costs)
-  for column, price in guess.column_prices {
-    solver.column_prices[column] = price.clamp(-weight_limit, edit_weight(costs.additions[column]))
-  }
+  proved require costs.is_valid()
+  proved require guess.column_of.size == costs.removals.size
+  proved require guess.column_prices.size == costs.additions.size
+  claim result.is_sound(costs, vacant: none)
 
+  column_prices = List.filled_by(
+    costs.additions.size,
+    column => guess.column_prices[column].clamp(
+      -weight_limit,
+      edit_weight(costs.additions[column]),
+    ),
+  )
+  row_prices =
+    List.filled_by(costs.removals.size, row => highest_fair_price(costs, column_prices, row))
+  var solver = Solver { ..Solver.new(costs), row_prices, column_prices }
   for row, edges in costs.edges {
-    var price = edit_weight(costs.removals[row])
-    for edge in edges {
-      price = min(price, edge.link.weight() - solver.column_prices[edge.column])
-    }
-
-    solver.row_prices[row] = price
+    invariant solver.is_sound(costs, vacant: none)
+    invariant every later in row..costs.removals.size { solver.column_of[later] is none }
 
     edge = edges.first_where(edge => guess.column_of[row] == edge.column) else continue
-    has_no_slack = edge.link.weight() == price + solver.column_prices[edge.column]
-    if has_no_slack and solver.row_of[edge.column] is none {
+    prices = solver.row_prices[row] + solver.column_prices[edge.column]
+    if edge.link.weight() == prices and solver.row_of[edge.column] is none {
       solver.column_of[row] = edge.column
       solver.row_of[edge.column] = row
     }
   }
 
   solver
+}
+
+fn highest_fair_price(costs: SparseCosts, column_prices: [i128], row: Size) -> i128 {
+  proved require costs.is_valid(), row < costs.removals.size
+  proved require column_prices.size == costs.additions.size
+  proved require every price in column_prices { -weight_limit <= price <= weight_limit }
+  claim -weight_limit <= result <= weight_of_edit(costs.removals[row])
+  claim every column, price in column_prices {
+    result + price <= weight_of_link(costs.link_at(row, column))
+  }
+
+  var highest = edit_weight(costs.removals[row])
+  for done, edge in costs.edges[row] {
+    invariant -weight_limit <= highest <= weight_of_edit(costs.removals[row])
+    invariant every tried in costs.edges[row][..done] {
+      highest + column_prices[tried.column] <= weight_of_link(tried.link)
+    }
+
+    highest = min(highest, edge.link.weight() - column_prices[edge.column])
+  }
+
+  highest
 }
 
 // Returns false as soon as a search goes beyond this reach. Any order of the rows gives a lightest
@@ -340,6 +371,7 @@ fn Search.run(edit self, costs: SparseCosts, solver: Solver, reach: Reach) -> Bo
       if @is_open(column) { @has_queued(column) }
     }
 
+    invariant 0 <= links <= @settled.size * Size.largest()
     decreases @ranks.count(rank => rank == 0)
 
     @extend_from(costs, solver, row, distance)

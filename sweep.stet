@@ -56,8 +56,14 @@ fn SweptColumn.price_at(self, now: i128) -> i128 {
 
 // `turned` is the same table, transposed.
 fn Solver.sweep(self, costs: SparseCosts, turned: SparseCosts) -> Guess {
+  proved require are_turned(costs, turned), @is_sound(costs, vacant: none)
+  claim result.column_of.size == costs.removals.size
+  claim result.column_prices.size == costs.additions.size
+
   var sweep = Sweep.new(costs, self), waiting: Size = 0
   for row in 0..costs.removals.size {
+    invariant sweep.fits(costs) and waiting <= row
+
     if not @is_placed(costs, row) {
       sweep.start(costs, row, root: row)
       waiting += 1
@@ -65,6 +71,9 @@ fn Solver.sweep(self, costs: SparseCosts, turned: SparseCosts) -> Guess {
   }
 
   while waiting > 0 and sweep.steps_left > 0 {
+    invariant sweep.fits(costs)
+    decreases sweep.steps_left
+
     event = sweep.events.pop(is_sooner) else break
     sweep.spend(1)
     sweep.now = max(sweep.now, event.time)
@@ -83,8 +92,14 @@ fn Solver.sweep(self, costs: SparseCosts, turned: SparseCosts) -> Guess {
 }
 
 fn Sweep.new(costs: SparseCosts, solver: Solver) -> Sweep {
+  proved require solver.is_sound(costs, vacant: none)
+  claim result.fits(costs)
+
   var horizon: i128 = 0, size: i128 = costs.additions.size
   for row, edges in costs.edges {
+    invariant 0 <= horizon <= 2 * weight_limit
+    invariant 0 <= size <= (row + 1) * (Size.largest() + 1)
+
     size += 1 + edges.size
     if not solver.is_placed(costs, row) {
       horizon = max(horizon, edit_weight(costs.removals[row]) - solver.row_prices[row] + 1)
@@ -117,12 +132,17 @@ fn Sweep.is_searching(self, row: Size) -> Bool {
 
 // The row joins this root's tree, and its price starts to rise.
 fn Sweep.start(edit self, costs: SparseCosts, row: Size, root: Size) {
+  proved require costs.is_valid(), @fits(costs), row < @rows.size, root < @rows.size
+  claim @goes_on_from(old self)
+
   price = @rows[row].price_at(@now) - @now
   @rows[row].price = price
   @rows[row].root = root
   @expect_removal(costs, row)
   @spend(costs.edges[row].size)
   for edge in costs.edges[row] {
+    invariant @goes_on_from(old self)
+
     if @columns[edge.column].motion is not :falling_after(_) {
       @expect_column(edge.column, edge.link.weight() - price - @columns[edge.column].price)
     }
@@ -131,6 +151,9 @@ fn Sweep.start(edit self, costs: SparseCosts, row: Size, root: Size) {
 
 // The row and its column stop moving, because they'd go past this end.
 fn Sweep.stop(edit self, turned: SparseCosts, row: Size, end: PathEnd) {
+  proved require turned.is_valid(), @fits_turned(turned), row < @rows.size, @has_end(end)
+  claim @goes_on_from(old self)
+
   @rows[row].price = @rows[row].price_at(@now)
   @rows[row].root = none
   column = @rows[row].column else return
@@ -141,6 +164,9 @@ fn Sweep.stop(edit self, turned: SparseCosts, row: Size, end: PathEnd) {
 
 // Stopping a row only puts this off, so an event that it already has is soon enough.
 fn Sweep.expect_removal(edit self, costs: SparseCosts, row: Size) {
+  proved require @fits(costs), row < @rows.size
+  claim @goes_on_from(old self)
+
   time = edit_weight(costs.removals[row]) - @rows[row].price
   if time >= @horizon or @rows[row].has_event { return }
   @rows[row].has_event = true
@@ -148,6 +174,9 @@ fn Sweep.expect_removal(edit self, costs: SparseCosts, row: Size) {
 }
 
 fn Sweep.expect_column(edit self, column: Size, time: i128) {
+  proved require @is_in_range(), column < @columns.size
+  claim @goes_on_from(old self)
+
   if time >= @columns[column].due { return }
   @columns[column].due = time
   kind: EventKind = if @columns[column].row is none { :free_column } else { :taken_column }
@@ -155,6 +184,9 @@ fn Sweep.expect_column(edit self, column: Size, time: i128) {
 }
 
 fn Sweep.expect_next_arrival(edit self, turned: SparseCosts, column: Size) {
+  proved require turned.is_valid(), @fits_turned(turned), column < @columns.size
+  claim @goes_on_from(old self)
+
   @columns[column].due = @horizon
   @spend(turned.edges[column].size)
   if @next_arrival(turned, column) is some((_, time)) { @expect_column(column, time) }
@@ -163,8 +195,13 @@ fn Sweep.expect_next_arrival(edit self, turned: SparseCosts, column: Size) {
 // The rising row whose link to this column loses its slack first, and when. Of those that have
 // none left, one that's searching wins.
 fn Sweep.next_arrival(self, turned: SparseCosts, column: Size) -> (Size, i128)? {
+  proved require turned.is_valid(), @fits_turned(turned), column < @columns.size
+  claim if result is some((row, _)) { row < @rows.size and @rows[row].root is not none }
+
   var first: Size? = none, soonest = @horizon
   for edge in turned.edges[column] {
+    invariant if first is some(best) { best < @rows.size and @rows[best].root is not none }
+
     row = edge.column
     if @rows[row].root is none { continue }
     time = edge.link.weight() - @rows[row].price - @columns[column].price
@@ -180,6 +217,9 @@ fn Sweep.next_arrival(self, turned: SparseCosts, column: Size) -> (Size, i128)? 
 
 // Returns whether this placed a root.
 fn Sweep.meet_removal(edit self, costs: SparseCosts, turned: SparseCosts, row: Size) -> Bool {
+  proved require are_turned(costs, turned), @fits(costs), row < @rows.size
+  claim @goes_on_from(old self)
+
   @rows[row].has_event = false
   if @rows[row].root is none { return false }
   if @rows[row].price_at(@now) < edit_weight(costs.removals[row]) {
@@ -195,6 +235,9 @@ fn Sweep.meet_removal(edit self, costs: SparseCosts, turned: SparseCosts, row: S
 
 // Returns whether this placed a root.
 fn Sweep.meet_column(edit self, costs: SparseCosts, turned: SparseCosts, column: Size) -> Bool {
+  proved require are_turned(costs, turned), @fits(costs), column < @columns.size
+  claim @goes_on_from(old self)
+
   if @columns[column].motion is :falling_after(_) or @columns[column].due > @now { return false }
   @columns[column].due = @horizon
   @spend(turned.edges[column].size)
@@ -223,6 +266,9 @@ fn Sweep.meet_column(edit self, costs: SparseCosts, turned: SparseCosts, column:
 
 // The end that this column is or has stopped for, unless a root has used it.
 fn Sweep.end_behind(self, column: Size) -> PathEnd? {
+  proved require @is_in_range(), column < @columns.size
+  claim if result is some(end) { @has_end(end) }
+
   if @columns[column].row is none { return :free_column(column) }
   :stopped_for(end) = @columns[column].motion else return none
   is_used = match end {
@@ -235,8 +281,14 @@ fn Sweep.end_behind(self, column: Size) -> PathEnd? {
 
 // As `Solver.shift_along`. A path has each row at most once.
 fn Sweep.shift_from(edit self, end: Size?) {
+  proved require @is_in_range(), if end is some(last) { last < @columns.size }
+  claim @goes_on_from(old self)
+
   var vacant = end
   for _ in 0..@rows.size {
+    invariant @goes_on_from(old self)
+    invariant if vacant is some(next) { next < @columns.size }
+
     column = vacant else return
     :falling_after(row) = @columns[column].motion else return
     @columns[column].row = row
