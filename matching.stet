@@ -44,8 +44,9 @@ pub fn first_unmatched<T>(rows: [T], columns: [T], can_pair: fn(T, T) -> Bool) -
 
   for root in 0..rows.size {
     // The rows so far each have a column of their own.
-    invariant matcher.fits(rows.size, columns.size) and matcher.column_of.size == root
-    invariant is_matching(matcher.column_of, rows, columns, can_pair)
+    invariant matcher.fits(rows.size, columns.size)
+      and matcher.column_of.size == root
+      and is_matching(matcher.column_of, rows, columns, can_pair)
 
     if not matcher.place_next(rows, columns, can_pair) { return root }
   }

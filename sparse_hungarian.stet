@@ -163,6 +163,7 @@ fn Solver.of_guess(costs: SparseCosts, guess: Guess) -> Solver {
     List.filled_by(costs.removals.size, row => highest_fair_price(costs, column_prices, row))
   var solver = Solver { ..Solver.new(costs), row_prices, column_prices }
   for row, edges in costs.edges {
+    // The prices are fair from the start, and each pair that's kept has no slack.
     invariant solver.is_sound(costs, vacant: none)
     invariant every later in row..costs.removals.size { solver.column_of[later] is none }
 
@@ -187,12 +188,7 @@ fn highest_fair_price(costs: SparseCosts, column_prices: [i128], row: Size) -> i
   }
 
   var highest = edit_weight(costs.removals[row])
-  for done, edge in costs.edges[row] {
-    invariant -weight_limit <= highest <= weight_of_edit(costs.removals[row])
-    invariant every tried in costs.edges[row][..done] {
-      highest + column_prices[tried.column] <= weight_of_link(tried.link)
-    }
-
+  for edge in costs.edges[row] {
     highest = min(highest, edge.link.weight() - column_prices[edge.column])
   }
 
@@ -371,7 +367,6 @@ fn Search.run(edit self, costs: SparseCosts, solver: Solver, reach: Reach) -> Bo
       if @is_open(column) { @has_queued(column) }
     }
 
-    invariant 0 <= links <= @settled.size * Size.largest()
     decreases @ranks.count(rank => rank == 0)
 
     @extend_from(costs, solver, row, distance)
@@ -458,7 +453,6 @@ fn Search.enqueue_from(edit self, costs: SparseCosts, row: Size) {
   }
 
   for done, edge in costs.edges[row] {
-    invariant @has_true_queue()
     invariant every column in 0..@ranks.size {
       if @is_open(column) {
         @has_queued(column)

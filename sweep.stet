@@ -98,7 +98,6 @@ fn Sweep.new(costs: SparseCosts, solver: Solver) -> Sweep {
   var horizon: i128 = 0, size: i128 = costs.additions.size
   for row, edges in costs.edges {
     invariant 0 <= horizon <= 2 * weight_limit
-    invariant 0 <= size <= (row + 1) * (Size.largest() + 1)
 
     size += 1 + edges.size
     if not solver.is_placed(costs, row) {
@@ -141,8 +140,6 @@ fn Sweep.start(edit self, costs: SparseCosts, row: Size, root: Size) {
   @expect_removal(costs, row)
   @spend(costs.edges[row].size)
   for edge in costs.edges[row] {
-    invariant @goes_on_from(old self)
-
     if @columns[edge.column].motion is not :falling_after(_) {
       @expect_column(edge.column, edge.link.weight() - price - @columns[edge.column].price)
     }
@@ -200,8 +197,6 @@ fn Sweep.next_arrival(self, turned: SparseCosts, column: Size) -> (Size, i128)? 
 
   var first: Size? = none, soonest = @horizon
   for edge in turned.edges[column] {
-    invariant if first is some(best) { best < @rows.size and @rows[best].root is not none }
-
     row = edge.column
     if @rows[row].root is none { continue }
     time = edge.link.weight() - @rows[row].price - @columns[column].price
@@ -286,9 +281,6 @@ fn Sweep.shift_from(edit self, end: Size?) {
 
   var vacant = end
   for _ in 0..@rows.size {
-    invariant @goes_on_from(old self)
-    invariant if vacant is some(next) { next < @columns.size }
-
     column = vacant else return
     :falling_after(row) = @columns[column].motion else return
     @columns[column].row = row

@@ -101,6 +101,7 @@ pub proof fn table_agrees<T: Exact>(
     }
   }
 
+  // The two totals agree row by row, and column by column.
   prove every other: Pairing {
     if is_permitted(other, rows, columns, link_of) {
       table.permits(other)

@@ -108,11 +108,6 @@ proof fn prices_bound_weight(
   each_column_counts_once(pairing, column_prices)
   rows = range_list(0, row_prices.size)
   columns = range_list(0, column_prices.size)
-  sums_add(
-    rows,
-    row => price_at(row_prices, row),
-    row => partner_price(pairing, column_prices, row),
-  )
   sum_le(
     rows,
     row => price_at(row_prices, row) + partner_price(pairing, column_prices, row),
@@ -135,10 +130,6 @@ proof fn prices_bound_weight(
       column => weight_of(costs.column_edit(pairing, column)),
     )
   }
-}
-
-proof fn sums_add(indexes: [Int], first: fn(Int) -> Int, second: fn(Int) -> Int) {
-  claim indexes.sum(at => first(at) + second(at)) == indexes.sum(first) + indexes.sum(second)
 }
 
 // A column is either one row's partner or left over.

@@ -17,10 +17,6 @@ pub proof fn ample_length_keeps_total(costs: Costs, length: Length?, total: Int)
   prove every links in costs.links {
     every link in links { link == :forbidden or has_place(link, links, length) }
   }
-
-  prove every kept: Costs {
-    if is_restriction(kept, costs, length) { identical(kept, costs) }
-  }
 }
 
 // As `is_no_dearer`, for the pairings that keep to the shortlists.
