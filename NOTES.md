@@ -1,7 +1,9 @@
 # Notes
 
 ## Open questions about the spec
-None.
+- How long is a "long chain" in rule 11? I took it to be more than about three moves. On a grid of
+  200,000 with dear removals, 6,000 chains of about three moves took up to 10 s, and as many of
+  about seven took up to two minutes. Is that where you'd draw the line?
 
 ## Rules that must always hold
 These are for both `diff` and `diff_by_keys`. By keys, an old record and a new one are a candidate
@@ -32,10 +34,11 @@ pairing that's off the old record's shortlist counts as one that I forbade.
 10. By keys, my equality test and change cost are asked only about candidates. Either way, each of
     my functions is asked at most once about each record or pair.
 11. By keys, memory is in proportion to the records, their keys and the candidates. Time is close to
-    linear when each record has a few candidates and a clear best partner, if any. 200,000 such
-    records on each side take under 10 seconds and 1 GB in an optimized build, with up to 6 million
-    short keys in all, whichever side lists them. Where the cheapest
-    report moves long chains of records off their best partners, only the cubic bound applies.
+    linear when each record has a few candidates and a clear best partner, if any, in whatever order
+    they come and whatever each costs to add or remove. 200,000 such records on each side take under
+    10 seconds and 1 GB in an optimized build, with up to 6 million short keys in all, whichever
+    side lists them. Only the cubic bound applies where the cheapest report moves long chains of
+    records off their best partners, or to a crafted order that README.md warns of.
 12. With a shortlist length N, which is 1 or more, a report pairs each old record only with a
     partner on its shortlist, and no pairing that keeps to the shortlists is cheaper. An old
     record's possible partners are its candidates that I don't forbid. One is on its shortlist if

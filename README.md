@@ -201,19 +201,28 @@ fn compare_frames(first: [Spot], second: [Spot]) -> recorddiff.Report<Spot> {
   the limit, which took 6 s for a billion.
 - **Size.** Memory is in proportion to the records, their keys and the candidates, at about 40 bytes
   a candidate. With a few keys for each record, time is at most cubic. It's close to linear if each
-  record has a few candidates and a clear best partner, if any. On our machine, with 200,000 records
-  a side, contacts took 1.5 s, a chain of numbers 0.4 s and a grid 2 s, each in under 350 MB.
-- **1 GB allows for 6 million short keys in all,** with a few candidates for each record. For 200,000
-  records a side, that's 30 keys between an old record and a new one. Text keys such as "5,0,10"
-  then took 500 MB if either side had nearly all of them, and 850 MB if each had half. Longer keys
-  take more, and 27 on both sides took 1.5 GB.
+  record has a few candidates and a clear best partner, if any, in whatever order they come and
+  whatever each costs to add or remove, with the two exceptions below. On our machine, with 200,000
+  records a side, contacts took 1 s, a chain of numbers 0.5 s and a grid 1 s, each in under 350 MB.
+- **1 GB allows for 6 million short keys in all,** with a few candidates for each record. For
+  200,000 records a side, that's 30 keys between an old record and a new one. Text keys such as
+  "5,0,10" then took 500 MB if either side had nearly all of them, and 850 MB if each had half.
+  Longer keys take more, and 27 on both sides took 1.5 GB.
 - **`apply` doesn't use keys.** At this size, give it the old collection in its original order,
   since another order takes quadratic time.
 - **Keep adding and removing near the cost of the largest change that you believe in.** If they cost
   far more, the cheapest report moves long chains of records off their nearest partners, to save a
-  removal or to make a cheaper one, and that's slow to find. A grid of 200,000 then took 11 s when
-  3% left and 3% arrived, and 47 s when 3% left and removals differed widely in cost. If losing a
-  record really is dear, a shortlist can cut those chains.
+  removal or to make a cheaper one, and that's slow to find. A grid of 200,000 then took 6 s when
+  3% left and 3% arrived, or when 3% left and removals differed widely in cost. Many chains needn't
+  be very long to be slow. There, 6,000 chains of one move took under 1 s, as many of about three
+  moves took 2 to 10 s, and of about seven moves, from 10 s to two minutes. If losing a record
+  really is dear, a shortlist can cut those chains.
+- **A stranger who has read this code may be able to craft a slow order.** We know of none, but
+  nothing rules it out, since the order breaks ties and the solver's own shuffle is always the same.
+  So shuffle such records yourself first, with a seed from `Random`. Indexes are then positions in
+  the shuffled lists, and ties may go another way on each run. A stranger who chooses the records
+  can also force long chains, in any order, so make the call inside `tasks.isolated`, with a limit
+  on its CPU time.
 
 ### Shortlists
 
@@ -371,15 +380,18 @@ pub fn total_in_any_order(before: [Int], after: [Int]) -> Int {
 - **How time and memory grow.** growth.tests counts steps and allocated bytes on seven patterns of
   costs, at two sizes, for square, tall and wide inputs. It does the same for `apply` under six
   equality tests, and when it fails, and for `diff_by_keys` on chains, grids, one key for all,
-  shortlists and refusals. It holds them all to the bounds above. For nine ways to spread the keys,
-  it checks that neither a refusal nor swapping the sides takes more memory.
+  shortlists and refusals, and on frames with spare records, in five orders and at five kinds of
+  price. It holds them all to the bounds above. For nine ways to spread the keys, it checks that a
+  refusal takes no more memory, and that swapping the sides takes at most a tenth more.
 - **Real time and memory.** test/large.stet runs up to 2,000 by 2,000 and 100,000 by 2 records, and
   applies a report to 5,000 under a tolerance. It fails if an easy input takes five times as long as
   the worst case of 500 by 500, or, on Linux, if an optimized build's peak is over 12 bytes a pair
-  plus 8 MB. test/large_by_keys.stet runs 200,000 records a side, as contacts, chains, a grid, a
-  shortlist and refusals, and fails if one takes over 10 s in an optimized build or, on Linux, over
-  1 GB. test/many_keys.sh checks the peak with 27 keys on either side, and that of a refusal. The
-  times and sizes given above were measured by hand.
+  plus 8 MB. test/large_by_keys.stet runs 200,000 records a side, as contacts, chains, grids in
+  several orders, a shortlist and refusals, and fails if one takes over 10 s in an optimized build
+  or, on Linux, over 1 GB. test/many_keys.sh checks the peak with 27 keys on either side, and that
+  of a refusal. The times and sizes given above were measured by hand.
+- That sweep.stet guesses well, which is what keeps large comparisons by keys quick. The report is
+  proved to be the cheapest whatever it guesses.
 - That an importer can prove what's listed above. test/importer_proofs.sh and
   slow/importer_promises.sh try it with numbers, and with records of a name and a number.
 - That each question is asked once. By keys, that equality and change costs are only asked about
