@@ -42,8 +42,8 @@ pairing that's off the old record's shortlist counts as one that I forbade.
 12. With a shortlist length N, which is 1 or more, a report pairs each old record only with a
     partner on its shortlist, and no pairing that keeps to the shortlists is cheaper. An old
     record's possible partners are its candidates that I don't forbid. One is on its shortlist if
-    fewer than N of them are cheaper, by the change cost alone, where an equal record costs 0. So all
-    that tie for the last place stay. New records have no shortlists.
+    fewer than N of them are cheaper, by the change cost alone, where an equal record costs 0. So
+    all that tie for the last place stay. New records have no shortlists.
 13. If no old record has more than N possible partners, the total is the same as without a
     shortlist.
 14. What README.md says an importer can rely on, an importer can prove, with its own types too.

@@ -341,8 +341,8 @@ panic. slow/importer_promises.sh has a wording of each that needs no proof steps
 - All three functions end and don't panic.
 - Every record is in the report once, with its true position and cost. The lists are in order, and
   the total is their sum.
-- Only equal records are unchanged, no pair is forbidden, and no modification costs more than
-  removing and adding.
+- Only equal records are unchanged, only permitted pairs are modified, and no modification costs
+  more than removing and adding.
 - With no shortlist, no permitted pairing is cheaper. With one, each modification keeps to it.
 - The total in a `TotalTooLarge` doesn't fit in an Int.
 - You get `TooManyCandidates` exactly when the candidates outnumber the limit, with its key's true

@@ -110,7 +110,8 @@ spec fn Search.has_true_lists(self, column_count: Int) -> Bool {
     }
 }
 
-// The queue is a heap, and has no column nearer than it really is.
+// The queue is a heap, and has no column nearer than it really is. Like the rest of this file, it
+// calls no code, such as `is_nearer`, for the reason at `weight_of_edit`.
 spec fn Search.has_true_queue(self) -> Bool {
   is_heap(@queue.items(), (a, b) => a.distance < b.distance) and every entry in @queue.items() {
     entry.column < @distances.size and @distances[entry.column] <= entry.distance

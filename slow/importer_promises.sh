@@ -1,7 +1,6 @@
 #!/bin/sh
 # An importer proves each thing that README.md says it can, in its own words, for its own records
-# and keys. It does so once without keys and once with them, so that neither program has any of the
-# package's code that it doesn't call.
+# and keys. It does so once without keys, and once with them.
 set -eu
 
 package=$PWD
@@ -145,6 +144,8 @@ pub fn changed(before: [Part], after: [Part]) -> List<Part> {
 }
 
 $2
+
+fn main() {}
 END
   stet prove
 }
@@ -152,7 +153,9 @@ END
 plain='recorddiff.diff(before, after, (a, b) => a == b, price, price, change)'
 keyed='recorddiff.diff_by_keys(before, after, (a, b) => a == b, price, price, change, keys, keys'
 
-prove_with "$plain" "
+# The argument is the call that makes the report.
+claims_of_apply() {
+  cat <<END
 spec fn pairs_off(records: [Part], before: [Part], partners: [Size]) -> Bool {
   records.size == before.size and partners.size == before.size and every index, at in partners {
     at < records.size
@@ -164,23 +167,34 @@ spec fn pairs_off(records: [Part], before: [Part], partners: [Size]) -> Bool {
 pub fn rebuild(before: [Part], after: [Part], records: [Part]) -> List<Part> {
   claim terminates
   claim if succeeds { result == after }
-  claim if not (fails TotalTooLarge) { (fails WrongSize) == (records.size != before.size) }
-  claim if not (fails TotalTooLarge) {
-    succeeds == any partners: List<Size> { pairs_off(records, before, partners) }
+  claim if succeeds or (fails WrongSize) or (fails RecordNotFound) {
+    (fails WrongSize) == (records.size != before.size)
+      and succeeds == any partners: List<Size> { pairs_off(records, before, partners) }
   }
 
-  $plain.apply(records, (a, b) => a == b)
+  $1.apply(records, (a, b) => a == b)
 }
 
 pub fn round_trip(before: [Part], after: [Part]) -> List<Part> {
-  claim succeeds or fails TotalTooLarge
+  claim not (fails WrongSize or fails RecordNotFound)
 
-  $plain.apply(before, (a, b) => a == b)
+  $1.apply(before, (a, b) => a == b)
+}
+END
 }
 
-fn main() {}"
+prove_with "$plain" "$(claims_of_apply "$plain")"
+prove_with "$keyed, 100)" "$(claims_of_apply "$keyed, 100)")
 
-prove_with "$keyed, 100)" "
+// No change is forbidden here, so only the keys keep parts apart.
+pub fn unforbidden(before: [Part], after: [Part]) -> Report<Part> {
+  claim if succeeds {
+    every entry in result.modified { entry.old_record.name == entry.new_record.name }
+  }
+
+  recorddiff.diff_by_keys(before, after, (a, b) => a == b, price, price, (_, _) => 1, keys, keys, 9)
+}
+
 pub fn limited(before: [Part], after: [Part], limit: Limit) -> Report<Part> {
   claim (fails TooManyCandidates)
     == (before.sum(from => after.count(to => from.name == to.name)) > limit)
@@ -206,6 +220,4 @@ pub fn shortlisted(before: [Part], after: [Part], length: ShortlistLength) -> Re
   }
 
   $keyed, 100, length)
-}
-
-fn main() {}"
+}"
