@@ -1,11 +1,15 @@
-// Tests `diff_by_keys` as a user sees it.
+// Tests `diff_by_keys` as a user sees it. by_shortlist.tests has its shortlists.
 
-import ./recorddiff {
-  Addition, Cost, Limit, Modification, Removal, Report, ShortlistLength, TooManyCandidates,
-  TotalTooLarge, Unchanged, diff, diff_by_keys,
+import ./kinds {
+  Kind, Likeness, Prices, Records, expect_sound, same_kind, small_keys, small_prices,
 }
-
-const ample = Int.max_value()
+import ./model { best_score }
+import ./numbers { diff_numbers_by_keys, no_keys, one_key, summary }
+import ./recorddiff {
+  Addition, Cost, Limit, Modification, Removal, Report, TooManyCandidates, TotalTooLarge, Unchanged,
+  diff, diff_by_keys,
+}
+import ./test/support/lists { shuffled }
 
 data Contact { name: Text, phone: Text, email: Text }
 type Field = name(Text) | phone(Text) | email(Text)
@@ -105,39 +109,6 @@ test "too many candidates are refused before any equality or cost is asked" {
   expect questions_asked() == "new Ann, new Cy, new Di, old Ann, old Bo, old Cy"
 }
 
-// A change costs the distance, unless it's the one that's forbidden.
-fn diff_numbers<K: Key + Copy + Owned>(
-  old_numbers: [Int],
-  new_numbers: [Int],
-  old_keys: fn(Int) -> List<K>,
-  new_keys: fn(Int) -> List<K>,
-  limit: Limit = ample,
-  price: Cost = 10,
-  forbidden: (Int, Int)? = none,
-  shortlist: ShortlistLength? = none,
-) -> Report<Int> {
-  diff_by_keys(
-    old_numbers,
-    new_numbers,
-    is_equal: (a, b) => a == b,
-    add_cost: _ => price,
-    remove_cost: _ => price,
-    change_cost: (from, to) => if forbidden == (from, to) { none } else { (from - to).abs() },
-    old_keys: old_keys,
-    new_keys: new_keys,
-    limit: limit,
-    shortlist: shortlist,
-  )
-}
-
-fn summary(report: Report<Int>) -> Text {
-  entries = report.unchanged.map(entry => "={entry.old_record}")
-    + report.modified.map(entry => "{entry.old_record}>{entry.new_record}")
-    + report.removed.map(entry => "-{entry.record}")
-    + report.added.map(entry => "+{entry.record}")
-  "{entries.join(" ")} for {report.total_cost}"
-}
-
 fn own_cell(number: Int) -> List<Int> { [number.floor_div(10)] }
 
 fn nearby_cells(number: Int) -> List<Int> {
@@ -146,8 +117,10 @@ fn nearby_cells(number: Int) -> List<Int> {
 }
 
 test "an old record can list the cells beside its own" {
-  expect summary(diff_numbers([19, 50], [21, 70], nearby_cells, own_cell)) == "19>21 -50 +70 for 22"
-  expect summary(diff_numbers([19, 50], [21, 70], own_cell, own_cell)) == "-19 -50 +21 +70 for 40"
+  expect summary(diff_numbers_by_keys([19, 50], [21, 70], nearby_cells, own_cell))
+    == "19>21 -50 +70 for 22"
+  expect summary(diff_numbers_by_keys([19, 50], [21, 70], own_cell, own_cell))
+    == "-19 -50 +21 +70 for 40"
 }
 
 fn letters(number: Int) -> List<Text> {
@@ -161,9 +134,10 @@ fn letters(number: Int) -> List<Text> {
 test "groups may overlap, and a forbidden candidate still counts toward the limit" {
   (forbidden, expected) =
     each((none, "10>13 14>17 for 6"), (some((10, 13)), "14>13 -10 +17 for 21"))
-  expect summary(diff_numbers([10, 14], [13, 17], letters, letters, limit: 3, forbidden: forbidden))
-    == expected
-  expect diff_numbers(
+  expect summary(
+    diff_numbers_by_keys([10, 14], [13, 17], letters, letters, limit: 3, forbidden: forbidden)
+  ) == expected
+  expect diff_numbers_by_keys(
     [10, 14],
     [13, 17],
     letters,
@@ -173,38 +147,38 @@ test "groups may overlap, and a forbidden candidate still counts toward the limi
   ) fails TooManyCandidates { limit: 2, key: "a", old_count: 2, new_count: 1 }
 }
 
-fn no_keys(_number: Int) -> List<Int> { [] }
-fn one_key(_number: Int) -> List<Int> { [0] }
-fn itself_twice(number: Int) -> List<Int> { [number, number] }
-
 test "equal records are kept apart if they share no key" {
-  expect summary(diff_numbers([5], [5], no_keys, no_keys, limit: 0)) == "-5 +5 for 20"
+  expect summary(diff_numbers_by_keys([5], [5], no_keys, no_keys, limit: 0)) == "-5 +5 for 20"
 }
 
+fn itself_twice(number: Int) -> List<Int> { [number, number] }
+
 test "a repeated key counts once" {
-  expect summary(diff_numbers([5, 5], [5], itself_twice, itself_twice, limit: 2)) == "=5 -5 for 10"
-  expect diff_numbers([5, 5], [5], itself_twice, itself_twice, limit: 1) fails TooManyCandidates {
+  expect summary(diff_numbers_by_keys([5, 5], [5], itself_twice, itself_twice, limit: 2))
+    == "=5 -5 for 10"
+  expect diff_numbers_by_keys(
+    [5, 5],
+    [5],
+    itself_twice,
+    itself_twice,
     limit: 1,
-    key: 5,
-    old_count: 2,
-    new_count: 1,
-  }
+  ) fails TooManyCandidates { limit: 1, key: 5, old_count: 2, new_count: 1 }
 }
 
 test "a candidate isn't paired if removing and adding is cheaper" {
-  expect summary(diff_numbers([0], [100], one_key, one_key)) == "-0 +100 for 20"
+  expect summary(diff_numbers_by_keys([0], [100], one_key, one_key)) == "-0 +100 for 20"
 }
 
 fn is_odd(number: Int) -> List<Bool> { [number % 2 == 1] }
 
 test "only a least total that doesn't fit is refused, and the limit comes first" {
   most = Int.max_value()
-  expect diff_numbers([1, 2], [3, 4], is_odd, is_odd, price: most).total_cost == 4
-  expect diff_numbers([1, 2], [3, 4], no_keys, no_keys, price: most) fails TotalTooLarge {
+  expect diff_numbers_by_keys([1, 2], [3, 4], is_odd, is_odd, price: most).total_cost == 4
+  expect diff_numbers_by_keys([1, 2], [3, 4], no_keys, no_keys, price: most) fails TotalTooLarge {
     least_total: 36893488147419103228,
   }
 
-  expect diff_numbers(
+  expect diff_numbers_by_keys(
     [1, 2],
     [3, 4],
     one_key,
@@ -220,136 +194,81 @@ test "the refusal's message shows even a blank key" {
       + "in 2 of the old records and 3 of the new"
 }
 
-fn diff_shortlisted(
-  old_numbers: [Int],
-  new_numbers: [Int],
-  shortlist: ShortlistLength?,
-  price: Cost = 100,
-  limit: Limit = ample,
-) -> Report<Int> {
-  diff_numbers(old_numbers, new_numbers, one_key, one_key, limit, price, shortlist: shortlist)
-}
+test "a report by keys is as good as the best of every permitted pairing of candidates" (
+  any_prices: Prices,
+  any_likeness: Likeness,
+  seed: Int,
+  old_records: Records,
+  new_records: Records,
+) {
+  keys = small_keys(~seed)
+  for prices in [any_prices, small_prices(seed)] {
+    for likeness in [same_kind, any_likeness] {
+      best = best_score(prices.table_by_keys(old_records, new_records, keys, likeness))
+      report = prices.diff_by_keys(
+        old_records,
+        new_records,
+        keys,
+        likeness: likeness,
+      ) catch TotalTooLarge { least_total } {
+        expect best.cost > Int.max_value() and least_total == best.cost
+        continue
+      }
 
-test "a shortlist stops a chain of moves, at the price of a removal and an addition" {
-  expect summary(diff_shortlisted([0, 10, 20], [9, 19, 29], none)) == "0>9 10>19 20>29 for 27"
-  expect summary(diff_shortlisted([0, 10, 20], [9, 19, 29], 2)) == "0>9 10>19 20>29 for 27"
-
-  report = diff_shortlisted([0, 10, 20], [9, 19, 29], 1)
-  expect summary(report) == "10>9 20>19 -0 +29 for 202"
-  expect report.apply([20, 0, 10], (a, b) => a == b) == [9, 19, 29]
-}
-
-test "new records have no shortlists" {
-  expect summary(diff_shortlisted([0, 10], [7, 11], 1)) == "0>7 10>11 for 8"
-  expect summary(diff_shortlisted([7, 11], [0, 10], 1)) == "11>10 -7 +0 for 201"
-}
-
-test "an equal record takes a place on the shortlist" {
-  expect summary(diff_shortlisted([5, 6], [8, 6], 1)) == "=6 -5 +8 for 200"
-  expect summary(diff_shortlisted([5, 6], [8, 6], 2)) == "=6 5>8 for 3"
-}
-
-test "a record that's forbidden, or shares no key, takes no place on the shortlist" {
-  report = diff_numbers(
-    [10],
-    [11, 13, 17],
-    old_keys: one_key,
-    new_keys: number => if number == 11 { no_keys(number) } else { one_key(number) },
-    price: 100,
-    forbidden: (10, 13),
-    shortlist: 1,
-  )
-
-  expect summary(report) == "10>17 +11 +13 for 207"
-}
-
-test "a shortlist goes by the change cost alone" {
-  (length, expected) =
-    each((1, "10>11 +15 for 1001"), (2, "10>15 +11 for 105"), (1_000_000_000, "10>15 +11 for 105"))
-  report = diff_by_keys(
-    [10],
-    [15, 11],
-    is_equal: (a, b) => a == b,
-    add_cost: number => if number == 15 { 1000 } else { 100 },
-    remove_cost: _ => 100,
-    change_cost: (from, to) => (from - to).abs(),
-    old_keys: one_key,
-    new_keys: one_key,
-    limit: ample,
-    shortlist: length,
-  )
-
-  expect summary(report) == expected
-}
-
-test "the limit counts candidates that a shortlist would drop, before any equality or cost" {
-  expect diff_shortlisted([0, 10, 20], [9, 19, 29], 1, limit: 9).total_cost == 202
-  expect diff_by_keys(
-    [0, 10, 20],
-    [9, 19, 29],
-    is_equal: (_, _) => panic("equality was asked"),
-    add_cost: _ => panic("the cost of adding was asked"),
-    remove_cost: _ => panic("the cost of removing was asked"),
-    change_cost: (_, _) => panic("the cost of a change was asked"),
-    old_keys: one_key,
-    new_keys: one_key,
-    limit: 8,
-    shortlist: 1,
-  ) fails TooManyCandidates { limit: 8, key: 0, old_count: 3, new_count: 3 }
-}
-
-test "a shortlist can raise the least total until it doesn't fit" {
-  most = Int.max_value()
-  expect diff_shortlisted([0, 10, 20], [9, 19, 29], 2, price: most).total_cost == 27
-  expect diff_shortlisted([0, 10, 20], [9, 19, 29], 1, price: most) fails TotalTooLarge {
-    least_total: 18446744073709551616,
+      expect report.total_cost == best.cost
+      expect report.added.size + report.removed.size + report.modified.size == best.edits
+      expect report.modified.all(entry => keys.are_shared(entry.old_record, entry.new_record))
+      expect report.unchanged.all(entry => keys.are_shared(entry.old_record, entry.new_record))
+      expect report.apply(shuffled(old_records, seed), (a, b) => likeness[a][b]) == new_records
+      if likeness == same_kind { expect_sound(report, prices, old_records, new_records) }
+    }
   }
 }
 
-test "partners that tie for the last place all stay, so their order doesn't change the total" {
-  new_numbers: List<Int> = each([9, 11], [11, 9])
-  expect summary(diff_shortlisted([10, 8], new_numbers, 1)) == "10>11 8>9 for 2"
-  expect summary(diff_shortlisted([10, 12], new_numbers, 1)) == "10>9 12>11 for 2"
-}
-
-test "ties let a whole chain move, in any order of either collection" {
-  orders = [[0, 10, 20], [0, 20, 10], [10, 0, 20], [10, 20, 0], [20, 0, 10], [20, 10, 0]]
-  old_numbers = orders[each(0..6)]
-  new_numbers = orders[each(0..6)].map(number => number + 5)
-  report = diff_shortlisted(old_numbers, new_numbers, 1)
-  expect report.total_cost == 15 and report.modified.size == 3
-  expect report.modified.all(change => change.new_record == change.old_record + 5)
-}
-
-test "partners that tie each take a place" {
-  expect diff_shortlisted([10, 10, 10], [9, 11, 12], 2).total_cost == 202
-  expect diff_shortlisted([10, 10, 10], [9, 11, 12], 3).total_cost == 4
-}
-
-test "duplicates stay unchanged, even if they outnumber the places on a shortlist" {
-  expect diff_shortlisted([5, 5, 5], [5, 5, 5], 1).is_empty()
-}
-
-test "with a shortlist, no question is asked twice" {
-  var compared = List<Int>(), changed = List<Int>()
-  _ = diff_by_keys(
-    [2],
-    [1, 2, 4],
-    is_equal: (from, to) => {
-      compared.push(to)
-      from == to
-    },
-    add_cost: _ => 100,
-    remove_cost: _ => 100,
-    change_cost: (from, to) => {
-      changed.push(to)
-      (from - to).abs()
-    },
-    old_keys: one_key,
-    new_keys: one_key,
-    limit: ample,
-    shortlist: 1,
+test "keys that catch every pair that's equal or permitted give the same total as no keys" (
+  seed: Int,
+  old_records: List<Kind>,
+  new_records: List<Kind>,
+) {
+  prices = small_prices(seed)
+  kinds: List<Kind> = [0, 1, 2, 3]
+  report = diff_by_keys(
+    old_records,
+    new_records,
+    is_equal: (a, b) => a == b,
+    add_cost: kind => prices.add[kind],
+    remove_cost: kind => prices.remove[kind],
+    change_cost: (from, to) => prices.change[from][to],
+    old_keys: from => kinds.filter(to => to == from or prices.change[from][to] is not none),
+    new_keys: to => [to],
+    limit: Int.max_value(),
   )
 
-  expect compared == [1, 2, 4] and changed == [1, 4]
+  expect report.total_cost == prices.diff(old_records, new_records).total_cost
+}
+
+test "shuffling the records or their keys changes neither the total nor the limit that's needed" (
+  seed: Int,
+  old_records: List<Kind>,
+  new_records: List<Kind>,
+) {
+  prices = small_prices(seed)
+  keys = small_keys(~seed)
+  count = old_records.sum(from => new_records.count(to => keys.are_shared(from, to)))
+  report = prices.diff_by_keys(old_records, new_records, keys, count)
+  expect prices.diff_by_keys(old_records, new_records, keys, count) == report
+
+  other_keys = keys.shuffled(seed)
+  other_old = shuffled(old_records, seed)
+  other_new = shuffled(new_records, ~seed)
+  expect prices.diff_by_keys(other_old, other_new, other_keys, count).total_cost
+    == report.total_cost
+  if count > 0 {
+    expect prices.diff_by_keys(
+      other_old,
+      other_new,
+      other_keys,
+      count - 1,
+    ) fails TooManyCandidates { .. }
+  }
 }

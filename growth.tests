@@ -7,6 +7,7 @@ import sim
 import ./recorddiff {
   Cost, RecordNotFound, Report, ShortlistLength, TooManyCandidates, diff, diff_by_keys,
 }
+import ./test/support/lists { positions, shuffled }
 
 data Usage { steps: Int, bytes: Int }
 
@@ -46,8 +47,6 @@ fn Pattern.change_cost(self, row: Size, column: Size, rows: Size) -> Cost? {
     :moved_a_little => (10 * row - 10 * column - 1).abs()
   }
 }
-
-fn positions(count: Size) -> List<Size> { List.filled_by(count, index => index) }
 
 fn diff_usage(pattern: Pattern, rows: Size, columns: Size) -> Usage {
   old_records = positions(rows)
@@ -256,8 +255,7 @@ type Order = sorted | spares_first | spares_last | shuffled | unshuffled
 data Object { cell: Int, offset: Int, price: Cost, is_spare: Bool = false }
 
 fn Order.of(self, objects: [Object]) -> List<Object> {
-  var places = positions(objects.size), rng = random.new(0)
-  rng.shuffle(edit places)
+  places = shuffled(positions(objects.size), seed: 0)
   match self {
     :sorted => objects
     :spares_first => objects.sorted_by(object => not object.is_spare)

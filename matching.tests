@@ -1,7 +1,6 @@
 import random
 import ./model { most_pairs }
-
-fn positions(count: Size) -> List<Size> { List.filled_by(count, index => index) }
+import ./test/support/lists { positions }
 
 // Each row lists the columns that it can have.
 fn unmatched(choices: [List<Size>], column_count: Size) -> Size? {

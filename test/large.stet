@@ -1,10 +1,10 @@
 // Runs large inputs whose least totals are known, and checks the time and memory that they really
 // take. growth.tests checks how those grow, and large_optimized.sh runs this as it would ship.
 
-import random
 import recorddiff { Cost }
 import runtime
 import unix
+import ./support/lists { shuffled }
 import ./support/usage { cpu_time, peak_memory }
 
 data WrongAnswer { name: Text }
@@ -80,8 +80,7 @@ fn main() {
 
   size = 2000
   numbers = List.filled_by(size, index => 10 * index)
-  var moved = numbers.map(number => number + 1), rng = random.new(1)
-  rng.shuffle(edit moved)
+  moved = shuffled(numbers.map(number => number + 1), seed: 1)
   _ = check("each record moves a little", numbers, moved, size, limit, (a, b) => (a - b).abs())
 
   copies = List.filled(size, 7)
@@ -98,8 +97,7 @@ fn main() {
   odds = evens[..evens.size - 1].map(number => number + 1) + [-1]
   check_tolerance("one long chain of moves", evens, odds, limit)
 
-  var scattered = copy many[..5000]
-  rng.shuffle(edit scattered)
+  scattered = shuffled(many[..5000], seed: 1)
   check_tolerance("a tolerance and a shuffle", many[..5000], scattered, limit)
 
   if unix.Process.system() == :linux { check_memory(most_pairs: size * size) }

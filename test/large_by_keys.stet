@@ -5,6 +5,7 @@ import random
 import recorddiff { Cost, Limit, Report, ShortlistLength, TooManyCandidates }
 import runtime
 import unix
+import ./support/lists { positions, shuffled }
 import ./support/usage { cpu_time, peak_memory }
 
 data WrongAnswer { name: Text }
@@ -21,12 +22,6 @@ fn check<E>(name: Str, is_right: fn() -> Bool fails E) {
   taken = cpu_time() - start
   Console.print("{name}: {taken}")
   if runtime.read(:development_build) != 1 and taken > 10s { fail TooSlow { name, limit: 10s } }
-}
-
-fn shuffled<T>(take records: List<T>) -> List<T> {
-  var rng = random.new(1), result = records
-  rng.shuffle(edit result)
-  result
 }
 
 data Contact { name: Text, phone: Text, email: Text }
@@ -62,8 +57,10 @@ fn diff_contacts(
 
 fn check_contacts() {
   before = List.filled_by(size, at => contact(at, phone: at))
-  after =
-    shuffled(List.filled_by(size, at => contact(at, if at % 100 == 0 { size + at } else { at })))
+  after = shuffled(
+    List.filled_by(size, at => contact(at, if at % 100 == 0 { size + at } else { at })),
+    seed: 1,
+  )
   check("every hundredth contact has a new phone", () => {
     report = diff_contacts(before, after, fields_of, limit: size)
     (report.modified.size, report.unchanged.size, report.total_cost) == (2000, 198_000, 2000)
@@ -110,7 +107,7 @@ fn diff_numbers(
 
 fn check_chains() {
   numbers = List.filled_by(size, at => 10 * at)
-  moved = shuffled(numbers.map(number => number + 1))
+  moved = shuffled(numbers.map(number => number + 1), seed: 1)
   check("keys link all the numbers into one chain", () => {
     report = diff_numbers(numbers, moved, price: 10, limit: 599_998)
     report.total_cost == size
@@ -157,7 +154,10 @@ data Spot { x: Int, y: Int }
 fn check_grid() {
   spots = List.filled_by(size, at => Spot { x: 10 * (at % 500), y: 10 * (at / 500) })
   var rng = random.new(2)
-  moved = shuffled(spots.filter(_ => rng.below(30) > 0).map(spot => Spot { ..spot, x: spot.x + 1 }))
+  moved = shuffled(
+    spots.filter(_ => rng.below(30) > 0).map(spot => Spot { ..spot, x: spot.x + 1 }),
+    seed: 1,
+  )
   price = 1000
   check("spots on a grid move a little, and some leave", () => {
     report = recorddiff.diff_by_keys(
@@ -212,7 +212,7 @@ fn check_doubles() {
   orders = [
     ("first", doubles + objects),
     ("last", objects + doubles),
-    ("anywhere", shuffled(objects + doubles)),
+    ("anywhere", shuffled(objects + doubles, seed: 1)),
   ]
 
   for (place, detected) in orders {
@@ -238,9 +238,8 @@ fn check_crafted_order() {
   in_order = numbers.sorted().map(x => Object { x, y: 0, price })
   moved = List.filled_by(180_000, at => Object { x: 10 * at + 1, y: 0, price })
 
-  var places = List.filled_by(in_order.size, at => at), crafted = copy in_order, rng = random.new(0)
-  rng.shuffle(edit places)
-  for rank, place in places { crafted[place] = in_order[rank] }
+  var crafted = copy in_order
+  for rank, place in shuffled(positions(in_order.size), seed: 0) { crafted[place] = in_order[rank] }
 
   for (order, objects) in [("sorted", in_order), ("crafted", crafted)] {
     check("a chain with extra numbers, in a {order} order", () => {
