@@ -34,7 +34,7 @@ test "apply refuses a collection that isn't the old one" {
   expect report.apply([1, 2, 3], (a, b) => a == b) fails WrongSize { expected: 2, found: 3 }
 }
 
-test "each duplicate needs a partner of its own, even if it's unchanged" {
+test "in apply, each duplicate needs a partner of its own, even if it's unchanged" {
   report = diff_numbers([5, 5, 6], [6, 5], 2)
   expect report.apply([5, 6, 5], (a, b) => a == b) == [6, 5]
   expect report.apply([5, 6, 6], (a, b) => a == b) fails RecordNotFound { old_index: 1 }
@@ -89,7 +89,7 @@ test "replaying each frame's report gives the real frames" {
   expect (second, third) == ([21, 11], [12, 22, 30])
 }
 
-test "a record gives up its first match if another record needs it" {
+test "in apply, a record gives up its first match if another record needs it" {
   report = diff_near([10, 12], [])
   expect report.apply([11, 9], is_near) == []
   expect report.apply([9, 10], is_near) fails RecordNotFound { old_index: 1 }
@@ -222,14 +222,14 @@ test "apply never takes an ordinary record for one that holds a NaN, or the othe
   expect report.apply([nan, nan], (a, b) => a == b) fails RecordNotFound { old_index: 1 }
 }
 
-test "apply doesn't take a newer record that holds a NaN for the one that it should remove" {
+test "an extra record that holds a NaN makes the size wrong, where the report removes a NaN" {
   gone = Reading { sensor: 0, value: nan }
   newer = Reading { sensor: 1, value: nan }
   report = diff([gone], [], (a, b) => a == b, _ => 1, _ => 1, (_, _) => none)
   expect report.apply([newer, gone], (a, b) => a == b) fails WrongSize { expected: 1, found: 2 }
 }
 
-test "nor does it take one for a record that it should modify" {
+test "an extra NaN makes the size wrong, where the report modifies a NaN" {
   report = diff([1.0, nan], [1.0, 2.0], (a, b) => a == b, _ => 1, _ => 1, (_, _) => 1)
   expect report.apply([nan, 1.0, nan], (a, b) => a == b) fails WrongSize { expected: 2, found: 3 }
 }

@@ -14,7 +14,7 @@ test "sharing several keys makes one candidate, and having no keys makes none" {
     == [[0], [], [0, 1], []]
 }
 
-test "it finds what trying every pair finds, and is refused just when that's over the limit" (
+test "the candidates are those that trying every pair finds, unless they're over the limit" (
   row_keys: List<List<Tag>>,
   column_keys: List<List<Tag>>,
 ) {
@@ -49,7 +49,7 @@ test "the most crowded key goes by the product of its counts, and not their sum"
   }
 }
 
-test "of keys that are as crowded, it's the first that the old records list" {
+test "of keys that are as crowded, a refusal names the first that the old records list" {
   expect find(sets_of([[4], [3, 1, 3], [2]]), sets_of([[1, 2], [3]]), limit: 2) fails Crowd {
     key: 3,
     row_count: 1,

@@ -130,7 +130,7 @@ test "apply is linear in the order that diff saw" {
   expect_growth(small.bytes, large.bytes, power: 1)
 }
 
-test "in another order, apply's time is at most quadratic, and its memory is still linear" {
+test "in another order than diff saw, apply's time is at most quadratic, and its memory linear" {
   likeness = each(Likeness.exact, :few_kinds, :always, :not_at_all)
   small = apply_usage(positions(100).reversed(), likeness)
   large = apply_usage(positions(400).reversed(), likeness)
@@ -147,7 +147,7 @@ fn failure_usage(count: Size, strangers: Size) -> Usage {
   })
 }
 
-test "so they are if it fails, among many duplicates" {
+test "when apply fails among many duplicates, its time is at most quadratic and its memory linear" {
   (few, many) = each((1, 1), (50, 200))
   small = failure_usage(100, few)
   large = failure_usage(400, many)
@@ -156,7 +156,7 @@ test "so they are if it fails, among many duplicates" {
 }
 
 // With `at_least`, the early records take just what the later ones need, which takes the full time.
-test "with any other test, apply's time is at most cubic, and its memory is still linear" {
+test "under a tolerance or an ordering, apply's time is at most cubic, and its memory linear" {
   likeness = each(Likeness.within_one, :at_least)
   small = apply_usage(positions(48).reversed(), likeness)
   large = apply_usage(positions(192).reversed(), likeness)
@@ -222,12 +222,12 @@ test "by keys, clear best partners take linear time and memory, whatever adding 
   expect_linear_on_grid(width: each(1, 31), each(Price.all), gaps: (false, false))
 }
 
-test "so they do if some records have no partner, even where that's dear" {
+test "by keys, time and memory are linear if some records have no partner, even where that's dear" {
   gaps = each((true, false), (false, true), (true, true))
   expect_linear_on_grid(width: each(1, 31), each(Price.cheap, :dear), gaps)
 }
 
-test "so they do with a shortlist, however long it is" {
+test "by keys, time and memory are linear with a shortlist, however long it is" {
   expect_linear_on_grid(width: 31, :dear, gaps: (true, true), shortlist: each(1, 2, 1_000_000_000))
 }
 
@@ -301,7 +301,7 @@ fn Frames.usage(self, count: Size) -> Usage {
   })
 }
 
-test "they do in any order, whatever the spare records cost, on whichever side they are" {
+test "by keys, spare records keep time and memory linear, in any order, at any price, on either side" {
   set_time_limit(120s)
   frames = Frames {
     width: each(1, 31),

@@ -57,7 +57,7 @@ fn padded_cost(costs: Costs, row: Int, column: Int) -> u32 {
   }
 }
 
-test "it agrees with the graph library on tables that are too large to search" {
+test "the dense solver agrees with the graph library on tables that are too large to search" {
   for seed in 0..30 {
     rows = 10 + seed
     columns = 40 - seed

@@ -37,7 +37,7 @@ test "every table of three rows and three columns agrees with trying every pairi
   }
 }
 
-test "so do larger tables, whether they're sparse or dense" (seed: Int) {
+test "larger tables agree with trying every pairing, whether they're sparse or dense" (seed: Int) {
   var rng = random.new(seed)
   column_count = rng.below(8)
   row_count = rng.below(8)

@@ -61,7 +61,7 @@ test "it scores as well as trying every pairing" (seed: Int, rows: Few, columns:
   }
 }
 
-test "it agrees with the other solver on tables that are too large to search" {
+test "the sparse solver agrees with the dense one on tables that are too large to search" {
   links_per_row = each(2, 5, 100)
   for seed in 0..20 {
     columns = 100 - 3 * seed
@@ -115,7 +115,7 @@ fn banded_table(seed: Int, rows: Size, columns: Size, highest: Int) -> Costs {
   costs
 }
 
-test "sweeps alone place every row and column, as well as the other solver does" {
+test "sweeps alone place every row and column, as well as the dense solver does" {
   highest = each(3, 100, 1_000_000, Int.max_value() - 1)
   for seed in 0..20 {
     costs = banded_table(seed, 50 + 2 * seed, 90 - 2 * seed, highest)
@@ -130,7 +130,7 @@ test "sweeps alone place every row and column, as well as the other solver does"
   }
 }
 
-test "it agrees with the other solver where long searches hand over to a sweep" {
+test "the sparse solver agrees with the dense one where long searches hand over to a sweep" {
   for seed in 0..10 {
     costs = banded_table(seed, 150 + 10 * seed, 240 - 10 * seed, highest: 1_000_000)
     expect score_of(costs, lightest_pairing(listing(costs)))
