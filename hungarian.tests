@@ -1,6 +1,5 @@
 import graph
-import ./costs { Link }
-import ./model { best_score, random_table, score_of }
+import ./model { random_table, score_of }
 
 test "a later row can push an earlier one to another column" {
   costs = Costs {
@@ -15,32 +14,6 @@ test "a later row can push an earlier one to another column" {
 test "a later row can push out one that's cheaper to remove" {
   costs = Costs { removals: [1, 9], additions: [9], links: [[:equal], [:changed(2)]] }
   expect lightest_pairing(costs) == [none, 0]
-}
-
-test "every 2 by 2 table of a few values gets the best score" {
-  links: List<Link> = [:equal, :changed(0), :changed(1), :changed(3), :forbidden]
-  for choice in 0..links.size.pow(4) {
-    picked = List.filled_by(4, at => links[choice / links.size.pow(at) % links.size])
-    for bits in 0..16 {
-      costs = Costs {
-        removals: [bits & 1, bits & 2],
-        additions: [(bits >> 2) & 1, (bits >> 2) & 2],
-        links: [[picked[0], picked[1]], [picked[2], picked[3]]],
-      }
-
-      expect score_of(costs, lightest_pairing(costs)) == best_score(costs)
-    }
-  }
-}
-
-type Few = Int where 0 <= it <= 5
-
-test "it scores as well as trying every pairing" (seed: Int, rows: Few, columns: Few) {
-  most = Int.max_value()
-  for (low, high) in [(0, 2), (0, 50), (1, most), (most - 3, most)] {
-    costs = random_table(seed, rows, columns, low, high)
-    expect score_of(costs, lightest_pairing(costs)) == best_score(costs)
-  }
 }
 
 // The textbook reduction, with a spare column for each row and a spare row for each column.

@@ -3,6 +3,7 @@
 
 import random
 import ./costs { Cost, Costs, Link, Pairing }
+import ./sparse_costs { Edge, SparseCosts }
 
 // Scores are compared by their cost, and then by their edits.
 pub data Score { cost: i128 = 0, edits: Int = 0 }
@@ -80,6 +81,9 @@ pub fn score_of(costs: Costs, pairing: Pairing) -> Score {
   score
 }
 
+// Few enough rows or columns to try every pairing.
+pub type Few = Int where 0 <= it <= 5
+
 pub fn random_table(seed: Int, rows: Size, columns: Size, low: Cost, high: Cost) -> Costs {
   var rng = random.new(seed)
   Costs {
@@ -91,6 +95,19 @@ pub fn random_table(seed: Int, rows: Size, columns: Size, low: Cost, high: Cost)
       else => Link.changed(rng.between(low, high))
     })),
   }
+}
+
+// The same table, as the sparse solver takes it. A forbidden link may be listed or not, so this
+// lists a few.
+pub fn listing(costs: Costs) -> SparseCosts {
+  var edges = List.filled(costs.removals.size, List<Edge>())
+  for row, links in costs.links {
+    for column, link in links {
+      if link != :forbidden or (row + column) % 16 == 0 { edges[row].push(Edge { column, link }) }
+    }
+  }
+
+  SparseCosts { removals: costs.removals, additions: costs.additions, edges }
 }
 
 // The most rows that can each have a column of their own, given which columns each can have.
