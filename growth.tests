@@ -28,6 +28,11 @@ fn expect_growth(small: Int, large: Int, power: Size) {
   expect large <= small * 4.pow(power) * 5 / 4
 }
 
+fn expect_linear(small: Usage, large: Usage) {
+  expect_growth(small.steps, large.steps, power: 1)
+  expect_growth(small.bytes, large.bytes, power: 1)
+}
+
 // In `rising` and `falling`, which are Machol and Wien's table either way up, a new row moves all
 // the others. The first takes the full time on a wide table, and the second on a tall one.
 type Pattern = rising | falling | scattered | tied | forbidden | equal | moved_a_little
@@ -80,8 +85,7 @@ test "where one collection is small, diff is linear in the other" {
     (diff_usage(pattern, few, 100), diff_usage(pattern, few, 400))
   }
 
-  expect_growth(small.steps, large.steps, power: 1)
-  expect_growth(small.bytes, large.bytes, power: 1)
+  expect_linear(small, large)
 }
 
 test "duplicates, ties and small moves take only quadratic time" {
@@ -126,8 +130,7 @@ test "apply is linear in the order that diff saw" {
   likeness = each(Likeness.all)
   small = apply_usage(positions(100), likeness)
   large = apply_usage(positions(400), likeness)
-  expect_growth(small.steps, large.steps, power: 1)
-  expect_growth(small.bytes, large.bytes, power: 1)
+  expect_linear(small, large)
 }
 
 test "in another order than diff saw, apply's time is at most quadratic, and its memory linear" {
@@ -165,70 +168,87 @@ test "under a tolerance or an ordering, apply's time is at most cubic, and its m
 }
 
 // What it costs to add or remove a record.
-type Price = cheap | dear | falling | scattered
+type Price = free | cheap | dear | rising | falling | dear_and_falling | scattered
 
-fn Price.of(self, position: Int) -> Cost {
+fn Price.of(self, cell: Int) -> Cost {
   match self {
+    :free => 0
     :cheap => 10
     :dear => edit_cost
-    :falling => edit_cost - 100 * position
+    :rising => 15 + 1000 * cell
+    :falling => 10_000_000 - 1000 * cell
+    :dear_and_falling => edit_cost - 100 * cell
     :scattered => {
-      var rng = random.new(position)
+      var rng = random.new(cell)
       100 + rng.below(100_000)
     }
   }
 }
 
-// The records are cells of a grid, which is a chain if it's 1 wide. Each is a candidate for those
-// around it, but is nearest to its own cell. Every 20th may be missing from either side.
+data Object { cell: Int, offset: Int = 0, price: Cost, is_spare: Bool = false }
+
+// The objects are in the cells of a grid, which is a chain if it's 1 wide. Each is a candidate for
+// those in its own cell and the four around it.
 fn grid_usage(
-  count: Size,
+  before: [Object],
+  after: [Object],
   width: Int,
-  price: Price,
-  gaps: (Bool, Bool),
-  shortlist: ShortlistLength?,
+  change_cost: fn(Object, Object) -> Cost?,
+  shortlist: ShortlistLength? = none,
 ) -> Usage {
-  old_cells = positions(count).filter(cell => not gaps.0 or cell % 20 != 3)
-  new_cells = positions(count).filter(cell => not gaps.1 or cell % 20 != 12)
   usage_of(() => {
     _ = diff_by_keys(
-      old_cells,
-      new_cells,
+      before,
+      after,
       is_equal: (_, _) => false,
-      add_cost: cell => price.of(cell),
-      remove_cost: cell => price.of(cell),
-      change_cost: (from, to) => if from == to { 1 } else if from > to { 9 } else { 11 },
-      old_keys: cell => [cell - width, cell - 1, cell, cell + 1, cell + width],
-      new_keys: cell => [Int(cell)],
-      limit: 5 * count,
+      add_cost: object => object.price,
+      remove_cost: object => object.price,
+      change_cost: change_cost,
+      old_keys: object => [-width, -1, 0, 1, width].map(step => object.cell + step),
+      new_keys: object => [object.cell],
+      limit: 10 * before.size,
       shortlist: shortlist,
     )
   })
 }
 
-fn expect_linear_on_grid(
+// Each object is nearest to the one in its own cell. Every 20th may be missing from either side.
+fn expect_linear_with_gaps(
   width: Int,
   price: Price,
   gaps: (Bool, Bool),
   shortlist: ShortlistLength? = none,
 ) {
-  small = grid_usage(1000, width, price, gaps, shortlist)
-  large = grid_usage(4000, width, price, gaps, shortlist)
-  expect_growth(small.steps, large.steps, power: 1)
-  expect_growth(small.bytes, large.bytes, power: 1)
+  usages = [1000, 4000].map(count => {
+    objects = positions(count).map(cell => Object { cell, price: price.of(cell) })
+    grid_usage(
+      objects.filter(object => not gaps.0 or object.cell % 20 != 3),
+      objects.filter(object => not gaps.1 or object.cell % 20 != 12),
+      width,
+      (from, to) => if from.cell == to.cell { 1 } else if from.cell > to.cell { 9 } else { 11 },
+      shortlist,
+    )
+  })
+
+  expect_linear(usages[0], usages[1])
 }
 
 test "by keys, clear best partners take linear time and memory, whatever adding costs" {
-  expect_linear_on_grid(width: each(1, 31), each(Price.all), gaps: (false, false))
+  expect_linear_with_gaps(width: each(1, 31), each(Price.all), gaps: (false, false))
 }
 
 test "by keys, time and memory are linear if some records have no partner, even where that's dear" {
   gaps = each((true, false), (false, true), (true, true))
-  expect_linear_on_grid(width: each(1, 31), each(Price.cheap, :dear), gaps)
+  expect_linear_with_gaps(width: each(1, 31), each(Price.cheap, :dear), gaps)
 }
 
 test "by keys, time and memory are linear with a shortlist, however long it is" {
-  expect_linear_on_grid(width: 31, :dear, gaps: (true, true), shortlist: each(1, 2, 1_000_000_000))
+  expect_linear_with_gaps(
+    width: 31,
+    :dear,
+    gaps: (true, true),
+    shortlist: each(1, 2, 1_000_000_000),
+  )
 }
 
 // In a frame, each object has moved by 1, but about one in twenty has a spare record at its place.
@@ -236,23 +256,8 @@ test "by keys, time and memory are linear with a shortlist, however long it is" 
 // of its own, and takes that of the next object, which is then the spare one.
 type Spare = near_double | far_double | thief
 
-// What a spare record costs. Every other record is dear.
-type SparePrice = free | dear | rising | falling | scattered
-
-fn SparePrice.of(self, position: Int) -> Cost {
-  match self {
-    :free => 0
-    :dear => edit_cost
-    :rising => 15 + 1000 * position
-    :falling => 10_000_000 - 1000 * position
-    :scattered => Price.scattered.of(position)
-  }
-}
-
 // `unshuffled` is the order that the solver's own shuffle turns back into the sorted one.
 type Order = sorted | spares_first | spares_last | shuffled | unshuffled
-
-data Object { cell: Int, offset: Int, price: Cost, is_spare: Bool = false }
 
 fn Order.of(self, objects: [Object]) -> List<Object> {
   places = shuffled(positions(objects.size), seed: 0)
@@ -266,12 +271,13 @@ fn Order.of(self, objects: [Object]) -> List<Object> {
   }
 }
 
-data Frames { width: Int, spare: Spare, price: SparePrice, order: Order, is_swapped: Bool }
+// `price` is what a spare record costs. Every other record is dear.
+data Frames { width: Int, spare: Spare, price: Price, order: Order, is_swapped: Bool }
 
 fn Frames.usage(self, count: Size) -> Usage {
   var before = List<Object>(), after = List<Object>()
   for cell in 0..count {
-    object = Object { cell, offset: 0, price: edit_cost }
+    object = Object { cell, price: edit_cost }
     spare = Object { ..object, price: @price.of(cell), is_spare: true }
     if cell % 20 == 4 and @spare != :thief {
       before.push(Object { ..spare, offset: if @spare == :near_double { 1 } else { 3 } })
@@ -285,20 +291,12 @@ fn Frames.usage(self, count: Size) -> Usage {
 
   before = @order.of(before)
   if @is_swapped { swap(edit before, edit after) }
-  usage_of(() => {
-    _ = diff_by_keys(
-      before,
-      after,
-      is_equal: (_, _) => false,
-      add_cost: object => object.price,
-      remove_cost: object => object.price,
-      change_cost: (from, to) => (from.offset - to.offset).abs()
-        + if from.cell == to.cell { 0 } else { 10 },
-      old_keys: object => [0, -1, 1, -@width, @width].map(step => object.cell + step),
-      new_keys: object => [object.cell],
-      limit: 10 * count,
-    )
-  })
+  grid_usage(
+    before,
+    after,
+    @width,
+    (from, to) => (from.offset - to.offset).abs() + if from.cell == to.cell { 0 } else { 10 },
+  )
 }
 
 test "by keys, spare records keep time and memory linear, in any order, at any price, on either side" {
@@ -306,15 +304,14 @@ test "by keys, spare records keep time and memory linear, in any order, at any p
   frames = Frames {
     width: each(1, 31),
     spare: each(Spare.all),
-    price: each(SparePrice.all),
+    price: each(Price.free, :dear, :rising, :falling, :scattered),
     order: each(Order.all),
     is_swapped: each(false, true),
   }
 
   small = frames.usage(500)
   large = frames.usage(2000)
-  expect_growth(small.steps, large.steps, power: 1)
-  expect_growth(small.bytes, large.bytes, power: 1)
+  expect_linear(small, large)
 }
 
 fn refusal_usage(count: Size, limit: Int) -> Usage {
@@ -338,8 +335,7 @@ test "a careless key is refused in linear time and memory, even by a limit that 
   (small_limit, large_limit) = each((1000, 1000), (200 * 200 - 1, 800 * 800 - 1))
   small = refusal_usage(200, small_limit)
   large = refusal_usage(800, large_limit)
-  expect_growth(small.steps, large.steps, power: 1)
-  expect_growth(small.bytes, large.bytes, power: 1)
+  expect_linear(small, large)
 }
 
 // Each record has its own number as a key. So each has one candidate, whatever else it lists.
