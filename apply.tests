@@ -70,6 +70,17 @@ test "a report that was edited by hand loses no record to a bad index" {
   expect report.apply([], (a, b) => a == b).sorted() == [1, 2, 3]
 }
 
+test "dropping entries from a report can reorder what apply gives, or make it fail" {
+  (before, after) = ([10, 20, 30], [100, 200, 10, 20, 31])
+  report = diff(before, after, (a, b) => a == b, _ => 3, _ => 3, (a, b) => (a - b).abs())
+  expect report.total_cost == 7
+  expect Report { ..report, added: [] }.apply(before, (a, b) => a == b) == [10, 31, 20]
+  expect Report { ..report, modified: [] }.apply(before, (a, b) => a == b) fails WrongSize {
+    expected: 2,
+    found: 3,
+  }
+}
+
 test "with a tolerance, apply doesn't take a record's near neighbor for it" {
   report = diff_near([11, 10], [12])
   numbers: List<Int> = each([11, 10], [10, 11])

@@ -14,8 +14,13 @@ import ./test/support/lists { shuffled }
 data Contact { name: Text, phone: Text, email: Text }
 type Field = name(Text) | phone(Text) | email(Text)
 
+// These keys, and the costs below, are README.md's.
 fn fields_of(contact: Contact) -> List<Field> {
-  [:name(contact.name), :phone(contact.phone), :email(contact.email)]
+  var keys = List<Field>()
+  if not contact.name.is_blank() { keys.push(:name(contact.name)) }
+  if not contact.phone.is_blank() { keys.push(:phone(contact.phone)) }
+  if not contact.email.is_blank() { keys.push(:email(contact.email)) }
+  keys
 }
 
 fn fields_changed(from: Contact, to: Contact) -> Cost? {
@@ -109,6 +114,29 @@ test "too many candidates are refused before any equality or cost is asked" {
   expect questions_asked() == "new Ann, new Cy, new Di, old Ann, old Bo, old Cy"
 }
 
+test "the keys for contacts miss anyone who keeps no filled-in field" {
+  (old_name, new_name, total) = each(("", "", 0), ("Ann", "Anne", 1))
+  before = [Contact { name: old_name, phone: "", email: "" }]
+  after = [Contact { name: new_name, phone: "", email: "" }]
+  report = diff_by_keys(
+    before,
+    after,
+    (a, b) => a == b,
+    _ => 3,
+    _ => 3,
+    fields_changed,
+    fields_of,
+    fields_of,
+    limit: 0,
+  )
+
+  expect report.removed.size == 1 and report.added.size == 1 and report.total_cost == 6
+
+  without = diff(before, after, (a, b) => a == b, _ => 3, _ => 3, fields_changed)
+  expect without.total_cost == total
+  expect (without.unchanged.size, without.modified.size) == if total == 0 { (1, 0) } else { (0, 1) }
+}
+
 fn own_cell(number: Int) -> List<Int> { [number.floor_div(10)] }
 
 fn nearby_cells(number: Int) -> List<Int> {
@@ -163,6 +191,17 @@ test "a repeated key counts once" {
     itself_twice,
     limit: 1,
   ) fails TooManyCandidates { limit: 1, key: 5, old_count: 2, new_count: 1 }
+}
+
+test "a refusal names the old record's first shared key, whichever side lists more" {
+  (old_keys, new_keys) = each(("b a", "a b c"), ("c b a", "a b"))
+  expect diff_numbers_by_keys(
+    [1],
+    [2],
+    _ => old_keys.words().map(word => "{word}"),
+    _ => new_keys.words().map(word => "{word}"),
+    limit: 0,
+  ) fails TooManyCandidates { limit: 0, key: "b", old_count: 1, new_count: 1 }
 }
 
 test "a candidate isn't paired if removing and adding is cheaper" {

@@ -35,6 +35,18 @@ test "a shortlist stops a chain of moves, at the price of a removal and an addit
   expect report.apply([20, 0, 10], (a, b) => a == b) == [9, 19, 29]
 }
 
+test "with a shortlist and a limit of 0, either collection may be empty" {
+  expect diff_shortlisted([], [], 1, limit: 0)
+    == Report { added: [], removed: [], modified: [], unchanged: [], total_cost: 0 }
+  expect summary(diff_shortlisted([], [1, 1], 1, limit: 0)) == "+1 +1 for 200"
+  expect summary(diff_shortlisted([1, 1], [], 1, limit: 0)) == "-1 -1 for 200"
+}
+
+test "ShortlistLength.of(0) means no shortlist, if it's passed straight in" {
+  expect summary(diff_shortlisted([0, 10, 20], [9, 19, 29], ShortlistLength.of(0), limit: 9))
+    == "0>9 10>19 20>29 for 27"
+}
+
 test "new records have no shortlists" {
   expect summary(diff_shortlisted([0, 10], [7, 11], 1)) == "0>7 10>11 for 8"
   expect summary(diff_shortlisted([7, 11], [0, 10], 1)) == "11>10 -7 +0 for 201"
@@ -124,6 +136,27 @@ test "partners that tie each take a place" {
 
 test "duplicates stay unchanged, even if they outnumber the places on a shortlist" {
   expect diff_shortlisted([5, 5, 5], [5, 5, 5], 1).is_empty()
+}
+
+test "with a shortlist, one NaN can be modified into another" {
+  nan = 0.0 / 0.0
+  report = diff_by_keys(
+    [nan, 1.0],
+    [1.0, nan],
+    is_equal: (a, b) => a == b,
+    add_cost: _ => 3,
+    remove_cost: _ => 3,
+    change_cost: (_, _) => 1,
+    old_keys: _ => [0],
+    new_keys: _ => [0],
+    limit: 4,
+    shortlist: 1,
+  )
+
+  expect report.unchanged.map(entry => (entry.old_index, entry.new_index)) == [(1, 0)]
+  expect report.modified.map(entry => (entry.old_index, entry.new_index)) == [(0, 1)]
+  expect report.total_cost == 1
+  expect report.apply([1.0, nan], (a, b) => a == b).map(number => "{number}") == ["1", "NaN"]
 }
 
 test "with a shortlist, no question is asked twice" {

@@ -111,6 +111,28 @@ test "a record may borrow, and equality may be loose" {
   expect report.is_empty()
 }
 
+fn diff_lists(before: [Int], after: [Int]) -> Cost? {
+  report = diff(before, after, (a, b) => a == b, _ => 1, _ => 1, (_, _) => none) catch _ {
+    panic("a few numbers can't overflow")
+  }
+
+  report.total_cost
+}
+
+test "a change cost may itself call diff" {
+  before: List<List<Int>> = [[1, 2], [7]]
+  after: List<List<Int>> = [[7, 8], [2, 1]]
+  report = diff(before, after, (a, b) => a == b, _ => 5, _ => 5, (a, b) => diff_lists(a, b))
+  expect report.modified.map(entry => (entry.old_index, entry.new_index, entry.cost))
+    == [(0, 1, 0), (1, 0, 1)]
+  expect report.total_cost == 1
+}
+
+test "a cost, a limit or a shortlist's length that's out of range is none" {
+  expect Cost.of(-1) is none and Limit.of(-1) is none and ShortlistLength.of(0) is none
+  expect Cost.of(0) == 0 and Limit.of(0) == 0 and ShortlistLength.of(1) == 1
+}
+
 test "a report is as good as the best of every permitted pairing" (
   any_prices: Prices,
   seed: Int,
