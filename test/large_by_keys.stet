@@ -3,25 +3,13 @@
 
 import random
 import recorddiff { Cost, Limit, Report, ShortlistLength, TooManyCandidates }
-import runtime
-import unix
+import ./support/checks { check_peak_memory, time_limit_by_keys }
 import ./support/lists { positions, shuffled }
-import ./support/usage { cpu_time, peak_memory }
-
-data WrongAnswer { name: Text }
-data TooSlow { name: Text, limit: Duration }
-data TooMuchMemory { peak_bytes: Int, limit: Int }
 
 const size = 200_000
-const memory_limit = 1_000_000_000
 
-// The limit on time is for an optimized build.
 fn check<E>(name: Str, is_right: fn() -> Bool fails E) {
-  start = cpu_time()
-  if not (is_right() catch _ { false }) { fail WrongAnswer { name } }
-  taken = cpu_time() - start
-  Console.print("{name}: {taken}")
-  if runtime.read(:development_build) != 1 and taken > 10s { fail TooSlow { name, limit: 10s } }
+  _ = checks.check(name, time_limit_by_keys(), is_right)
 }
 
 data Contact { name: Text, phone: Text, email: Text }
@@ -149,36 +137,6 @@ fn check_shortlist() {
   })
 }
 
-data Spot { x: Int, y: Int }
-
-fn check_grid() {
-  spots = List.filled_by(size, at => Spot { x: 10 * (at % 500), y: 10 * (at / 500) })
-  var rng = random.new(2)
-  moved = shuffled(
-    spots.filter(_ => rng.below(30) > 0).map(spot => Spot { ..spot, x: spot.x + 1 }),
-    seed: 1,
-  )
-  price = 1000
-  check("spots on a grid move a little, and some leave", () => {
-    report = recorddiff.diff_by_keys(
-      spots,
-      moved,
-      is_equal: (a, b) => a == b,
-      add_cost: _ => price,
-      remove_cost: _ => price,
-      change_cost: (from, to) => (from.x - to.x).abs() + (from.y - to.y).abs(),
-      old_keys: spot => List.filled_by(
-        9,
-        at => (spot.x / 10 + at % 3 - 1, spot.y / 10 + at / 3 - 1),
-      ),
-      new_keys: spot => [(spot.x / 10, spot.y / 10)],
-      limit: 9 * size,
-    )
-
-    report.total_cost == moved.size + (size - moved.size) * price
-  })
-}
-
 data Object { x: Size, y: Size, price: Cost }
 
 fn diff_objects(old_objects: [Object], new_objects: [Object]) -> Report<Object> {
@@ -194,8 +152,19 @@ fn diff_objects(old_objects: [Object], new_objects: [Object]) -> Report<Object> 
       at => (object.x / 10 + at % 3 - 1, object.y / 10 + at / 3 - 1),
     ),
     new_keys: object => [(object.x / 10, object.y / 10)],
-    limit: 10_000_000,
+    limit: 9 * size,
   )
+}
+
+fn check_grid() {
+  price = 1000
+  objects = List.filled_by(size, at => Object { x: 10 * (at % 500), y: 10 * (at / 500), price })
+  var rng = random.new(2)
+  staying = objects.filter(_ => rng.below(30) > 0)
+  moved = shuffled(staying.map(object => Object { ..object, x: object.x + 1 }), seed: 1)
+  check("objects on a grid move a little, and some leave", () => {
+    diff_objects(objects, moved).total_cost == moved.size + (size - moved.size) * price
+  })
 }
 
 fn check_doubles() {
@@ -258,10 +227,5 @@ fn main() {
   check_grid()
   check_doubles()
   check_crafted_order()
-
-  if unix.Process.system() == :linux {
-    peak_bytes = peak_memory()
-    Console.print("at most {peak_bytes.with_commas()} bytes")
-    if peak_bytes > memory_limit { fail TooMuchMemory { peak_bytes, limit: memory_limit } }
-  }
+  check_peak_memory(limit: 1_000_000_000)
 }

@@ -2,10 +2,7 @@
 // peak memory. Its arguments are the side that lists 27 keys, "old" or "new", and the limit.
 
 import recorddiff { Limit, TooManyCandidates }
-import ./usage { cpu_time, peak_memory }
-
-data WrongAnswer {}
-data TooSlow { taken: Duration }
+import ./checks { check, peak_memory, time_limit_by_keys }
 
 data Spot { x: Size, y: Size, z: Size }
 
@@ -44,10 +41,13 @@ fn is_right(side: Str, limit: Limit) -> Bool {
 
 fn main() {
   [side, limit] = Env.args() else panic("many_keys.sh gives both arguments")
-  if not is_right("{side}", limit.to_int() else panic("the limit is a number")) {
-    fail WrongAnswer {}
-  }
+  _ = check(
+    "many keys on the {side} records, under a limit of {limit}",
+    time_limit_by_keys(),
+    () => {
+      is_right("{side}", limit.to_int() else panic("the limit is a number"))
+    },
+  )
 
-  if cpu_time() > 10s { fail TooSlow { taken: cpu_time() } }
   Console.print("{peak_memory()}")
 }
