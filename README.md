@@ -336,7 +336,7 @@ pub fn old_entries(before: [Int], after: [Int]) -> Int {
 ```
 
 **You can prove these,** with or without keys, if your own functions are proved to end and not to
-panic. slow/importer_promises.sh has a wording of each that needs no proof steps, for you to copy.
+panic. slow/importer_with_every_promise.sh has a wording of each that needs no proof steps, for you to copy.
 
 - All three functions end and don't panic.
 - Every record is in the report once, with its true position and cost. The lists are in order, and
@@ -392,8 +392,8 @@ pub fn total_in_any_order(before: [Int], after: [Int]) -> Int {
   of a refusal. The times and sizes given above were measured by hand.
 - That sweep.stet guesses well, which is what keeps large comparisons by keys quick. The report is
   proved to be the cheapest whatever it guesses.
-- That an importer can prove what's listed above. test/importer_proofs.sh and
-  slow/importer_promises.sh try it with numbers, and with records of a name and a number.
+- That an importer can prove what's listed above. test/importer_with_claims.sh and
+  slow/importer_with_every_promise.sh try it with numbers, and with records of a name and a number.
 - That each question is asked once. By keys, that equality and change costs are only asked about
   candidates, and not at all before a refusal.
 - That a shuffled copy gives an empty report, and the failures' messages.

@@ -3,13 +3,7 @@
 # and keys. It does so once without keys, and once with them.
 set -eu
 
-package=$PWD
-scratch=$(mktemp -d)
-trap 'rm -rf "$scratch"' EXIT
-
-stet new "$scratch/user" tool empty
-cd "$scratch/user"
-stet add "$package" local/recorddiff
+. test/support/new_importer.sh
 
 cat > src/parts.stet <<'END'
 import local/recorddiff { Cost, Report }

@@ -3,13 +3,7 @@
 # is false.
 set -eu
 
-package=$PWD
-scratch=$(mktemp -d)
-trap 'rm -rf "$scratch"' EXIT
-
-stet new "$scratch/user" tool empty
-cd "$scratch/user"
-stet add "$package" local/recorddiff
+. test/support/new_importer.sh
 
 cat > src/totals.stet <<'END'
 must not panic

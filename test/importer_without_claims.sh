@@ -4,13 +4,7 @@
 # that have one are `internal`.
 set -eu
 
-package=$PWD
-scratch=$(mktemp -d)
-trap 'rm -rf "$scratch"' EXIT
-
-stet new "$scratch/user" tool empty
-cd "$scratch/user"
-stet add "$package" local/recorddiff
+. test/support/new_importer.sh
 
 cat > src/main.stet <<'END'
 import local/recorddiff
