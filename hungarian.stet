@@ -61,7 +61,7 @@ pub fn lightest_pairing(costs: Costs) -> Pairing {
   var solver = Solver.new(costs)
   for row in 0..costs.removals.size {
     // The prices are fair, and the rows so far meet theirs exactly.
-    invariant solver.has_placed(costs, row, vacant: none)
+    invariant solver.is_tight_up_to(costs, row, vacant: none)
 
     solver.place(costs, row)
   }
@@ -77,7 +77,7 @@ pub fn lightest_pairing(costs: Costs) -> Pairing {
 }
 
 fn Solver.new(costs: Costs) -> Solver {
-  claim result.has_placed(costs, 0, vacant: none)
+  claim result.is_tight_up_to(costs, 0, vacant: none)
 
   Solver {
     column_of: List.filled(costs.removals.size, none),
@@ -88,8 +88,8 @@ fn Solver.new(costs: Costs) -> Solver {
 }
 
 fn Solver.place(edit self, costs: Costs, root: Size) {
-  proved require root < costs.removals.size, @has_placed(costs, root, vacant: none)
-  claim @has_placed(costs, root + 1, vacant: none)
+  proved require root < costs.removals.size, @is_tight_up_to(costs, root, vacant: none)
+  claim @is_tight_up_to(costs, root + 1, vacant: none)
 
   var search = Search.new(root, costs.additions.size)
   end = search.run(costs, self)
@@ -136,14 +136,14 @@ fn Solver.reprice(edit self, costs: Costs, search: Search, end: PathEnd) {
 
   prove duality.are_fair(costs, @row_prices, @column_prices)
   prove @fits(costs)
-  prove @has_placed(costs, search.root, vacant: none)
+  prove @is_tight_up_to(costs, search.root, vacant: none)
 }
 
 // Walks the path backward. Each row on it moves to the column that has just become vacant, until
 // the root, which had none to leave.
 fn Solver.shift_along(edit self, costs: Costs, search: Search, end: PathEnd) {
   proved require search.has_tight_path(costs, self, end)
-  claim @has_placed(costs, search.root + 1, vacant: none)
+  claim @is_tight_up_to(costs, search.root + 1, vacant: none)
 
   var vacant: Size? = match end {
     :free_column(column) => column
@@ -151,7 +151,7 @@ fn Solver.shift_along(edit self, costs: Costs, search: Search, end: PathEnd) {
   }
 
   while vacant is some(column) {
-    invariant @has_placed(costs, search.root + Int(vacant is none), vacant)
+    invariant @is_tight_up_to(costs, search.root + Int(vacant is none), vacant)
     invariant if vacant is some(next) {
       search.enters_tightly(costs, old self, next) and every row in 0..@column_of.size {
         if search.rank_of(old @column_of, row) <= search.rank_of(old @column_of, search.via[next]) {

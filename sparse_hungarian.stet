@@ -5,7 +5,7 @@
 // Here the prices also start at 0, so that a row looks first at its lightest link. If a column
 // started at the weight of adding it, the rows would all chase the dearest ones. A column that no
 // row takes is then too cheap to be added, so once the rows are placed, the columns that are left
-// are placed in the same way, with the table turned over.
+// are placed in the same way, with the table transposed.
 //
 // Where the searches would be long, sweep.stet guesses how they'd come out.
 
@@ -65,8 +65,11 @@ fn Reach.allows(self, settled: Size, links: i128) -> Bool {
 
 fn is_nearer(a: Queued, b: Queued) -> Bool { a.distance < b.distance }
 
-// Takes O(rows + columns + links) memory, and at most cubic time. There's a search for each row and
-// column, and each pass of it takes linear time at most, and settles a column that's taken.
+// Takes O(rows + columns + links) memory, and at most cubic time. Each row and column has at most
+// three searches, and each pass of one takes linear time at most, and settles a column that's
+// taken. There are also at most two sweeps, which give up after a number of steps that's in
+// proportion to the table's size. They do the work of the long searches, which is what keeps the
+// time close to linear when the rows have clear best partners.
 internal fn lightest_pairing(costs: SparseCosts) -> Pairing {
   spec full = costs.in_full()
 
@@ -84,26 +87,28 @@ internal fn lightest_pairing(costs: SparseCosts) -> Pairing {
     }
   }
 
-  turned_costs = costs.transposed()
-  var solver = Solver.new(costs)
-  solver.head_start(costs, turned_costs)
-  var turned = solver.transposed()
-  turned.head_start(turned_costs, costs)
+  transposed = costs.transposed()
+  var by_rows = Solver.new(costs)
+  by_rows.head_start(costs, transposed)
+  var by_columns = by_rows.transposed()
+  by_columns.head_start(transposed, costs)
 
   // A guess isn't trusted to have placed anything, or to have left it placed.
-  solver = turned.transposed()
-  _ = solver.place_all(costs, :anywhere)
-  turned = solver.transposed()
-  _ = turned.place_all(turned_costs, :anywhere)
+  by_rows = by_columns.transposed()
+  _ = by_rows.place_all(costs, :anywhere)
+  by_columns = by_rows.transposed()
+  _ = by_columns.place_all(transposed, :anywhere)
 
-  prove duality.is_tight(full, turned.row_of, turned.column_prices, turned.row_prices)
+  prove duality.is_tight(full, by_columns.row_of, by_columns.column_prices, by_columns.row_prices)
   prove every other: Pairing {
-    if full.permits(other) { full.is_as_good(turned.row_of, other) }
+    if full.permits(other) { full.is_as_good(by_columns.row_of, other) }
   } by {
-    duality.tight_is_best(full, turned.row_of, turned.column_prices, turned.row_prices, other)
+    duality.tight_is_best(
+      full, by_columns.row_of, by_columns.column_prices, by_columns.row_prices, other,
+    )
   }
 
-  turned.row_of
+  by_columns.row_of
 }
 
 fn Solver.new(costs: SparseCosts) -> Solver {
@@ -133,8 +138,8 @@ fn Solver.is_placed(self, costs: SparseCosts, row: Size) -> Bool {
 
 // Places rows one at a time while their searches are short, and leaves the rest to a sweep. That
 // places them all, unless it gives up.
-fn Solver.head_start(edit self, costs: SparseCosts, turned: SparseCosts) {
-  proved require are_turned(costs, turned), @is_sound(costs, vacant: none)
+fn Solver.head_start(edit self, costs: SparseCosts, transposed: SparseCosts) {
+  proved require are_transposed(costs, transposed), @is_sound(costs, vacant: none)
   claim @is_sound(costs, vacant: none)
 
   // The rows that are in nobody's way go first, so that a row with no partner can't start a chain
@@ -142,7 +147,7 @@ fn Solver.head_start(edit self, costs: SparseCosts, turned: SparseCosts) {
   var search = Search.new(costs.additions.size)
   for root in 0..costs.removals.size { _ = @place(costs, edit search, root, :first_step) }
 
-  if not @place_all(costs, :nearby) { self = Solver.of_guess(costs, @sweep(costs, turned)) }
+  if not @place_all(costs, :nearby) { self = Solver.of_guess(costs, @sweep(costs, transposed)) }
 }
 
 // Makes any prices fair, and keeps just the pairs that then have no slack.

@@ -43,9 +43,9 @@ test "the sparse solver agrees with the dense one on tables that are too large t
 fn finished(costs: SparseCosts, take start: Solver) -> Pairing {
   var solver = start
   _ = solver.place_all(costs, :anywhere)
-  var turned = solver.transposed()
-  _ = turned.place_all(costs.transposed(), :anywhere)
-  turned.row_of
+  var by_columns = solver.transposed()
+  _ = by_columns.place_all(costs.transposed(), :anywhere)
+  by_columns.row_of
 }
 
 test "a wrong guess doesn't change the score" (seed: Int, rows: Few, columns: Few) {
@@ -81,10 +81,10 @@ test "sweeps alone place every row and column, as well as the dense solver does"
   highest = each(3, 100, 1_000_000, Int.max_value() - 1)
   for seed in 0..20 {
     costs = banded_table(seed, 50 + 2 * seed, 90 - 2 * seed, highest)
-    (table, turned_table) = (listing(costs), listing(costs).transposed())
-    turned = Solver.of_guess(table, Solver.new(table).sweep(table, turned_table)).transposed()
-    solver = Solver.of_guess(turned_table, turned.sweep(turned_table, table))
-    expect every column in 0..costs.additions.size { solver.is_placed(turned_table, column) }
+    (table, transposed) = (listing(costs), listing(costs).transposed())
+    by_columns = Solver.of_guess(table, Solver.new(table).sweep(table, transposed)).transposed()
+    solver = Solver.of_guess(transposed, by_columns.sweep(transposed, table))
+    expect every column in 0..costs.additions.size { solver.is_placed(transposed, column) }
 
     result = solver.transposed()
     expect every row in 0..costs.removals.size { result.is_placed(table, row) }

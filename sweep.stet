@@ -39,11 +39,16 @@ type Motion = still | falling_after(Size) | stopped_for(PathEnd)
 
 // When to look at a row or a column again. It may be too early, if a row has stopped since.
 type Event { time: i128, kind: EventKind, index: Size }
-type EventKind = removal | free_column | taken_column
 
-// An end wins a tie, as in a search.
+// Of events at the same time, the lowest here goes first. So an end wins a tie, as in a search.
+table EventKind | tie_order: Int {
+  removal       | 0
+  free_column   | 1
+  taken_column  | 2
+}
+
 fn is_sooner(a: Event, b: Event) -> Bool {
-  a.time < b.time or (a.time == b.time and Int(a.kind) < Int(b.kind))
+  a.time < b.time or (a.time == b.time and a.kind.tie_order < b.kind.tie_order)
 }
 
 fn SweptRow.price_at(self, now: i128) -> i128 {
@@ -54,9 +59,8 @@ fn SweptColumn.price_at(self, now: i128) -> i128 {
   if @motion is :falling_after(_) { @price - now } else { @price }
 }
 
-// `turned` is the same table, transposed.
-fn Solver.sweep(self, costs: SparseCosts, turned: SparseCosts) -> Guess {
-  proved require are_turned(costs, turned), @is_sound(costs, vacant: none)
+fn Solver.sweep(self, costs: SparseCosts, transposed: SparseCosts) -> Guess {
+  proved require are_transposed(costs, transposed), @is_sound(costs, vacant: none)
   claim result.column_of.size == costs.removals.size
   claim result.column_prices.size == costs.additions.size
 
@@ -78,8 +82,8 @@ fn Solver.sweep(self, costs: SparseCosts, turned: SparseCosts) -> Guess {
     sweep.spend(1)
     sweep.now = max(sweep.now, event.time)
     is_placed = match event.kind {
-      :removal => sweep.meet_removal(costs, turned, event.index)
-      :free_column | :taken_column => sweep.meet_column(costs, turned, event.index)
+      :removal => sweep.meet_removal(costs, transposed, event.index)
+      :free_column | :taken_column => sweep.meet_column(costs, transposed, event.index)
     }
 
     if is_placed { waiting -= 1 }
@@ -147,8 +151,11 @@ fn Sweep.start(edit self, costs: SparseCosts, row: Size, root: Size) {
 }
 
 // The row and its column stop moving, because they'd go past this end.
-fn Sweep.stop(edit self, turned: SparseCosts, row: Size, end: PathEnd) {
-  proved require turned.is_valid(), @fits_turned(turned), row < @rows.size, @has_end(end)
+fn Sweep.stop(edit self, transposed: SparseCosts, row: Size, end: PathEnd) {
+  proved require transposed.is_valid(),
+    @fits_transposed(transposed),
+    row < @rows.size,
+    @has_end(end)
   claim @goes_on_from(old self)
 
   @rows[row].price = @rows[row].price_at(@now)
@@ -156,7 +163,7 @@ fn Sweep.stop(edit self, turned: SparseCosts, row: Size, end: PathEnd) {
   column = @rows[row].column else return
   @columns[column].price = @columns[column].price_at(@now)
   @columns[column].motion = :stopped_for(end)
-  @expect_next_arrival(turned, column)
+  @expect_next_arrival(transposed, column)
 }
 
 // Stopping a row only puts this off, so an event that it already has is soon enough.
@@ -180,23 +187,23 @@ fn Sweep.expect_column(edit self, column: Size, time: i128) {
   @events.push(Event { time, kind, index: column }, is_sooner)
 }
 
-fn Sweep.expect_next_arrival(edit self, turned: SparseCosts, column: Size) {
-  proved require turned.is_valid(), @fits_turned(turned), column < @columns.size
+fn Sweep.expect_next_arrival(edit self, transposed: SparseCosts, column: Size) {
+  proved require transposed.is_valid(), @fits_transposed(transposed), column < @columns.size
   claim @goes_on_from(old self)
 
   @columns[column].due = @horizon
-  @spend(turned.edges[column].size)
-  if @next_arrival(turned, column) is some((_, time)) { @expect_column(column, time) }
+  @spend(transposed.edges[column].size)
+  if @next_arrival(transposed, column) is some((_, time)) { @expect_column(column, time) }
 }
 
 // The rising row whose link to this column loses its slack first, and when. Of those that have
 // none left, one that's searching wins.
-fn Sweep.next_arrival(self, turned: SparseCosts, column: Size) -> (Size, i128)? {
-  proved require turned.is_valid(), @fits_turned(turned), column < @columns.size
+fn Sweep.next_arrival(self, transposed: SparseCosts, column: Size) -> (Size, i128)? {
+  proved require transposed.is_valid(), @fits_transposed(transposed), column < @columns.size
   claim if result is some((row, _)) { row < @rows.size and @rows[row].root is not none }
 
   var first: Size? = none, soonest = @horizon
-  for edge in turned.edges[column] {
+  for edge in transposed.edges[column] {
     row = edge.column
     if @rows[row].root is none { continue }
     time = edge.link.weight() - @rows[row].price - @columns[column].price
@@ -211,8 +218,8 @@ fn Sweep.next_arrival(self, turned: SparseCosts, column: Size) -> (Size, i128)? 
 }
 
 // Returns whether this placed a root.
-fn Sweep.meet_removal(edit self, costs: SparseCosts, turned: SparseCosts, row: Size) -> Bool {
-  proved require are_turned(costs, turned), @fits(costs), row < @rows.size
+fn Sweep.meet_removal(edit self, costs: SparseCosts, transposed: SparseCosts, row: Size) -> Bool {
+  proved require are_transposed(costs, transposed), @fits(costs), row < @rows.size
   claim @goes_on_from(old self)
 
   @rows[row].has_event = false
@@ -224,27 +231,27 @@ fn Sweep.meet_removal(edit self, costs: SparseCosts, turned: SparseCosts, row: S
 
   is_removed = @is_searching(row)
   if is_removed { @shift_from(@rows[row].column.take()) }
-  @stop(turned, row, :removed_row(row))
+  @stop(transposed, row, :removed_row(row))
   is_removed
 }
 
 // Returns whether this placed a root.
-fn Sweep.meet_column(edit self, costs: SparseCosts, turned: SparseCosts, column: Size) -> Bool {
-  proved require are_turned(costs, turned), @fits(costs), column < @columns.size
+fn Sweep.meet_column(edit self, costs: SparseCosts, transposed: SparseCosts, column: Size) -> Bool {
+  proved require are_transposed(costs, transposed), @fits(costs), column < @columns.size
   claim @goes_on_from(old self)
 
   if @columns[column].motion is :falling_after(_) or @columns[column].due > @now { return false }
   @columns[column].due = @horizon
-  @spend(turned.edges[column].size)
-  (row, time) = @next_arrival(turned, column) else return false
+  @spend(transposed.edges[column].size)
+  (row, time) = @next_arrival(transposed, column) else return false
   if time > @now {
     @expect_column(column, time)
     return false
   }
 
   if not @is_searching(row) and @end_behind(column) is some(end) {
-    @stop(turned, row, end)
-    @expect_next_arrival(turned, column)
+    @stop(transposed, row, end)
+    @expect_next_arrival(transposed, column)
     return false
   }
 

@@ -26,7 +26,7 @@ spec fn Solver.removal_slack(self, costs: Costs, row: Size) -> Int {
 
 // The first `count` rows are placed, and all that's been chosen for them has no slack. While rows
 // are being shifted, one column is vacant, and nothing is known about that.
-spec fn Solver.has_placed(self, costs: Costs, count: Int, vacant: Size?) -> Bool {
+spec fn Solver.is_tight_up_to(self, costs: Costs, count: Int, vacant: Size?) -> Bool {
   @fits(costs)
     and (every row, partner in @column_of {
       match partner {
@@ -64,7 +64,7 @@ spec fn Search.has_reached(self, column_of: [Size?], row: Size) -> Bool {
 }
 
 spec fn Search.fits(self, costs: Costs, solver: Solver) -> Bool {
-  solver.has_placed(costs, @root, vacant: none)
+  solver.is_tight_up_to(costs, @root, vacant: none)
     and @root < costs.removals.size
     and @distances.size == costs.additions.size
     and @via.size == costs.additions.size

@@ -2,19 +2,21 @@
 
 part of sparse_hungarian
 
-spec fn are_turned(costs: SparseCosts, turned: SparseCosts) -> Bool {
+spec fn are_transposed(costs: SparseCosts, transposed: SparseCosts) -> Bool {
   costs.is_valid()
-    and turned.is_valid()
-    and turned.removals.size == costs.additions.size
-    and turned.additions.size == costs.removals.size
+    and transposed.is_valid()
+    and transposed.removals.size == costs.additions.size
+    and transposed.additions.size == costs.removals.size
 }
 
 spec fn Sweep.fits(self, costs: SparseCosts) -> Bool {
   @is_in_range() and @rows.size == costs.removals.size and @columns.size == costs.additions.size
 }
 
-spec fn Sweep.fits_turned(self, turned: SparseCosts) -> Bool {
-  @is_in_range() and @rows.size == turned.additions.size and @columns.size == turned.removals.size
+spec fn Sweep.fits_transposed(self, transposed: SparseCosts) -> Bool {
+  @is_in_range()
+    and @rows.size == transposed.additions.size
+    and @columns.size == transposed.removals.size
 }
 
 spec fn Sweep.goes_on_from(self, before: Sweep) -> Bool {
