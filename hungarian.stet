@@ -13,16 +13,7 @@ part proofs/invariants
 
 import ./costs { Costs, Pairing, edit_weight, weight_limit, weight_of_edit, weight_of_link }
 import ./proofs/duality
-
-// Longer than any path.
-const unreached: i128 = 16 * weight_limit
-
-type Solver {
-  column_of: Pairing,
-  row_of: List<Size?>,
-  row_prices: List<i128>,
-  column_prices: List<i128>,
-}
+import ./solving { PathEnd, Solver, distance_of, is_reached, rank_of, unreached }
 
 // Dijkstra's search for the lightest way to make room for the root, which is the row being placed.
 // A path goes from a row to a column, on to the row that holds that column, and so on. Its length
@@ -40,8 +31,6 @@ type Search {
   removal_distance: i128,
 }
 
-type PathEnd = free_column(Size) | removed_row(Size)
-
 // Takes O(rows × columns × min(rows, columns)) time, and O(rows + columns) memory. There's a search
 // for each row, and each pass of it reads one row's links and settles a column that's taken.
 pub fn lightest_pairing(costs: Costs) -> Pairing {
@@ -58,12 +47,12 @@ pub fn lightest_pairing(costs: Costs) -> Pairing {
     }
   }
 
-  var solver = Solver.new(costs)
+  var solver = new_solver(costs)
   for row in 0..costs.removals.size {
     // The prices are fair, and the rows so far meet theirs exactly.
-    invariant solver.is_tight_up_to(costs, row, vacant: none)
+    invariant is_tight_up_to(solver, costs, row, vacant: none)
 
-    solver.place(costs, row)
+    place(edit solver, costs, row)
   }
 
   prove duality.is_tight(costs, solver.column_of, solver.row_prices, solver.column_prices)
@@ -76,8 +65,8 @@ pub fn lightest_pairing(costs: Costs) -> Pairing {
   solver.column_of
 }
 
-fn Solver.new(costs: Costs) -> Solver {
-  claim result.is_tight_up_to(costs, 0, vacant: none)
+fn new_solver(costs: Costs) -> Solver {
+  claim is_tight_up_to(result, costs, 0, vacant: none)
 
   Solver {
     column_of: List.filled(costs.removals.size, none),
@@ -87,27 +76,27 @@ fn Solver.new(costs: Costs) -> Solver {
   }
 }
 
-fn Solver.place(edit self, costs: Costs, root: Size) {
-  proved require root < costs.removals.size, @is_tight_up_to(costs, root, vacant: none)
-  claim @is_tight_up_to(costs, root + 1, vacant: none)
+fn place(edit solver: Solver, costs: Costs, root: Size) {
+  proved require root < costs.removals.size, is_tight_up_to(solver, costs, root, vacant: none)
+  claim is_tight_up_to(solver, costs, root + 1, vacant: none)
 
   var search = Search.new(root, costs.additions.size)
-  end = search.run(costs, self)
-  @reprice(costs, search, end)
-  @shift_along(costs, search, end)
+  end = search.run(costs, solver)
+  reprice(edit solver, costs, search, end)
+  shift_along(edit solver, costs, search, end)
 }
 
 // Moves the prices so that every link on the shortest path weighs exactly its prices.
-fn Solver.reprice(edit self, costs: Costs, search: Search, end: PathEnd) {
-  proved require search.is_over(costs, self, end)
-  claim search.has_tight_path(costs, self, end)
+fn reprice(edit solver: Solver, costs: Costs, search: Search, end: PathEnd) {
+  proved require search.is_over(costs, solver, end)
+  claim search.has_tight_path(costs, solver, end)
 
   length = search.length_to(end)
-  @row_prices[search.root] += length
-  for column, holder in @row_of {
-    invariant every each, price in @column_prices {
+  solver.row_prices[search.root] += length
+  for column, holder in solver.row_of {
+    invariant every each, price in solver.column_prices {
       price
-        == (old @column_prices)[each]
+        == (old solver.column_prices)[each]
           - if each < column and search.ranks[each] > 0 {
             length - search.distances[each]
           } else {
@@ -115,9 +104,9 @@ fn Solver.reprice(edit self, costs: Costs, search: Search, end: PathEnd) {
           }
     }
 
-    invariant every row, price in @row_prices {
+    invariant every row, price in solver.row_prices {
       price
-        == (old @row_prices)[row] + match @column_of[row] {
+        == (old solver.row_prices)[row] + match solver.column_of[row] {
           some(held) => if held < column and search.ranks[held] > 0 {
             length - search.distances[held]
           } else {
@@ -129,46 +118,47 @@ fn Solver.reprice(edit self, costs: Costs, search: Search, end: PathEnd) {
 
     if search.ranks[column] > 0 and holder is some(row) {
       shortfall = length - search.distances[column]
-      @row_prices[row] += shortfall
-      @column_prices[column] -= shortfall
+      solver.row_prices[row] += shortfall
+      solver.column_prices[column] -= shortfall
     }
   }
 
-  prove duality.are_fair(costs, @row_prices, @column_prices)
-  prove @fits(costs)
-  prove @is_tight_up_to(costs, search.root, vacant: none)
+  prove duality.are_fair(costs, solver.row_prices, solver.column_prices)
+  prove fits(solver, costs)
+  prove is_tight_up_to(solver, costs, search.root, vacant: none)
 }
 
 // Walks the path backward. Each row on it moves to the column that has just become vacant, until
 // the root, which had none to leave.
-fn Solver.shift_along(edit self, costs: Costs, search: Search, end: PathEnd) {
-  proved require search.has_tight_path(costs, self, end)
-  claim @is_tight_up_to(costs, search.root + 1, vacant: none)
+fn shift_along(edit solver: Solver, costs: Costs, search: Search, end: PathEnd) {
+  proved require search.has_tight_path(costs, solver, end)
+  claim is_tight_up_to(solver, costs, search.root + 1, vacant: none)
 
   var vacant: Size? = match end {
     :free_column(column) => column
-    :removed_row(row) => @column_of[row].take()
+    :removed_row(row) => solver.column_of[row].take()
   }
 
   while vacant is some(column) {
-    invariant @is_tight_up_to(costs, search.root + Int(vacant is none), vacant)
+    invariant is_tight_up_to(solver, costs, search.root + Int(vacant is none), vacant)
     invariant if vacant is some(next) {
-      search.enters_tightly(costs, old self, next) and every row in 0..@column_of.size {
-        if search.rank_of(old @column_of, row) <= search.rank_of(old @column_of, search.via[next]) {
-          @column_of[row] == (old @column_of)[row]
+      search.enters_tightly(costs, old solver, next) and every row in 0..solver.column_of.size {
+        if rank_of(row, search.ranks, old solver.column_of)
+            <= rank_of(search.via[next], search.ranks, old solver.column_of) {
+          solver.column_of[row] == (old solver.column_of)[row]
         }
       }
     }
 
     decreases if vacant is some(next) {
-      1 + search.rank_of(old @column_of, search.via[next])
+      1 + rank_of(search.via[next], search.ranks, old solver.column_of)
     } else {
       0
     }
 
     row = search.via[column]
-    @row_of[column] = row
-    vacant = replace(edit @column_of[row], column)
+    solver.row_of[column] = row
+    vacant = replace(edit solver.column_of[row], column)
   }
 }
 
@@ -205,7 +195,8 @@ fn Search.run(edit self, costs: Costs, solver: Solver) -> PathEnd {
     }
 
     @extend_from(costs, solver, row, distance)
-    prove @has_reached(solver.column_of, @root) and @distance_of(solver.column_of, @root) == 0
+    prove is_reached(@root, @root, @ranks, solver.column_of)
+      and distance_of(@root, @distances, solver.column_of) == 0
     column = @nearest_column(solver) else return :removed_row(@removed_row)
     row = solver.row_of[column] else return :free_column(column)
     distance = @distances[column]
@@ -218,8 +209,8 @@ fn Search.run(edit self, costs: Costs, solver: Solver) -> PathEnd {
 fn Search.extend_from(edit self, costs: Costs, solver: Solver, row: Size, distance: i128) {
   proved require @has_real_paths(costs, solver, distance),
     @has_tried_all(costs, solver, pending: row)
-  proved require @has_reached(solver.column_of, row),
-    distance == @distance_of(solver.column_of, row)
+  proved require is_reached(row, @root, @ranks, solver.column_of),
+    distance == distance_of(row, @distances, solver.column_of)
   claim @has_real_paths(costs, solver, distance)
   claim @has_tried_all(costs, solver, pending: none)
   claim @ranks == old @ranks and @root == old @root and @settled_count == old @settled_count

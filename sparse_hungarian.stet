@@ -14,17 +14,8 @@ part sweep, proofs/sparse_invariants, proofs/sweep_invariants
 import random
 import ./costs { Pairing, edit_weight, weight_limit, weight_of_edit, weight_of_link }
 import ./proofs/duality
+import ./solving { PathEnd, Solver, distance_of, is_reached, rank_of, unreached }
 import ./sparse_costs { Edge, SparseCosts }
-
-// Longer than any path.
-const unreached: i128 = 16 * weight_limit
-
-type Solver {
-  column_of: Pairing,
-  row_of: List<Size?>,
-  row_prices: List<i128>,
-  column_prices: List<i128>,
-}
 
 // Dijkstra's search for the lightest way to make room for the root. Each search reuses this.
 type Search {
@@ -45,7 +36,6 @@ type Search {
 }
 
 type Queued { distance: i128, column: Size }
-type PathEnd = free_column(Size) | removed_row(Size)
 
 // How far a search may go before it gives up.
 type Reach = first_step | nearby | anywhere
@@ -88,16 +78,16 @@ internal fn lightest_pairing(costs: SparseCosts) -> Pairing {
   }
 
   transposed = costs.transposed()
-  var by_rows = Solver.new(costs)
-  by_rows.head_start(costs, transposed)
+  var by_rows = new_solver(costs)
+  head_start(edit by_rows, costs, transposed)
   var by_columns = by_rows.transposed()
-  by_columns.head_start(transposed, costs)
+  head_start(edit by_columns, transposed, costs)
 
   // A guess isn't trusted to have placed anything, or to have left it placed.
   by_rows = by_columns.transposed()
-  _ = by_rows.place_all(costs, :anywhere)
+  _ = place_all(edit by_rows, costs, :anywhere)
   by_columns = by_rows.transposed()
-  _ = by_columns.place_all(transposed, :anywhere)
+  _ = place_all(edit by_columns, transposed, :anywhere)
 
   prove duality.is_tight(full, by_columns.row_of, by_columns.column_prices, by_columns.row_prices)
   prove every other: Pairing {
@@ -111,8 +101,8 @@ internal fn lightest_pairing(costs: SparseCosts) -> Pairing {
   by_columns.row_of
 }
 
-fn Solver.new(costs: SparseCosts) -> Solver {
-  claim result.is_sound(costs, vacant: none)
+fn new_solver(costs: SparseCosts) -> Solver {
+  claim is_sound(result, costs, vacant: none)
 
   Solver {
     column_of: List.filled(costs.removals.size, none),
@@ -122,40 +112,35 @@ fn Solver.new(costs: SparseCosts) -> Solver {
   }
 }
 
-fn Solver.transposed(take self) -> Solver {
-  Solver {
-    column_of: @row_of,
-    row_of: @column_of,
-    row_prices: @column_prices,
-    column_prices: @row_prices,
-  }
-}
-
 // A row is placed once it has a column, or its price has risen to the weight of removing it.
-fn Solver.is_placed(self, costs: SparseCosts, row: Size) -> Bool {
-  @column_of[row] is not none or @row_prices[row] == edit_weight(costs.removals[row])
+fn is_placed(solver: Solver, costs: SparseCosts, row: Size) -> Bool {
+  solver.column_of[row] is not none or solver.row_prices[row] == edit_weight(costs.removals[row])
 }
 
 // Places rows one at a time while their searches are short, and leaves the rest to a sweep. That
 // places them all, unless it gives up.
-fn Solver.head_start(edit self, costs: SparseCosts, transposed: SparseCosts) {
-  proved require are_transposed(costs, transposed), @is_sound(costs, vacant: none)
-  claim @is_sound(costs, vacant: none)
+fn head_start(edit solver: Solver, costs: SparseCosts, transposed: SparseCosts) {
+  proved require are_transposed(costs, transposed), is_sound(solver, costs, vacant: none)
+  claim is_sound(solver, costs, vacant: none)
 
   // The rows that are in nobody's way go first, so that a row with no partner can't start a chain
   // of rows that each take the next one's.
   var search = Search.new(costs.additions.size)
-  for root in 0..costs.removals.size { _ = @place(costs, edit search, root, :first_step) }
+  for root in 0..costs.removals.size {
+    _ = place(edit solver, costs, edit search, root, :first_step)
+  }
 
-  if not @place_all(costs, :nearby) { self = Solver.of_guess(costs, @sweep(costs, transposed)) }
+  if not place_all(edit solver, costs, :nearby) {
+    solver = solver_from_guess(costs, guess_by_sweep(solver, costs, transposed))
+  }
 }
 
 // Makes any prices fair, and keeps just the pairs that then have no slack.
-fn Solver.of_guess(costs: SparseCosts, guess: Guess) -> Solver {
+fn solver_from_guess(costs: SparseCosts, guess: Guess) -> Solver {
   proved require costs.is_valid()
   proved require guess.column_of.size == costs.removals.size
   proved require guess.column_prices.size == costs.additions.size
-  claim result.is_sound(costs, vacant: none)
+  claim is_sound(result, costs, vacant: none)
 
   column_prices = List.filled_by(
     costs.additions.size,
@@ -166,10 +151,10 @@ fn Solver.of_guess(costs: SparseCosts, guess: Guess) -> Solver {
   )
   row_prices =
     List.filled_by(costs.removals.size, row => highest_fair_price(costs, column_prices, row))
-  var solver = Solver { ..Solver.new(costs), row_prices, column_prices }
+  var solver = Solver { ..new_solver(costs), row_prices, column_prices }
   for row, edges in costs.edges {
     // The prices are fair from the start, and each pair that's kept has no slack.
-    invariant solver.is_sound(costs, vacant: none)
+    invariant is_sound(solver, costs, vacant: none)
     invariant every later in row..costs.removals.size { solver.column_of[later] is none }
 
     edge = edges.first_where(edge => guess.column_of[row] == edge.column) else continue
@@ -202,11 +187,11 @@ fn highest_fair_price(costs: SparseCosts, column_prices: [i128], row: Size) -> i
 
 // Returns false as soon as a search goes beyond this reach. Any order of the rows gives a lightest
 // pairing, but the order decides how long the searches are.
-fn Solver.place_all(edit self, costs: SparseCosts, reach: Reach) -> Bool {
-  proved require costs.is_valid(), @is_sound(costs, vacant: none)
-  claim @is_sound(costs, vacant: none) and @keeps_placed(costs, old self)
+fn place_all(edit solver: Solver, costs: SparseCosts, reach: Reach) -> Bool {
+  proved require costs.is_valid(), is_sound(solver, costs, vacant: none)
+  claim is_sound(solver, costs, vacant: none) and keeps_placed(solver, costs, old solver)
   claim if reach == :anywhere {
-    every row in 0..costs.removals.size { @has_placed(costs, row) }
+    every row in 0..costs.removals.size { has_placed(solver, costs, row) }
   }
 
   var search = Search.new(costs.additions.size)
@@ -216,10 +201,10 @@ fn Solver.place_all(edit self, costs: SparseCosts, reach: Reach) -> Bool {
   roots = scrambled(costs.removals.size)
   for done, root in roots {
     // The prices stay fair, and whatever has been placed stays placed.
-    invariant @is_sound(costs, vacant: none) and @keeps_placed(costs, old self)
-    invariant every earlier in 0..done { @has_placed(costs, roots[earlier]) }
+    invariant is_sound(solver, costs, vacant: none) and keeps_placed(solver, costs, old solver)
+    invariant every earlier in 0..done { has_placed(solver, costs, roots[earlier]) }
 
-    if not @place(costs, edit search, root, reach) { return false }
+    if not place(edit solver, costs, edit search, root, reach) { return false }
   }
 
   true
@@ -237,91 +222,91 @@ fn scrambled(count: Size) -> List<Size> {
   rows
 }
 
-fn Solver.place(
-  edit self,
+fn place(
+  edit solver: Solver,
   costs: SparseCosts,
   edit search: Search,
   root: Size,
   reach: Reach,
 ) -> Bool {
-  proved require costs.is_valid(), @is_sound(costs, vacant: none), root < costs.removals.size
+  proved require costs.is_valid(), is_sound(solver, costs, vacant: none), root < costs.removals.size
   proved require search.can_restart(costs.additions.size)
-  claim @is_sound(costs, vacant: none) and @keeps_placed(costs, old self)
+  claim is_sound(solver, costs, vacant: none) and keeps_placed(solver, costs, old solver)
   claim search.can_restart(costs.additions.size)
-  claim if result { @has_placed(costs, root) } else { reach != :anywhere }
+  claim if result { has_placed(solver, costs, root) } else { reach != :anywhere }
 
-  if @is_placed(costs, root) { return true }
+  if is_placed(solver, costs, root) { return true }
   search.restart(root)
-  if not search.run(costs, self, reach) { return false }
-  @reprice(costs, search)
-  @shift_along(costs, search)
+  if not search.run(costs, solver, reach) { return false }
+  reprice(edit solver, costs, search)
+  shift_along(edit solver, costs, search)
   true
 }
 
 // Moves the prices so that every link on the shortest path weighs exactly its prices.
-fn Solver.reprice(edit self, costs: SparseCosts, search: Search) {
-  proved require search.is_over(costs, self)
-  claim search.has_tight_path(costs, self) and @keeps_placed(costs, old self)
+fn reprice(edit solver: Solver, costs: SparseCosts, search: Search) {
+  proved require search.is_over(costs, solver)
+  claim search.has_tight_path(costs, solver) and keeps_placed(solver, costs, old solver)
 
-  @row_prices[search.root] += search.length
+  solver.row_prices[search.root] += search.length
   for done, column in search.settled {
-    invariant every each, price in @column_prices {
-      price == (old @column_prices)[each] - search.shortfall(each, done)
+    invariant every each, price in solver.column_prices {
+      price == (old solver.column_prices)[each] - search.shortfall(each, done)
     }
 
-    invariant every row, price in @row_prices {
+    invariant every row, price in solver.row_prices {
       price
-        == (old @row_prices)[row] + match @column_of[row] {
+        == (old solver.row_prices)[row] + match solver.column_of[row] {
           some(held) => search.shortfall(held, done)
           none => if row == search.root { search.length } else { 0 }
         }
     }
 
-    row = @row_of[column] else panic("only a taken column is settled")
+    row = solver.row_of[column] else panic("only a taken column is settled")
     shortfall = search.length - search.distances[column]
-    @row_prices[row] += shortfall
-    @column_prices[column] -= shortfall
+    solver.row_prices[row] += shortfall
+    solver.column_prices[column] -= shortfall
   }
 
-  prove @are_fair(costs)
-  prove @fits(costs)
-  prove @is_sound(costs, vacant: none)
+  prove are_fair(solver, costs)
+  prove fits(solver, costs)
+  prove is_sound(solver, costs, vacant: none)
 }
 
 // Walks the path backward. Each row on it moves to the column that has just become vacant, until
 // the root, which had none to leave.
-fn Solver.shift_along(edit self, costs: SparseCosts, search: Search) {
-  proved require search.has_tight_path(costs, self)
-  claim @is_sound(costs, vacant: none) and @keeps_placed(costs, old self)
-  claim @has_placed(costs, search.root)
+fn shift_along(edit solver: Solver, costs: SparseCosts, search: Search) {
+  proved require search.has_tight_path(costs, solver)
+  claim is_sound(solver, costs, vacant: none) and keeps_placed(solver, costs, old solver)
+  claim has_placed(solver, costs, search.root)
 
   var vacant: Size? = match search.end {
     :free_column(column) => column
-    :removed_row(row) => @column_of[row].take()
+    :removed_row(row) => solver.column_of[row].take()
   }
 
   while vacant is some(column) {
-    invariant @is_sound(costs, vacant) and @keeps_placed(costs, old self)
+    invariant is_sound(solver, costs, vacant) and keeps_placed(solver, costs, old solver)
     invariant match vacant {
-      some(next) => search.enters_tightly(costs, old self, next)
-        and every row in 0..@column_of.size {
-          if search.rank_of(old @column_of, row)
-              <= search.rank_of(old @column_of, search.via[next]) {
-            @column_of[row] == (old @column_of)[row]
+      some(next) => search.enters_tightly(costs, old solver, next)
+        and every row in 0..solver.column_of.size {
+          if rank_of(row, search.ranks, old solver.column_of)
+              <= rank_of(search.via[next], search.ranks, old solver.column_of) {
+            solver.column_of[row] == (old solver.column_of)[row]
           }
         }
-      none => @has_placed(costs, search.root)
+      none => has_placed(solver, costs, search.root)
     }
 
     decreases if vacant is some(next) {
-      1 + search.rank_of(old @column_of, search.via[next])
+      1 + rank_of(search.via[next], search.ranks, old solver.column_of)
     } else {
       0
     }
 
     row = search.via[column]
-    @row_of[column] = row
-    vacant = replace(edit @column_of[row], column)
+    solver.row_of[column] = row
+    vacant = replace(edit solver.column_of[row], column)
   }
 }
 
@@ -391,8 +376,8 @@ fn Search.extend_from(edit self, costs: SparseCosts, solver: Solver, row: Size, 
   proved require costs.is_valid(), @has_true_lists(costs.additions.size)
   proved require @has_real_paths(costs, solver, distance),
     @has_tried_all(costs, solver, pending: row)
-  proved require @has_reached(solver.column_of, row),
-    distance == @distance_of(solver.column_of, row)
+  proved require is_reached(row, @root, @ranks, solver.column_of),
+    distance == distance_of(row, @distances, solver.column_of)
   claim @has_real_paths(costs, solver, distance)
   claim @has_tried_all(costs, solver, pending: none)
   claim @has_true_lists(costs.additions.size)
@@ -413,7 +398,7 @@ fn Search.extend_from(edit self, costs: SparseCosts, solver: Solver, row: Size, 
 
     // A link is only passed over if its column or the end is already as near.
     invariant every tried in costs.edges[row][..done] {
-      min(@length, @distances[tried.column]) <= distance + solver.slack(costs, row, tried.column)
+      min(@length, @distances[tried.column]) <= distance + slack(solver, costs, row, tried.column)
     }
 
     column = edge.column
@@ -431,7 +416,7 @@ fn Search.extend_from(edit self, costs: SparseCosts, solver: Solver, row: Size, 
 
   // Removing the row is better than any link that isn't listed.
   prove every column in 0..@distances.size {
-    min(@length, @distances[column]) <= distance + solver.slack(costs, row, column)
+    min(@length, @distances[column]) <= distance + slack(solver, costs, row, column)
   }
 }
 

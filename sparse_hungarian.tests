@@ -42,9 +42,9 @@ test "the sparse solver agrees with the dense one on tables that are too large t
 
 fn finished(costs: SparseCosts, take start: Solver) -> Pairing {
   var solver = start
-  _ = solver.place_all(costs, :anywhere)
+  _ = place_all(edit solver, costs, :anywhere)
   var by_columns = solver.transposed()
-  _ = by_columns.place_all(costs.transposed(), :anywhere)
+  _ = place_all(edit by_columns, costs.transposed(), :anywhere)
   by_columns.row_of
 }
 
@@ -58,7 +58,7 @@ test "a wrong guess doesn't change the score" (seed: Int, rows: Few, columns: Fe
   }
 
   table = listing(costs)
-  expect score_of(costs, finished(table, Solver.of_guess(table, guess))) == best_score(costs)
+  expect score_of(costs, finished(table, solver_from_guess(table, guess))) == best_score(costs)
 }
 
 // Each row is linked to the columns near its own position, so that searches are long.
@@ -82,12 +82,13 @@ test "sweeps alone place every row and column, as well as the dense solver does"
   for seed in 0..20 {
     costs = banded_table(seed, 50 + 2 * seed, 90 - 2 * seed, highest)
     (table, transposed) = (listing(costs), listing(costs).transposed())
-    by_columns = Solver.of_guess(table, Solver.new(table).sweep(table, transposed)).transposed()
-    solver = Solver.of_guess(transposed, by_columns.sweep(transposed, table))
-    expect every column in 0..costs.additions.size { solver.is_placed(transposed, column) }
+    by_columns =
+      solver_from_guess(table, guess_by_sweep(new_solver(table), table, transposed)).transposed()
+    solver = solver_from_guess(transposed, guess_by_sweep(by_columns, transposed, table))
+    expect every column in 0..costs.additions.size { is_placed(solver, transposed, column) }
 
     result = solver.transposed()
-    expect every row in 0..costs.removals.size { result.is_placed(table, row) }
+    expect every row in 0..costs.removals.size { is_placed(result, table, row) }
     expect score_of(costs, result.column_of) == score_of(costs, hungarian.lightest_pairing(costs))
   }
 }

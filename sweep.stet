@@ -59,16 +59,16 @@ fn SweptColumn.price_at(self, now: i128) -> i128 {
   if @motion is :falling_after(_) { @price - now } else { @price }
 }
 
-fn Solver.sweep(self, costs: SparseCosts, transposed: SparseCosts) -> Guess {
-  proved require are_transposed(costs, transposed), @is_sound(costs, vacant: none)
+fn guess_by_sweep(solver: Solver, costs: SparseCosts, transposed: SparseCosts) -> Guess {
+  proved require are_transposed(costs, transposed), is_sound(solver, costs, vacant: none)
   claim result.column_of.size == costs.removals.size
   claim result.column_prices.size == costs.additions.size
 
-  var sweep = Sweep.new(costs, self), waiting: Size = 0
+  var sweep = Sweep.new(costs, solver), waiting: Size = 0
   for row in 0..costs.removals.size {
     invariant sweep.fits(costs) and waiting <= row
 
-    if not @is_placed(costs, row) {
+    if not is_placed(solver, costs, row) {
       sweep.start(costs, row, root: row)
       waiting += 1
     }
@@ -81,12 +81,12 @@ fn Solver.sweep(self, costs: SparseCosts, transposed: SparseCosts) -> Guess {
     event = sweep.events.pop(is_sooner) else break
     sweep.spend(1)
     sweep.now = max(sweep.now, event.time)
-    is_placed = match event.kind {
+    was_root_placed = match event.kind {
       :removal => sweep.meet_removal(costs, transposed, event.index)
       :free_column | :taken_column => sweep.meet_column(costs, transposed, event.index)
     }
 
-    if is_placed { waiting -= 1 }
+    if was_root_placed { waiting -= 1 }
   }
 
   Guess {
@@ -96,7 +96,7 @@ fn Solver.sweep(self, costs: SparseCosts, transposed: SparseCosts) -> Guess {
 }
 
 fn Sweep.new(costs: SparseCosts, solver: Solver) -> Sweep {
-  proved require solver.is_sound(costs, vacant: none)
+  proved require is_sound(solver, costs, vacant: none)
   claim result.fits(costs)
 
   var horizon: i128 = 0, size: i128 = costs.additions.size
@@ -104,7 +104,7 @@ fn Sweep.new(costs: SparseCosts, solver: Solver) -> Sweep {
     invariant 0 <= horizon <= 2 * weight_limit
 
     size += 1 + edges.size
-    if not solver.is_placed(costs, row) {
+    if not is_placed(solver, costs, row) {
       horizon = max(horizon, edit_weight(costs.removals[row]) - solver.row_prices[row] + 1)
     }
   }
@@ -281,7 +281,7 @@ fn Sweep.end_behind(self, column: Size) -> PathEnd? {
   if is_used { none } else { end }
 }
 
-// As `Solver.shift_along`. A path has each row at most once.
+// As `shift_along`. A path has each row at most once.
 fn Sweep.shift_from(edit self, end: Size?) {
   proved require @is_in_range(), if end is some(last) { last < @columns.size }
   claim @goes_on_from(old self)

@@ -3,68 +3,51 @@
 part of hungarian
 
 // The lists have the table's sizes, and the prices are fair.
-spec fn Solver.fits(self, costs: Costs) -> Bool {
-  @column_of.size == costs.removals.size
-    and @row_of.size == costs.additions.size
-    and duality.are_fair(costs, @row_prices, @column_prices)
-    and (every price in @row_prices { price >= -weight_limit })
-    and every price in @column_prices { price >= -weight_limit }
+spec fn fits(solver: Solver, costs: Costs) -> Bool {
+  solver.column_of.size == costs.removals.size
+    and solver.row_of.size == costs.additions.size
+    and duality.are_fair(costs, solver.row_prices, solver.column_prices)
+    and (every price in solver.row_prices { price >= -weight_limit })
+    and every price in solver.column_prices { price >= -weight_limit }
 }
 
 // How much a link weighs over its prices.
-spec fn Solver.slack(self, costs: Costs, row: Size, column: Size) -> Int {
-  require @fits(costs), row < @column_of.size, column < @row_of.size
+spec fn slack(solver: Solver, costs: Costs, row: Size, column: Size) -> Int {
+  require fits(solver, costs), row < solver.column_of.size, column < solver.row_of.size
 
-  weight_of_link(costs.links[row][column]) - @row_prices[row] - @column_prices[column]
+  weight_of_link(costs.links[row][column]) - solver.row_prices[row] - solver.column_prices[column]
 }
 
-spec fn Solver.removal_slack(self, costs: Costs, row: Size) -> Int {
-  require @fits(costs), row < @column_of.size
+spec fn removal_slack(solver: Solver, costs: Costs, row: Size) -> Int {
+  require fits(solver, costs), row < solver.column_of.size
 
-  weight_of_edit(costs.removals[row]) - @row_prices[row]
+  weight_of_edit(costs.removals[row]) - solver.row_prices[row]
 }
 
 // The first `count` rows are placed, and all that's been chosen for them has no slack. While rows
 // are being shifted, one column is vacant, and nothing is known about that.
-spec fn Solver.is_tight_up_to(self, costs: Costs, count: Int, vacant: Size?) -> Bool {
-  @fits(costs)
-    and (every row, partner in @column_of {
+spec fn is_tight_up_to(solver: Solver, costs: Costs, count: Int, vacant: Size?) -> Bool {
+  fits(solver, costs)
+    and (every row, partner in solver.column_of {
       match partner {
         some(column) => row < count
-          and column < @row_of.size
+          and column < solver.row_of.size
           and partner != vacant
-          and @row_of[column] == row
-          and @slack(costs, row, column) == 0
-        none => row >= count or @removal_slack(costs, row) == 0
+          and solver.row_of[column] == row
+          and slack(solver, costs, row, column) == 0
+        none => row >= count or removal_slack(solver, costs, row) == 0
       }
     })
-    and every column, holder in @row_of {
+    and every column, holder in solver.row_of {
       vacant == column or match holder {
-        some(row) => row < @column_of.size and @column_of[row] == column
-        none => @column_prices[column] == weight_of_edit(costs.additions[column])
+        some(row) => row < solver.column_of.size and solver.column_of[row] == column
+        none => solver.column_prices[column] == weight_of_edit(costs.additions[column])
       }
     }
 }
 
-// A row is reached when its column is settled, and it has that column's rank and distance.
-spec fn Search.rank_of(self, column_of: [Size?], row: Size) -> Int {
-  if column_of.get(row) is some(some(column)) and column < @ranks.size { @ranks[column] } else { 0 }
-}
-
-spec fn Search.distance_of(self, column_of: [Size?], row: Size) -> Int {
-  if column_of.get(row) is some(some(column)) and column < @distances.size {
-    @distances[column]
-  } else {
-    0
-  }
-}
-
-spec fn Search.has_reached(self, column_of: [Size?], row: Size) -> Bool {
-  row < column_of.size and (row == @root or @rank_of(column_of, row) > 0)
-}
-
 spec fn Search.fits(self, costs: Costs, solver: Solver) -> Bool {
-  solver.is_tight_up_to(costs, @root, vacant: none)
+  is_tight_up_to(solver, costs, @root, vacant: none)
     and @root < costs.removals.size
     and @distances.size == costs.additions.size
     and @via.size == costs.additions.size
@@ -75,21 +58,22 @@ spec fn Search.fits(self, costs: Costs, solver: Solver) -> Bool {
 spec fn Search.has_real_paths(self, costs: Costs, solver: Solver, level: Int) -> Bool {
   @fits(costs, solver)
     and 0 <= level <= @removal_distance <= unreached
-    and @has_reached(solver.column_of, @removed_row)
+    and is_reached(@removed_row, @root, @ranks, solver.column_of)
     and (@removal_distance == unreached
       or @removal_distance
-        == @distance_of(solver.column_of, @removed_row) + solver.removal_slack(costs, @removed_row))
+        == distance_of(@removed_row, @distances, solver.column_of)
+          + removal_slack(solver, costs, @removed_row))
     and every column in 0..@ranks.size {
-      @has_reached(solver.column_of, @via[column])
+      is_reached(@via[column], @root, @ranks, solver.column_of)
         and @distances[column] <= unreached
         and (@distances[column] == unreached
           or @distances[column]
-            == @distance_of(solver.column_of, @via[column])
-              + solver.slack(costs, @via[column], column))
+            == distance_of(@via[column], @distances, solver.column_of)
+              + slack(solver, costs, @via[column], column))
         and if @ranks[column] > 0 {
           solver.row_of[column] is not none
             and 0 <= @distances[column] <= level
-            and @rank_of(solver.column_of, @via[column]) < @ranks[column] <= @settled_count
+            and rank_of(@via[column], @ranks, solver.column_of) < @ranks[column] <= @settled_count
         } else {
           @distances[column] >= level
         }
@@ -100,11 +84,12 @@ spec fn Search.has_real_paths(self, costs: Costs, solver: Solver, level: Int) ->
 // unless it's from the row that's pending.
 spec fn Search.has_tried_all(self, costs: Costs, solver: Solver, pending: Size?) -> Bool {
   @fits(costs, solver) and every row in 0..costs.removals.size {
-    if @has_reached(solver.column_of, row) and pending != row {
-      @removal_distance <= @distance_of(solver.column_of, row) + solver.removal_slack(costs, row)
+    if is_reached(row, @root, @ranks, solver.column_of) and pending != row {
+      @removal_distance
+          <= distance_of(row, @distances, solver.column_of) + removal_slack(solver, costs, row)
         and every column in 0..@distances.size {
           @distances[column]
-            <= @distance_of(solver.column_of, row) + solver.slack(costs, row, column)
+            <= distance_of(row, @distances, solver.column_of) + slack(solver, costs, row, column)
         }
     }
   }
@@ -126,8 +111,8 @@ spec fn Search.is_over(self, costs: Costs, solver: Solver, end: PathEnd) -> Bool
 spec fn Search.enters_tightly(self, costs: Costs, solver: Solver, column: Size) -> Bool {
   @fits(costs, solver)
     and column < @via.size
-    and @has_reached(solver.column_of, @via[column])
-    and solver.slack(costs, @via[column], column) == 0
+    and is_reached(@via[column], @root, @ranks, solver.column_of)
+    and slack(solver, costs, @via[column], column) == 0
 }
 
 // The path back from this end has no slack, and its ranks fall until it comes to the root.
@@ -135,14 +120,15 @@ spec fn Search.has_tight_path(self, costs: Costs, solver: Solver, end: PathEnd) 
   @fits(costs, solver)
     and (every column, rank in @ranks {
       if rank > 0 {
-        @enters_tightly(costs, solver, column) and @rank_of(solver.column_of, @via[column]) < rank
+        @enters_tightly(costs, solver, column)
+          and rank_of(@via[column], @ranks, solver.column_of) < rank
       }
     })
     and match end {
       :free_column(column) =>
         @enters_tightly(costs, solver, column) and solver.row_of[column] is none
       :removed_row(row) =>
-        @has_reached(solver.column_of, row) and solver.removal_slack(costs, row) == 0
+        is_reached(row, @root, @ranks, solver.column_of) and removal_slack(solver, costs, row) == 0
     }
 }
 

@@ -4,76 +4,80 @@ part of sparse_hungarian
 
 // No price is more than leaving its record unpaired weighs, and no link weighs less than its
 // prices.
-spec fn Solver.are_fair(self, costs: SparseCosts) -> Bool {
-  @row_prices.size == costs.removals.size
-    and @column_prices.size == costs.additions.size
-    and (every row, price in @row_prices { price <= weight_of_edit(costs.removals[row]) })
-    and (every column, price in @column_prices { price <= weight_of_edit(costs.additions[column]) })
-    and every row in 0..@row_prices.size {
-      every column in 0..@column_prices.size {
-        @row_prices[row] + @column_prices[column] <= weight_of_link(costs.link_at(row, column))
+spec fn are_fair(solver: Solver, costs: SparseCosts) -> Bool {
+  solver.row_prices.size == costs.removals.size
+    and solver.column_prices.size == costs.additions.size
+    and (every row, price in solver.row_prices { price <= weight_of_edit(costs.removals[row]) })
+    and (every column, price in solver.column_prices {
+      price <= weight_of_edit(costs.additions[column])
+    })
+    and every row in 0..solver.row_prices.size {
+      every column in 0..solver.column_prices.size {
+        solver.row_prices[row] + solver.column_prices[column]
+          <= weight_of_link(costs.link_at(row, column))
       }
     }
 }
 
 // The lists have the table's sizes, and the prices are fair.
-spec fn Solver.fits(self, costs: SparseCosts) -> Bool {
-  @column_of.size == costs.removals.size
-    and @row_of.size == costs.additions.size
-    and @are_fair(costs)
-    and (every price in @row_prices { price >= -weight_limit })
-    and every price in @column_prices { price >= -weight_limit }
+spec fn fits(solver: Solver, costs: SparseCosts) -> Bool {
+  solver.column_of.size == costs.removals.size
+    and solver.row_of.size == costs.additions.size
+    and are_fair(solver, costs)
+    and (every price in solver.row_prices { price >= -weight_limit })
+    and every price in solver.column_prices { price >= -weight_limit }
 }
 
 // How much a link weighs over its prices.
-spec fn Solver.slack(self, costs: SparseCosts, row: Size, column: Size) -> Int {
-  require row < @row_prices.size, column < @column_prices.size
+spec fn slack(solver: Solver, costs: SparseCosts, row: Size, column: Size) -> Int {
+  require row < solver.row_prices.size, column < solver.column_prices.size
 
-  weight_of_link(costs.link_at(row, column)) - @row_prices[row] - @column_prices[column]
+  weight_of_link(costs.link_at(row, column)) - solver.row_prices[row] - solver.column_prices[column]
 }
 
-spec fn Solver.removal_slack(self, costs: SparseCosts, row: Size) -> Int {
-  require row < @row_prices.size, row < costs.removals.size
+spec fn removal_slack(solver: Solver, costs: SparseCosts, row: Size) -> Int {
+  require row < solver.row_prices.size, row < costs.removals.size
 
-  weight_of_edit(costs.removals[row]) - @row_prices[row]
+  weight_of_edit(costs.removals[row]) - solver.row_prices[row]
 }
 
 // The rows and columns agree on their pairs, which have no slack. While rows are being shifted, one
 // column is vacant, and nothing is known about that.
-spec fn Solver.is_sound(self, costs: SparseCosts, vacant: Size?) -> Bool {
-  @fits(costs)
-    and (every row, partner in @column_of {
+spec fn is_sound(solver: Solver, costs: SparseCosts, vacant: Size?) -> Bool {
+  fits(solver, costs)
+    and (every row, partner in solver.column_of {
       if partner is some(column) {
-        column < @row_of.size
+        column < solver.row_of.size
           and partner != vacant
-          and @row_of[column] == row
-          and @slack(costs, row, column) == 0
+          and solver.row_of[column] == row
+          and slack(solver, costs, row, column) == 0
       }
     })
-    and every column, holder in @row_of {
+    and every column, holder in solver.row_of {
       if vacant != column and holder is some(row) {
-        row < @column_of.size and @column_of[row] == column
+        row < solver.column_of.size and solver.column_of[row] == column
       }
     }
 }
 
-spec fn Solver.has_placed(self, costs: SparseCosts, row: Int) -> Bool {
-  require 0 <= row < @column_of.size, row < @row_prices.size, row < costs.removals.size
+spec fn has_placed(solver: Solver, costs: SparseCosts, row: Int) -> Bool {
+  require 0 <= row < solver.column_of.size, row < solver.row_prices.size, row < costs.removals.size
 
-  @column_of[row] is not none or @row_prices[row] == weight_of_edit(costs.removals[row])
+  solver.column_of[row] is not none or solver.row_prices[row] == weight_of_edit(costs.removals[row])
 }
 
 // Each row that was placed still is. So is each column, since one that's free was free before, at
 // the same price.
-spec fn Solver.keeps_placed(self, costs: SparseCosts, before: Solver) -> Bool {
-  require @fits(costs), before.fits(costs)
+spec fn keeps_placed(solver: Solver, costs: SparseCosts, before: Solver) -> Bool {
+  require fits(solver, costs), fits(before, costs)
 
-  (every row in 0..@column_of.size {
-    if before.has_placed(costs, row) { @has_placed(costs, row) }
+  (every row in 0..solver.column_of.size {
+    if has_placed(before, costs, row) { has_placed(solver, costs, row) }
   })
-    and every column, holder in @row_of {
+    and every column, holder in solver.row_of {
       if holder is none {
-        before.row_of[column] is none and @column_prices[column] == before.column_prices[column]
+        before.row_of[column] is none
+          and solver.column_prices[column] == before.column_prices[column]
       }
     }
 }
@@ -139,23 +143,6 @@ spec fn Search.has_only_shortened(self, before: Search, row: Size, edges: [Edge]
     }
 }
 
-// A row is reached when its column is settled, and it has that column's rank and distance.
-spec fn Search.rank_of(self, column_of: [Size?], row: Size) -> Int {
-  if column_of.get(row) is some(some(column)) and column < @ranks.size { @ranks[column] } else { 0 }
-}
-
-spec fn Search.distance_of(self, column_of: [Size?], row: Size) -> Int {
-  if column_of.get(row) is some(some(column)) and column < @distances.size {
-    @distances[column]
-  } else {
-    0
-  }
-}
-
-spec fn Search.has_reached(self, column_of: [Size?], row: Size) -> Bool {
-  row < column_of.size and (row == @root or @rank_of(column_of, row) > 0)
-}
-
 // How far a column's price has moved, once this many of the settled ones have been repriced.
 spec fn Search.shortfall(self, column: Int, done: Int) -> Int {
   require 0 <= column < @ranks.size, column < @distances.size
@@ -164,7 +151,7 @@ spec fn Search.shortfall(self, column: Int, done: Int) -> Int {
 }
 
 spec fn Search.fits(self, costs: SparseCosts, solver: Solver) -> Bool {
-  solver.is_sound(costs, vacant: none)
+  is_sound(solver, costs, vacant: none)
     and @root < costs.removals.size
     and solver.column_of[@root] is none
     and @distances.size == costs.additions.size
@@ -179,21 +166,22 @@ spec fn Search.has_real_paths(self, costs: SparseCosts, solver: Solver, level: I
     and (@length == unreached or match @end {
       :free_column(column) =>
         column < @distances.size and solver.row_of[column] is none and @distances[column] == @length
-      :removed_row(row) => @has_reached(solver.column_of, row)
-        and @length == @distance_of(solver.column_of, row) + solver.removal_slack(costs, row)
+      :removed_row(row) => is_reached(row, @root, @ranks, solver.column_of)
+        and @length
+          == distance_of(row, @distances, solver.column_of) + removal_slack(solver, costs, row)
     })
     and every column in 0..@ranks.size {
       @distances[column] <= unreached
         and (@distances[column] == unreached
-          or (@has_reached(solver.column_of, @via[column])
+          or (is_reached(@via[column], @root, @ranks, solver.column_of)
             and @distances[column]
-              == @distance_of(solver.column_of, @via[column])
-                + solver.slack(costs, @via[column], column)))
+              == distance_of(@via[column], @distances, solver.column_of)
+                + slack(solver, costs, @via[column], column)))
         and if @ranks[column] > 0 {
           solver.row_of[column] is not none
             and 0 <= @distances[column] <= level
             and @distances[column] < unreached
-            and @rank_of(solver.column_of, @via[column]) < @ranks[column]
+            and rank_of(@via[column], @ranks, solver.column_of) < @ranks[column]
         } else {
           @distances[column] >= if solver.row_of[column] is none { @length } else { level }
         }
@@ -204,11 +192,11 @@ spec fn Search.has_real_paths(self, costs: SparseCosts, solver: Solver, level: I
 // unless it's from the row that's pending.
 spec fn Search.has_tried_all(self, costs: SparseCosts, solver: Solver, pending: Size?) -> Bool {
   @fits(costs, solver) and every row in 0..costs.removals.size {
-    if @has_reached(solver.column_of, row) and pending != row {
-      @length <= @distance_of(solver.column_of, row) + solver.removal_slack(costs, row)
+    if is_reached(row, @root, @ranks, solver.column_of) and pending != row {
+      @length <= distance_of(row, @distances, solver.column_of) + removal_slack(solver, costs, row)
         and every column in 0..@distances.size {
           min(@length, @distances[column])
-            <= @distance_of(solver.column_of, row) + solver.slack(costs, row, column)
+            <= distance_of(row, @distances, solver.column_of) + slack(solver, costs, row, column)
         }
     }
   }
@@ -226,8 +214,8 @@ spec fn Search.is_over(self, costs: SparseCosts, solver: Solver) -> Bool {
 spec fn Search.enters_tightly(self, costs: SparseCosts, solver: Solver, column: Size) -> Bool {
   @fits(costs, solver)
     and column < @via.size
-    and @has_reached(solver.column_of, @via[column])
-    and solver.slack(costs, @via[column], column) == 0
+    and is_reached(@via[column], @root, @ranks, solver.column_of)
+    and slack(solver, costs, @via[column], column) == 0
 }
 
 // The path back from the end has no slack, and its ranks fall until it comes to the root.
@@ -235,13 +223,14 @@ spec fn Search.has_tight_path(self, costs: SparseCosts, solver: Solver) -> Bool 
   @fits(costs, solver)
     and (every column, rank in @ranks {
       if rank > 0 {
-        @enters_tightly(costs, solver, column) and @rank_of(solver.column_of, @via[column]) < rank
+        @enters_tightly(costs, solver, column)
+          and rank_of(@via[column], @ranks, solver.column_of) < rank
       }
     })
     and match @end {
       :free_column(column) =>
         @enters_tightly(costs, solver, column) and solver.row_of[column] is none
       :removed_row(row) =>
-        @has_reached(solver.column_of, row) and solver.removal_slack(costs, row) == 0
+        is_reached(row, @root, @ranks, solver.column_of) and removal_slack(solver, costs, row) == 0
     }
 }
