@@ -3,6 +3,8 @@
 
 pub module
 
+part tabulating, reporting, applying, definitions
+
 import ./candidates { share_a_key }
 import ./costs { Costs, Link, Pairing, is_taken }
 import ./hungarian
@@ -416,413 +418,4 @@ pub fn Report.apply<T: Copy>(self, records: [T], is_equal: fn(T, T) -> Bool) -> 
 
   if unmatched is some(old_index) { fail RecordNotFound { old_index } }
   @new_records()
-}
-
-// Under any test, a record can be its own partner.
-fn are_partners<T>(given: T, wanted: T, is_equal: fn(T, T) -> Bool) -> Bool {
-  is_equal(given, wanted) or (not is_equal(wanted, wanted) and not is_equal(given, given))
-}
-
-// How many records the old collection had.
-fn Report.old_size(self) -> Int { @removed.size + @modified.size + @unchanged.size }
-
-fn Report.old_records<T: Copy>(self) -> List<T> {
-  claim result.size == @old_size()
-  claim every records: List<T> {
-    if @holds_old(records) { identical(result, records) }
-  }
-
-  in_index_order(
-    @removed.map(entry => (entry.old_index, entry.record))
-      + @modified.map(entry => (entry.old_index, entry.old_record))
-      + @unchanged.map(entry => (entry.old_index, entry.old_record))
-  )
-}
-
-fn Report.new_records<T: Copy>(self) -> List<T> {
-  claim every records: List<T> {
-    if @holds_new(records) { identical(result, records) }
-  }
-
-  in_index_order(
-    @added.map(entry => (entry.new_index, entry.record))
-      + @modified.map(entry => (entry.new_index, entry.new_record))
-      + @unchanged.map(entry => (entry.new_index, entry.new_record))
-  )
-}
-
-// Puts each record at its index, without a sort, which wouldn't take linear time. In a report that
-// was made by hand, an index may be too large or used twice, and then its record goes last.
-fn in_index_order<T: Copy>(entries: [(Size, T)]) -> List<T> {
-  claim result.size == entries.size
-  claim every records: List<T> {
-    if are_indexed(entries, records) { identical(result, records) }
-  }
-
-  var slots = List<T?>.filled(entries.size, none), strays = List<T>()
-  for done, (index, record) in entries {
-    invariant slots.count(slot => slot is not none) + strays.size == done
-    invariant every at, slot in slots {
-      (slot is none) == (entries[..done].count(entry => entry.0 == at) == 0)
-    }
-
-    invariant every records: List<T> {
-      if are_indexed(entries, records) {
-        strays.is_empty()
-          and every at, slot in slots { slot is none or identical(slot, some(records[at])) }
-      }
-    }
-
-    // An index that's only used once hasn't been used yet.
-    prove entries.count(entry => entry.0 == index)
-      > entries[..done].count(entry => entry.0 == index)
-
-    if index < slots.size and slots[index] is none {
-      slots[index] = some(record)
-    } else {
-      strays.push(record)
-    }
-  }
-
-  slots.filter_map(slot => slot) + strays
-}
-
-// Puts every question to the user's functions.
-fn tabulate<T>(
-  old_records: [T],
-  new_records: [T],
-  is_equal: fn(T, T) -> Bool,
-  add_cost: fn(T) -> Cost,
-  remove_cost: fn(T) -> Cost,
-  change_cost: fn(T, T) -> Cost?,
-) -> Costs {
-  claim result.removals.size == old_records.size and result.additions.size == new_records.size
-  claim every row, record in old_records { result.removals[row] == remove_cost(record) }
-  claim every column, record in new_records { result.additions[column] == add_cost(record) }
-  claim every row, from in old_records {
-    every column, to in new_records {
-      match result.links[row][column] {
-        :equal => is_equal(from, to)
-        :changed(cost) => not is_equal(from, to) and change_cost(from, to) == cost
-        :forbidden => not is_equal(from, to) and change_cost(from, to) is none
-      }
-    }
-  }
-
-  Costs {
-    removals: old_records.map(remove_cost),
-    additions: new_records.map(add_cost),
-    links: old_records.map(from => new_records.map(to => link(from, to, is_equal, change_cost))),
-  }
-}
-
-fn key_sets<T, K: Key + Copy + Owned>(records: [T], keys_of: fn(T) -> List<K>) -> List<Set<K>> {
-  claim result.size == records.size
-  claim every index, record in records {
-    every key: K { result[index].has(key) == keys_of(record).has(key) }
-  }
-
-  records.map(record => Set.of(keys_of(record)))
-}
-
-// Like `tabulate`, but it only asks about each old record with the new ones that were found for it.
-fn tabulate_candidates<T>(
-  old_records: [T],
-  new_records: [T],
-  found: [List<Size>],
-  is_equal: fn(T, T) -> Bool,
-  add_cost: fn(T) -> Cost,
-  remove_cost: fn(T) -> Cost,
-  change_cost: fn(T, T) -> Cost?,
-) -> SparseCosts {
-  proved require found.size == old_records.size
-  proved require every columns in found {
-    columns.all_distinct(column => column) and every column in columns { column < new_records.size }
-  }
-
-  claim result.is_valid() and result.has_no_repeats()
-  claim result.removals.size == old_records.size and result.additions.size == new_records.size
-  claim every row, record in old_records { result.removals[row] == remove_cost(record) }
-  claim every column, record in new_records { result.additions[column] == add_cost(record) }
-  claim every row, from in old_records {
-    every column, to in new_records {
-      if found[row].has(column) {
-        is_link_of(result.link_at(row, column), from, to, is_equal, change_cost)
-      } else {
-        result.link_at(row, column) == :forbidden
-      }
-    }
-  }
-
-  SparseCosts {
-    removals: old_records.map(remove_cost),
-    additions: new_records.map(add_cost),
-    edges: List.filled_by(old_records.size, row => found[row].map(column => Edge {
-      column,
-      link: link(old_records[row], new_records[column], is_equal, change_cost),
-    })),
-  }
-}
-
-fn link<T>(from: T, to: T, is_equal: fn(T, T) -> Bool, change_cost: fn(T, T) -> Cost?) -> Link {
-  if is_equal(from, to) { return :equal }
-  if change_cost(from, to) is some(cost) { :changed(cost) } else { :forbidden }
-}
-
-// `links` has each row's link to its partner. The costs may come from either kind of table, and
-// `table` has the same ones, for the claims.
-fn report_of<T: Copy>(
-  old_records: [T],
-  new_records: [T],
-  pairing: Pairing,
-  links: [Link],
-  removals: [Cost],
-  additions: [Cost],
-  table: ProofOnly<Costs>,
-) -> Report<T> fails TotalTooLarge {
-  proved require table.permits(pairing)
-  proved require table.removals.size == old_records.size, table.additions.size == new_records.size
-  proved require removals == table.removals, additions == table.additions
-  proved require links.size == pairing.size,
-    every row, partner in pairing {
-      if partner is some(column) { links[row] == table.links[row][column] }
-    }
-
-  claim fails == (table.total(pairing) > Int.max_value())
-  claim if fails TotalTooLarge { least_total } { least_total == table.total(pairing) }
-  claim if succeeds { result.total_cost == table.total(pairing) }
-  claim if succeeds { result.edit_count() == table.edit_count(pairing) }
-  claim if succeeds { result.accounts_for(old_records, new_records, table) }
-  claim if succeeds { result.is_in_order() }
-  claim if succeeds {
-    every change in result.modified { pairing[change.old_index] == change.new_index }
-  }
-
-  var report = Report<T> { added: [], removed: [], modified: [], unchanged: [], total_cost: 0 }
-  var is_paired = List.filled(new_records.size, false), total: i128 = 0
-  for old_index, old_record in old_records {
-    // The entries so far are true, and account for exactly the old records that are done.
-    invariant report.has_true_entries(old_records, new_records, table)
-    invariant every entry in report.removed { entry.old_index < old_index }
-    invariant every entry in report.modified { entry.old_index < old_index }
-    invariant every entry in report.unchanged { entry.old_index < old_index }
-    invariant total == report.sum_of_costs()
-    invariant total == range_list(0, old_index).sum(row => table.row_edit(pairing, row) else 0)
-    invariant report.edit_count()
-      == range_list(0, old_index).count(row => table.row_edit(pairing, row) is not none)
-    invariant report.old_size() == old_index
-    invariant report.new_size() == is_paired.count(paired => paired)
-    invariant every row in 0..old_records.size { report.uses_of_old(row) == Int(row < old_index) }
-    invariant every column in 0..new_records.size {
-      is_paired[column] == is_taken(pairing[..old_index], column)
-    }
-
-    invariant every column in 0..new_records.size {
-      report.uses_of_new(column) == Int(is_paired[column])
-    }
-
-    new_index = pairing[old_index] else {
-      cost = removals[old_index]
-      report.removed.push(Removal { old_index, record: old_record, cost })
-      total += cost
-      continue
-    }
-
-    is_paired[new_index] = true
-    new_record = new_records[new_index]
-    match links[old_index] {
-      :equal => report.unchanged.push(Unchanged { old_index, new_index, old_record, new_record })
-      :changed(cost) => {
-        report.modified.push(Modification { old_index, new_index, old_record, new_record, cost })
-        total += cost
-      }
-      :forbidden => panic("the lightest pairing has no forbidden link")
-    }
-  }
-
-  spec row_total = total
-  spec row_edits = report.edit_count()
-  for new_index, record in new_records {
-    invariant report.has_true_entries(old_records, new_records, table)
-    invariant every entry in report.added { entry.new_index < new_index }
-    invariant report.new_size() == new_index + is_paired[new_index..].count(paired => paired)
-    invariant total == report.sum_of_costs()
-    invariant total
-      == row_total
-        + range_list(0, new_index).sum(column => table.column_edit(pairing, column) else 0)
-    invariant report.edit_count()
-      == row_edits
-        + range_list(0, new_index).count(column => table.column_edit(pairing, column) is not none)
-    invariant every column in 0..new_records.size {
-      report.uses_of_new(column) == Int(is_paired[column] or column < new_index)
-    }
-
-    if is_paired[new_index] { continue }
-    cost = additions[new_index]
-    report.added.push(Addition { new_index, record, cost })
-    total += cost
-  }
-
-  if total > Int.max_value() { fail TotalTooLarge { least_total: total } }
-  report.total_cost = Int(total)
-  report
-}
-
-// The claims above are written in terms of these definitions, which are never built.
-
-spec fn is_candidate<T, K: Key>(
-  from: T,
-  to: T,
-  old_keys: fn(T) -> List<K>,
-  new_keys: fn(T) -> List<K>,
-) -> Bool {
-  any key in old_keys(from) { new_keys(to).has(key) }
-}
-
-spec fn link_by_keys<T, K: Key>(
-  from: T,
-  to: T,
-  is_equal: fn(T, T) -> Bool,
-  change_cost: fn(T, T) -> Cost?,
-  old_keys: fn(T) -> List<K>,
-  new_keys: fn(T) -> List<K>,
-) -> Link {
-  if not is_candidate(from, to, old_keys, new_keys) { return :forbidden }
-  if is_equal(from, to) { return :equal }
-  if change_cost(from, to) is some(cost) { :changed(cost) } else { :forbidden }
-}
-
-// Whether this link is what the user's functions say of these two records.
-spec fn is_link_of<T>(
-  given: Link,
-  from: T,
-  to: T,
-  is_equal: fn(T, T) -> Bool,
-  change_cost: fn(T, T) -> Cost?,
-) -> Bool {
-  match given {
-    :equal => is_equal(from, to)
-    :changed(cost) => not is_equal(from, to) and change_cost(from, to) == cost
-    :forbidden => not is_equal(from, to) and change_cost(from, to) is none
-  }
-}
-
-// Every record is in the report exactly once, and the report says nothing false.
-spec fn Report.accounts_for(self, old_records: [T], new_records: [T], table: Costs) -> Bool {
-  @has_true_entries(old_records, new_records, table)
-    and (every index in 0..old_records.size { @uses_of_old(index) == 1 })
-    and (every index in 0..new_records.size { @uses_of_new(index) == 1 })
-    and @old_size() == old_records.size
-    and @new_size() == new_records.size
-    and @total_cost == @sum_of_costs()
-}
-
-// Each entry has the records that are at its indexes, and the cost that the table gives for them.
-spec fn Report.has_true_entries(self, old_records: [T], new_records: [T], table: Costs) -> Bool {
-  table.removals.size == old_records.size
-    and table.additions.size == new_records.size
-    and (every entry in @added {
-      entry.new_index < new_records.size
-        and identical(entry.record, new_records[entry.new_index])
-        and entry.cost == table.additions[entry.new_index]
-    })
-    and (every entry in @removed {
-      entry.old_index < old_records.size
-        and identical(entry.record, old_records[entry.old_index])
-        and entry.cost == table.removals[entry.old_index]
-    })
-    and (every entry in @modified {
-      entry.old_index < old_records.size
-        and entry.new_index < new_records.size
-        and identical(entry.old_record, old_records[entry.old_index])
-        and identical(entry.new_record, new_records[entry.new_index])
-        and table.links[entry.old_index][entry.new_index] == :changed(entry.cost)
-    })
-    and every entry in @unchanged {
-      entry.old_index < old_records.size
-        and entry.new_index < new_records.size
-        and identical(entry.old_record, old_records[entry.old_index])
-        and identical(entry.new_record, new_records[entry.new_index])
-        and table.links[entry.old_index][entry.new_index] == :equal
-    }
-}
-
-spec fn Report.is_in_order(self) -> Bool {
-  is_rising(@added, entry => entry.new_index)
-    and is_rising(@removed, entry => entry.old_index)
-    and is_rising(@modified, entry => entry.old_index)
-    and is_rising(@unchanged, entry => entry.old_index)
-}
-
-spec fn is_rising<E: Exact>(entries: [E], index_of: fn(E) -> Int) -> Bool {
-  every later in 0..entries.size {
-    every earlier in 0..later { index_of(entries[earlier]) < index_of(entries[later]) }
-  }
-}
-
-spec fn Report.uses_of_old(self, index: Int) -> Int {
-  @removed.count(entry => entry.old_index == index)
-    + @modified.count(entry => entry.old_index == index)
-    + @unchanged.count(entry => entry.old_index == index)
-}
-
-spec fn Report.uses_of_new(self, index: Int) -> Int {
-  @added.count(entry => entry.new_index == index)
-    + @modified.count(entry => entry.new_index == index)
-    + @unchanged.count(entry => entry.new_index == index)
-}
-
-spec fn Report.sum_of_costs(self) -> Int {
-  @added.sum(entry => entry.cost)
-    + @removed.sum(entry => entry.cost)
-    + @modified.sum(entry => entry.cost)
-}
-
-spec fn Report.edit_count(self) -> Int { @added.size + @removed.size + @modified.size }
-
-spec fn Report.new_size(self) -> Int { @added.size + @modified.size + @unchanged.size }
-
-// The report has an entry for each of these old records, at the position that it has here.
-spec fn Report.holds_old(self, records: [T]) -> Bool {
-  @old_size() == records.size
-    and (every index in 0..records.size { @uses_of_old(index) == 1 })
-    and (every entry in @removed { is_at(records, entry.old_index, entry.record) })
-    and (every entry in @modified { is_at(records, entry.old_index, entry.old_record) })
-    and every entry in @unchanged { is_at(records, entry.old_index, entry.old_record) }
-}
-
-spec fn Report.holds_new(self, records: [T]) -> Bool {
-  @new_size() == records.size
-    and (every index in 0..records.size { @uses_of_new(index) == 1 })
-    and (every entry in @added { is_at(records, entry.new_index, entry.record) })
-    and (every entry in @modified { is_at(records, entry.new_index, entry.new_record) })
-    and every entry in @unchanged { is_at(records, entry.new_index, entry.new_record) }
-}
-
-spec fn are_indexed<T: Exact>(entries: [(Size, T)], records: [T]) -> Bool {
-  entries.size == records.size
-    and (every index in 0..records.size { entries.count(entry => entry.0 == index) == 1 })
-    and every entry in entries { is_at(records, entry.0, entry.1) }
-}
-
-spec fn is_at<T: Exact>(records: [T], index: Size, record: T) -> Bool {
-  index < records.size and identical(record, records[index])
-}
-
-// Whether the first `count` old records can each have a partner of their own.
-spec fn can_partner<T>(
-  count: Int,
-  old_records: [T],
-  records: [T],
-  is_equal: fn(T, T) -> Bool,
-) -> Bool {
-  any partners: List<Size> {
-    partners.size == count
-      and matching.is_matching(
-        partners,
-        old_records,
-        records,
-        (wanted, given) => are_partners(given, wanted, is_equal),
-      )
-  }
 }

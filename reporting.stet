@@ -1,0 +1,102 @@
+// Turns a pairing into a report.
+
+part of recorddiff
+
+// `links` has each row's link to its partner. The costs may come from either kind of table, and
+// `table` has the same ones, for the claims.
+fn report_of<T: Copy>(
+  old_records: [T],
+  new_records: [T],
+  pairing: Pairing,
+  links: [Link],
+  removals: [Cost],
+  additions: [Cost],
+  table: ProofOnly<Costs>,
+) -> Report<T> fails TotalTooLarge {
+  proved require table.permits(pairing)
+  proved require table.removals.size == old_records.size, table.additions.size == new_records.size
+  proved require removals == table.removals, additions == table.additions
+  proved require links.size == pairing.size,
+    every row, partner in pairing {
+      if partner is some(column) { links[row] == table.links[row][column] }
+    }
+
+  claim fails == (table.total(pairing) > Int.max_value())
+  claim if fails TotalTooLarge { least_total } { least_total == table.total(pairing) }
+  claim if succeeds { result.total_cost == table.total(pairing) }
+  claim if succeeds { result.edit_count() == table.edit_count(pairing) }
+  claim if succeeds { result.accounts_for(old_records, new_records, table) }
+  claim if succeeds { result.is_in_order() }
+  claim if succeeds {
+    every change in result.modified { pairing[change.old_index] == change.new_index }
+  }
+
+  var report = Report<T> { added: [], removed: [], modified: [], unchanged: [], total_cost: 0 }
+  var is_paired = List.filled(new_records.size, false), total: i128 = 0
+  for old_index, old_record in old_records {
+    // The entries so far are true, and account for exactly the old records that are done.
+    invariant report.has_true_entries(old_records, new_records, table)
+    invariant every entry in report.removed { entry.old_index < old_index }
+    invariant every entry in report.modified { entry.old_index < old_index }
+    invariant every entry in report.unchanged { entry.old_index < old_index }
+    invariant total == report.sum_of_costs()
+    invariant total == range_list(0, old_index).sum(row => table.row_edit(pairing, row) else 0)
+    invariant report.edit_count()
+      == range_list(0, old_index).count(row => table.row_edit(pairing, row) is not none)
+    invariant report.old_size() == old_index
+    invariant report.new_size() == is_paired.count(paired => paired)
+    invariant every row in 0..old_records.size { report.uses_of_old(row) == Int(row < old_index) }
+    invariant every column in 0..new_records.size {
+      is_paired[column] == is_taken(pairing[..old_index], column)
+    }
+
+    invariant every column in 0..new_records.size {
+      report.uses_of_new(column) == Int(is_paired[column])
+    }
+
+    new_index = pairing[old_index] else {
+      cost = removals[old_index]
+      report.removed.push(Removal { old_index, record: old_record, cost })
+      total += cost
+      continue
+    }
+
+    is_paired[new_index] = true
+    new_record = new_records[new_index]
+    match links[old_index] {
+      :equal => report.unchanged.push(Unchanged { old_index, new_index, old_record, new_record })
+      :changed(cost) => {
+        report.modified.push(Modification { old_index, new_index, old_record, new_record, cost })
+        total += cost
+      }
+      :forbidden => panic("the lightest pairing has no forbidden link")
+    }
+  }
+
+  spec row_total = total
+  spec row_edits = report.edit_count()
+  for new_index, record in new_records {
+    invariant report.has_true_entries(old_records, new_records, table)
+    invariant every entry in report.added { entry.new_index < new_index }
+    invariant report.new_size() == new_index + is_paired[new_index..].count(paired => paired)
+    invariant total == report.sum_of_costs()
+    invariant total
+      == row_total
+        + range_list(0, new_index).sum(column => table.column_edit(pairing, column) else 0)
+    invariant report.edit_count()
+      == row_edits
+        + range_list(0, new_index).count(column => table.column_edit(pairing, column) is not none)
+    invariant every column in 0..new_records.size {
+      report.uses_of_new(column) == Int(is_paired[column] or column < new_index)
+    }
+
+    if is_paired[new_index] { continue }
+    cost = additions[new_index]
+    report.added.push(Addition { new_index, record, cost })
+    total += cost
+  }
+
+  if total > Int.max_value() { fail TotalTooLarge { least_total: total } }
+  report.total_cost = Int(total)
+  report
+}
