@@ -49,18 +49,26 @@ pub fn Link.weight(self) -> i128 {
   }
 }
 
-// Each row's link to its partner, or a forbidden one if it has none.
-internal fn Costs.links_in(self, pairing: [Size?]) -> List<Link> {
-  proved require @is_pairing(pairing)
-  claim result.size == pairing.size and every row, partner in pairing {
-    if partner is some(column) { result[row] == @links[row][column] }
-  }
+// What a report needs to know of a table, whether it has every link or lists only some.
+pub trait Table {
+  // The table with every link written out.
+  spec in_full(self) -> Costs
 
-  List.filled_by(pairing.size, row => if pairing[row] is some(column) {
-    @links[row][column]
-  } else {
-    :forbidden
-  })
+  removal(self, row: Size) -> Cost
+    claim result == @in_full().removals[row]
+
+  addition(self, column: Size) -> Cost
+    claim result == @in_full().additions[column]
+
+  link(self, row: Size, column: Size) -> Link
+    claim if column < @in_full().additions.size { result == @in_full().links[row][column] }
+}
+
+pub Costs is Table {
+  spec fn in_full(self) -> Costs { self }
+  fn removal(self, row: Size) -> Cost { @removals[row] }
+  fn addition(self, column: Size) -> Cost { @additions[column] }
+  fn link(self, row: Size, column: Size) -> Link { @links[row][column] }
 }
 
 // The rest of this file says what a pairing is and what it costs, for the claims. It's never built.

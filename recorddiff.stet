@@ -6,7 +6,7 @@ pub module
 part tabulating, reporting, applying, definitions
 
 import ./candidates { share_a_key }
-import ./costs { Costs, Link, Pairing, is_taken }
+import ./costs { Costs, Link, Pairing, Table, is_taken }
 import ./hungarian
 import ./matching
 import ./shortlists
@@ -145,15 +145,7 @@ pub fn diff<T: Copy>(
 
   table = tabulate(old_records, new_records, is_equal, add_cost, remove_cost, change_cost)
   pairing = hungarian.lightest_pairing(table)
-  report_of(
-    old_records,
-    new_records,
-    pairing,
-    table.links_in(pairing),
-    table.removals,
-    table.additions,
-    proof_only(table),
-  )
+  report_of(old_records, new_records, table, pairing)
 }
 
 // Like `diff`, but it only pairs candidates, which are an old record and a new one that share a
@@ -338,15 +330,7 @@ pub fn diff_by_keys<T: Copy, K: Key + Copy + Owned>(
   }
 
   pairing = sparse_hungarian.lightest_pairing(table)
-  report = report_of(
-    old_records,
-    new_records,
-    pairing,
-    table.links_in(pairing),
-    table.removals,
-    table.additions,
-    proof_only(full),
-  )
+  report = report_of(old_records, new_records, table, pairing)
 
   prove every entry in report.modified {
     share_a_key(row_keys[entry.old_index], column_keys[entry.new_index])

@@ -1,6 +1,6 @@
 // A table of costs that lists only some of its links. The rest are forbidden.
 
-import ./costs { Cost, Costs, Link }
+import ./costs { Cost, Costs, Link, Table }
 
 // A row's link to one column.
 pub data Edge { column: Size, link: Link }
@@ -8,17 +8,30 @@ pub data Edge { column: Size, link: Link }
 pub data SparseCosts { removals: List<Cost>, additions: List<Cost>, edges: List<List<Edge>> }
   where edges.size == removals.size
 
-// Each row's link to its partner, or a forbidden one if it has none.
-internal fn SparseCosts.links_in(self, pairing: [Size?]) -> List<Link> {
-  proved require pairing.size == @edges.size
-  claim result.size == pairing.size and every row, partner in pairing {
-    if partner is some(column) { result[row] == @link_at(row, column) }
+pub SparseCosts is Table {
+  fn removal(self, row: Size) -> Cost { @removals[row] }
+  fn addition(self, column: Size) -> Cost { @additions[column] }
+
+  fn link(self, row: Size, column: Size) -> Link {
+    at = @edges[row].find_where(edge => edge.column == column) else return :forbidden
+    @edges[row][at].link
   }
 
-  List.filled_by(pairing.size, row => {
-    at = @edges[row].find_where(edge => pairing[row] == edge.column) else return :forbidden
-    @edges[row][at].link
-  })
+  spec fn in_full(self) -> Costs {
+    opaque
+
+    claim result.removals == @removals and result.additions == @additions
+    claim every row in 0..@removals.size {
+      every column in 0..@additions.size { result.links[row][column] == @link_at(row, column) }
+    }
+
+    Costs {
+      removals: @removals,
+      additions: @additions,
+      links: range_list(0, @removals.size)
+        .map(row => range_list(0, @additions.size).map(column => @link_at(row, column))),
+    }
+  }
 }
 
 // The same table, with its rows as columns and its columns as rows.
@@ -85,22 +98,5 @@ spec fn SparseCosts.is_mirrored_in(self, mirrors: [List<Edge>], rows: Int) -> Bo
       and every row in 0..rows {
         @link_at(row, column) == :forbidden or any mirror in listed { mirror.column == row }
       }
-  }
-}
-
-// The table with every link written out.
-pub spec fn SparseCosts.in_full(self) -> Costs {
-  opaque
-
-  claim result.removals == @removals and result.additions == @additions
-  claim every row in 0..@removals.size {
-    every column in 0..@additions.size { result.links[row][column] == @link_at(row, column) }
-  }
-
-  Costs {
-    removals: @removals,
-    additions: @additions,
-    links: range_list(0, @removals.size)
-      .map(row => range_list(0, @additions.size).map(column => @link_at(row, column))),
   }
 }
