@@ -79,6 +79,32 @@ spec fn Report.has_true_entries(self, old_records: [T], new_records: [T], table:
     }
 }
 
+// The total is the one that trying every permitted pairing finds, and no pairing that's as cheap
+// has fewer edits.
+spec fn Report.is_best_in(self, table: Costs) -> Bool {
+  table.is_least_total(@total_cost) and every other: Pairing {
+    if table.permits(other) and table.total(other) == @total_cost {
+      @edit_count() <= table.edit_count(other)
+    }
+  }
+}
+
+// This is the least total, and it doesn't fit. So no permitted pairing has one that does.
+spec fn is_overflow_of(total: Int, table: Costs) -> Bool {
+  table.is_least_total(total) and total > Int.max_value()
+}
+
+// No modification costs more than removing and adding.
+spec fn Report.has_no_dear_change(
+  self,
+  add_cost: fn(T) -> Cost,
+  remove_cost: fn(T) -> Cost,
+) -> Bool {
+  every change in @modified {
+    change.cost <= remove_cost(change.old_record) + add_cost(change.new_record)
+  }
+}
+
 spec fn Report.is_in_order(self) -> Bool {
   is_rising(@added, entry => entry.new_index)
     and is_rising(@removed, entry => entry.old_index)
@@ -114,7 +140,8 @@ spec fn Report.edit_count(self) -> Int { @added.size + @removed.size + @modified
 
 spec fn Report.new_size(self) -> Int { @added.size + @modified.size + @unchanged.size }
 
-// The report has an entry for each of these old records, at the position that it has here.
+// The report has an entry for each of these old records, at the position that it has here. So
+// `apply` can get them back from it.
 spec fn Report.holds_old(self, records: [T]) -> Bool {
   @old_size() == records.size
     and (every index in 0..records.size { @uses_of_old(index) == 1 })

@@ -103,45 +103,16 @@ pub fn diff<T: Copy>(
   remove_cost: fn(T) -> Cost,
   change_cost: fn(T, T) -> Cost?,
 ) -> Report<T> fails TotalTooLarge {
-  spec asked = tabulate(old_records, new_records, is_equal, add_cost, remove_cost, change_cost)
+  spec permitted = tabulate(old_records, new_records, is_equal, add_cost, remove_cost, change_cost)
 
-  // The report is of a permitted pairing, and no other is better.
-  claim if succeeds { result.accounts_for(old_records, new_records, asked) }
-  claim if succeeds {
-    every other: Pairing {
-      if asked.permits(other) {
-        result.total_cost < asked.total(other)
-          or (result.total_cost == asked.total(other)
-            and result.edit_count() <= asked.edit_count(other))
-      }
-    }
-  }
-
-  // Whether it's in a report or a refusal, the total is the one that trying every pairing finds.
-  claim if succeeds { asked.is_least_total(result.total_cost) }
-  claim if fails TotalTooLarge { least_total } { asked.is_least_total(least_total) }
-
-  claim if succeeds { result.is_in_order() }
-
-  // A modification never costs more than removing and adding.
-  claim if succeeds {
-    every change in result.modified {
-      change.cost <= remove_cost(change.old_record) + add_cost(change.new_record)
-    }
-  }
-
-  // `apply` can get both collections back from the report. Saying so by `Report.old_records` would
-  // stop the proofs of an importer that never calls `apply`.
+  claim if succeeds { result.accounts_for(old_records, new_records, permitted) }
+  claim if succeeds { result.is_in_order() and result.is_best_in(permitted) }
+  claim if succeeds { result.has_no_dear_change(add_cost, remove_cost) }
   claim if succeeds {
     result.holds_old(old_records) and result.holds_new(new_records)
   }
 
-  // It only refuses if no permitted pairing has a total that fits.
-  claim if fails {
-    every other: Pairing {
-      if asked.permits(other) { asked.total(other) > Int.max_value() }
-    }
-  }
+  claim if fails TotalTooLarge { least_total } { is_overflow_of(least_total, permitted) }
 
   table = tabulate(old_records, new_records, is_equal, add_cost, remove_cost, change_cost)
   pairing = hungarian.lightest_pairing(table)
@@ -185,7 +156,7 @@ pub fn diff_by_keys<T: Copy, K: Key + Copy + Owned>(
     change_cost,
   )
   spec possible = answers.in_full()
-  spec asked = shortlists.restrict(answers, shortlist).in_full()
+  spec permitted = shortlists.restrict(answers, shortlist).in_full()
 
   // It's refused for its size just when the candidates outnumber the limit.
   claim (fails TooManyCandidates)
@@ -240,33 +211,18 @@ pub fn diff_by_keys<T: Copy, K: Key + Copy + Owned>(
   }
 
   // The rest is as for `diff`, with a table that only permits what's on the shortlists.
-  claim if not (fails TooManyCandidates) { shortlists.is_restriction(asked, possible, shortlist) }
-  claim if succeeds { result.accounts_for(old_records, new_records, asked) }
-  claim if succeeds {
-    every other: Pairing {
-      if asked.permits(other) {
-        result.total_cost < asked.total(other)
-          or (result.total_cost == asked.total(other)
-            and result.edit_count() <= asked.edit_count(other))
-      }
-    }
+  claim if not (fails TooManyCandidates) {
+    shortlists.is_restriction(permitted, possible, shortlist)
   }
 
-  claim if succeeds { asked.is_least_total(result.total_cost) }
-  claim if fails TotalTooLarge { least_total } {
-    asked.is_least_total(least_total) and least_total > Int.max_value()
-  }
-
-  claim if succeeds { result.is_in_order() }
-  claim if succeeds {
-    every change in result.modified {
-      change.cost <= remove_cost(change.old_record) + add_cost(change.new_record)
-    }
-  }
-
+  claim if succeeds { result.accounts_for(old_records, new_records, permitted) }
+  claim if succeeds { result.is_in_order() and result.is_best_in(permitted) }
+  claim if succeeds { result.has_no_dear_change(add_cost, remove_cost) }
   claim if succeeds {
     result.holds_old(old_records) and result.holds_new(new_records)
   }
+
+  claim if fails TotalTooLarge { least_total } { is_overflow_of(least_total, permitted) }
 
   // An importer's proof can't name those tables, so these say two of the rules without them.
   claim if succeeds and shortlist is none {

@@ -16,11 +16,7 @@ fn tabulate<T>(
   claim every column, record in new_records { result.additions[column] == add_cost(record) }
   claim every row, from in old_records {
     every column, to in new_records {
-      match result.links[row][column] {
-        :equal => is_equal(from, to)
-        :changed(cost) => not is_equal(from, to) and change_cost(from, to) == cost
-        :forbidden => not is_equal(from, to) and change_cost(from, to) is none
-      }
+      is_link_of(result.links[row][column], from, to, is_equal, change_cost)
     }
   }
 

@@ -54,14 +54,14 @@ pub proof fn tight_is_best(
   weight_orders_by_cost(costs, other)
 }
 
-spec fn weight_of(edit_cost: Cost?) -> Int {
-  if edit_cost is some(cost) { cost * scale + 1 } else { 0 }
+spec fn weight_if_any(edit_cost: Cost?) -> Int {
+  if edit_cost is some(cost) { weight_of_edit(cost) } else { 0 }
 }
 
 spec fn weight(costs: Costs, pairing: [Size?]) -> Int {
-  range_list(0, costs.removals.size).sum(row => weight_of(costs.row_edit(pairing, row)))
+  range_list(0, costs.removals.size).sum(row => weight_if_any(costs.row_edit(pairing, row)))
     + range_list(0, costs.additions.size)
-      .sum(column => weight_of(costs.column_edit(pairing, column)))
+      .sum(column => weight_if_any(costs.column_edit(pairing, column)))
 }
 
 proof fn weight_orders_by_cost(costs: Costs, pairing: [Size?]) {
@@ -73,7 +73,7 @@ proof fn weight_orders_by_cost(costs: Costs, pairing: [Size?]) {
 }
 
 proof fn weights_split(indexes: [Int], edit_at: fn(Int) -> Cost?) {
-  claim indexes.sum(at => weight_of(edit_at(at)))
+  claim indexes.sum(at => weight_if_any(edit_at(at)))
     == indexes.sum(at => edit_at(at) else 0) * scale + indexes.count(at => edit_at(at) is not none)
 
   if indexes.size > 0 { weights_split(indexes[..indexes.size - 1], edit_at) }
@@ -111,23 +111,23 @@ proof fn prices_bound_weight(
   sum_le(
     rows,
     row => price_at(row_prices, row) + partner_price(pairing, column_prices, row),
-    row => weight_of(costs.row_edit(pairing, row)),
+    row => weight_if_any(costs.row_edit(pairing, row)),
   )
   sum_le(
     columns,
     column => leftover_price(pairing, column_prices, column),
-    column => weight_of(costs.column_edit(pairing, column)),
+    column => weight_if_any(costs.column_edit(pairing, column)),
   )
   if is_tight(costs, pairing, row_prices, column_prices) {
     sum_same(
       rows,
       row => price_at(row_prices, row) + partner_price(pairing, column_prices, row),
-      row => weight_of(costs.row_edit(pairing, row)),
+      row => weight_if_any(costs.row_edit(pairing, row)),
     )
     sum_same(
       columns,
       column => leftover_price(pairing, column_prices, column),
-      column => weight_of(costs.column_edit(pairing, column)),
+      column => weight_if_any(costs.column_edit(pairing, column)),
     )
   }
 }
