@@ -179,7 +179,7 @@ fn empty_groups<K: Key + Copy>(key_sets: [Set<K>]) -> Map<K, Group> {
 // Counts a row in the group of each of its keys, and returns the most columns that one of those
 // has. That's a single pass because looking up the keys is most of a comparison's time.
 fn count_row<K: Key>(keys: Set<K>, edit groups: Map<K, Group>) -> Size {
-  proved require every _, group in groups { group.row_count < Size.largest() }
+  proved require every _, group in groups { group.row_count < size_limit }
   claim every key: K {
     is_counted(groups, old groups, key, rows_at(old groups, key) + Int(keys.has(key)))
   }
@@ -327,6 +327,9 @@ fn columns_with<K: Key>(keys: Set<K>, index: KeyIndex<K>, edit is_found: [Bool])
 
 // The rest of this file is for the claims, and is never built.
 
+// A `proved require` can't call `Size.largest` itself.
+const size_limit = Size.largest()
+
 pub spec fn share_a_key<K: Key>(keys: Set<K>, others: Set<K>) -> Bool {
   any key in keys { others.has(key) }
 }
@@ -339,7 +342,7 @@ spec fn pair_count<K: Key>(row_keys: [Set<K>], column_keys: [Set<K>]) -> Int {
   row_keys.sum(keys => partner_count(keys, column_keys))
 }
 
-spec fn count_with_key<K: Key>(key: K, key_sets: [Set<K>]) -> Int {
+pub spec fn count_with_key<K: Key>(key: K, key_sets: [Set<K>]) -> Int {
   key_sets.count(keys => keys.has(key))
 }
 

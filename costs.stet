@@ -50,25 +50,39 @@ pub fn Link.weight(self) -> i128 {
 }
 
 // What a report needs to know of a table, whether it has every link or lists only some.
-pub trait Table {
-  // The table with every link written out.
-  spec in_full(self) -> Costs
-
+internal trait Table {
   removal(self, row: Size) -> Cost
+    proved require row < @row_count()
     claim result == @in_full().removals[row]
 
   addition(self, column: Size) -> Cost
+    proved require column < @column_count()
     claim result == @in_full().additions[column]
 
   link(self, row: Size, column: Size) -> Link
-    claim if column < @in_full().additions.size { result == @in_full().links[row][column] }
+    proved require row < @row_count(), column < @column_count()
+    claim result == @in_full().links[row][column]
+
+  // The table with every link written out.
+  spec in_full(self) -> Costs
+
+  // A `proved require` has to use these in place of `in_full`.
+  spec row_count(self) -> Int
+  spec column_count(self) -> Int
+  spec link_at(self, row: Int, column: Int) -> Link
 }
 
 pub Costs is Table {
-  spec fn in_full(self) -> Costs { self }
   fn removal(self, row: Size) -> Cost { @removals[row] }
   fn addition(self, column: Size) -> Cost { @additions[column] }
   fn link(self, row: Size, column: Size) -> Link { @links[row][column] }
+
+  spec fn in_full(self) -> Costs { self }
+  spec fn row_count(self) -> Int { @removals.size }
+  spec fn column_count(self) -> Int { @additions.size }
+  spec fn link_at(self, row: Int, column: Int) -> Link {
+    @links.get(row)?.get(column) else :forbidden
+  }
 }
 
 // The rest of this file says what a pairing is and what it costs, for the claims. It's never built.
@@ -86,16 +100,16 @@ pub spec fn weight_of_link(link: Link) -> Int {
 }
 
 // Whether every row has an entry, and each column that's named exists and is named only once.
-pub spec fn Costs.is_pairing(self, pairing: [Size?]) -> Bool {
-  pairing.size == @removals.size and every row, partner in pairing {
+pub spec fn is_pairing(pairing: [Size?], row_count: Int, column_count: Int) -> Bool {
+  pairing.size == row_count and every row, partner in pairing {
     if partner is some(column) {
-      column < @additions.size and every other in 0..row { pairing[other] != partner }
+      column < column_count and every other in 0..row { pairing[other] != partner }
     }
   }
 }
 
 pub spec fn Costs.permits(self, pairing: [Size?]) -> Bool {
-  @is_pairing(pairing) and every row, partner in pairing {
+  is_pairing(pairing, @removals.size, @additions.size) and every row, partner in pairing {
     if partner is some(column) { @links[row][column] is not :forbidden }
   }
 }

@@ -2,6 +2,21 @@
 
 part of recorddiff
 
+// What the user's functions say of a pair. This doesn't use `link`, so that a slip there can't
+// change the claims too.
+spec fn link_of<T>(
+  from: T,
+  to: T,
+  is_equal: fn(T, T) -> Bool,
+  change_cost: fn(T, T) -> Cost?,
+) -> Link {
+  if is_equal(from, to) { return :equal }
+  match change_cost(from, to) {
+    some(cost) => :changed(cost)
+    none => :forbidden
+  }
+}
+
 spec fn is_candidate<T, K: Key>(
   from: T,
   to: T,
@@ -9,6 +24,37 @@ spec fn is_candidate<T, K: Key>(
   new_keys: fn(T) -> List<K>,
 ) -> Bool {
   any key in old_keys(from) { new_keys(to).has(key) }
+}
+
+spec fn candidate_count<T, K: Key>(
+  old_records: [T],
+  new_records: [T],
+  old_keys: fn(T) -> List<K>,
+  new_keys: fn(T) -> List<K>,
+) -> Int {
+  old_records.sum(from => new_records.count(to => is_candidate(from, to, old_keys, new_keys)))
+}
+
+// It has its key's true counts, and no key of an old record is more crowded.
+spec fn TooManyCandidates.names_most_crowded<K: Key + Owned, T: Exact>(
+  self,
+  old_records: [T],
+  new_records: [T],
+  old_keys: fn(T) -> List<K>,
+  new_keys: fn(T) -> List<K>,
+) -> Bool {
+  @old_count == records_with(@key, old_records, old_keys)
+    and @new_count == records_with(@key, new_records, new_keys)
+    and every record in old_records {
+      every other in old_keys(record) {
+        records_with(other, old_records, old_keys) * records_with(other, new_records, new_keys)
+          <= @old_count * @new_count
+      }
+    }
+}
+
+spec fn records_with<T: Exact, K: Key>(key: K, records: [T], keys_of: fn(T) -> List<K>) -> Int {
+  records.count(record => keys_of(record).has(key))
 }
 
 spec fn link_by_keys<T, K: Key>(
@@ -19,23 +65,10 @@ spec fn link_by_keys<T, K: Key>(
   old_keys: fn(T) -> List<K>,
   new_keys: fn(T) -> List<K>,
 ) -> Link {
-  if not is_candidate(from, to, old_keys, new_keys) { return :forbidden }
-  if is_equal(from, to) { return :equal }
-  if change_cost(from, to) is some(cost) { :changed(cost) } else { :forbidden }
-}
-
-// Whether this link is what the user's functions say of these two records.
-spec fn is_link_of<T>(
-  given: Link,
-  from: T,
-  to: T,
-  is_equal: fn(T, T) -> Bool,
-  change_cost: fn(T, T) -> Cost?,
-) -> Bool {
-  match given {
-    :equal => is_equal(from, to)
-    :changed(cost) => not is_equal(from, to) and change_cost(from, to) == cost
-    :forbidden => not is_equal(from, to) and change_cost(from, to) is none
+  if is_candidate(from, to, old_keys, new_keys) {
+    link_of(from, to, is_equal, change_cost)
+  } else {
+    :forbidden
   }
 }
 
@@ -103,6 +136,52 @@ spec fn Report.has_no_dear_change(
   every change in @modified {
     change.cost <= remove_cost(change.old_record) + add_cost(change.new_record)
   }
+}
+
+spec fn Report.pairs_only_candidates<T, K: Key>(
+  self,
+  old_keys: fn(T) -> List<K>,
+  new_keys: fn(T) -> List<K>,
+) -> Bool {
+  (every entry in @modified {
+    is_candidate(entry.old_record, entry.new_record, old_keys, new_keys)
+  })
+    and every entry in @unchanged {
+      is_candidate(entry.old_record, entry.new_record, old_keys, new_keys)
+    }
+}
+
+// Each old record that's modified has a partner on its shortlist, as an equal one always is.
+spec fn Report.keeps_to_shortlists(self, table: Costs, length: ShortlistLength?) -> Bool {
+  every entry in @modified {
+    entry.old_index < table.removals.size
+      and entry.new_index < table.additions.size
+      and shortlists.has_place(
+        table.links[entry.old_index][entry.new_index],
+        table.links[entry.old_index],
+        length,
+      )
+  }
+}
+
+// With no shortlist, no permitted pairing is cheaper. With one, each modification keeps to it.
+spec fn Report.is_best_by_keys(
+  self,
+  old_records: [T],
+  new_records: [T],
+  add_cost: fn(T) -> Cost,
+  remove_cost: fn(T) -> Cost,
+  link_between: fn(T, T) -> Link,
+  length: ShortlistLength?,
+) -> Bool {
+  (if length is none {
+    untabulated.is_unbeaten(
+      @total_cost, old_records, new_records, add_cost, remove_cost, link_between,
+    )
+  })
+    and every entry in @modified {
+      untabulated.is_shortlisted(entry.old_record, entry.cost, new_records, link_between, length)
+    }
 }
 
 spec fn Report.is_in_order(self) -> Bool {

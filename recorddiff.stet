@@ -6,13 +6,13 @@ pub module
 part tabulating, reporting, applying, definitions
 
 import ./candidates { share_a_key }
-import ./costs { Costs, Link, Pairing, Table, is_taken }
+import ./costs { Costs, Link, Pairing, Table, is_pairing, is_taken }
 import ./hungarian
 import ./matching
 import ./shortlists
 import ./sparse_costs { Edge, SparseCosts }
 import ./sparse_hungarian
-import ./untabulated
+import ./untabulated { has_answers, has_unpaired_costs }
 
 // A whole number that's 0 or more. `Cost.of(n)` returns none for a negative one.
 pub type Cost = costs.Cost
@@ -144,77 +144,33 @@ pub fn diff_by_keys<T: Copy, K: Key + Copy + Owned>(
   limit: Limit,
   shortlist: ShortlistLength? = none,
 ) -> Report<T> fails TooManyCandidates<K> | TotalTooLarge {
-  spec old_sets = key_sets(old_records, old_keys)
-  spec new_sets = key_sets(new_records, new_keys)
-  spec answers = tabulate_candidates(
-    old_records,
-    new_records,
-    candidates.find(old_sets, new_sets, limit),
-    is_equal,
-    add_cost,
-    remove_cost,
-    change_cost,
+  // `possible` has what the user's functions say of the candidates, and forbids every other pair.
+  // `permitted` also forbids those that are off the shortlists.
+  spec possible = tabulate_by_keys(
+    old_records, new_records, is_equal, add_cost, remove_cost, change_cost, old_keys, new_keys,
+    limit,
   )
-  spec possible = answers.in_full()
-  spec permitted = shortlists.restrict(answers, shortlist).in_full()
+  spec permitted = shortlists.restrict(possible, shortlist).in_full()
 
-  // It's refused for its size just when the candidates outnumber the limit.
   claim (fails TooManyCandidates)
-    == (old_records.sum(from => new_records.count(to => is_candidate(from, to, old_keys, new_keys)))
-      > limit)
+    == (candidate_count(old_records, new_records, old_keys, new_keys) > limit)
   claim if fails TooManyCandidates(refusal) {
     refusal.limit == limit
-      and candidates.is_most_crowded(
-        refusal.key, refusal.old_count, refusal.new_count, old_sets, new_sets,
-      )
+      and refusal.names_most_crowded(old_records, new_records, old_keys, new_keys)
   }
 
-  // Records that share no key are never paired.
-  claim if succeeds {
-    every entry in result.modified {
-      is_candidate(entry.old_record, entry.new_record, old_keys, new_keys)
-    }
-  }
-
-  claim if succeeds {
-    every entry in result.unchanged {
-      is_candidate(entry.old_record, entry.new_record, old_keys, new_keys)
-    }
-  }
-
-  // `possible` has what the user's functions say of the candidates, and forbids every other pair.
-  claim if not (fails TooManyCandidates) {
-    possible.removals.size == old_records.size
-      and possible.additions.size == new_records.size
-      and (every row, record in old_records { possible.removals[row] == remove_cost(record) })
-      and (every column, record in new_records { possible.additions[column] == add_cost(record) })
-      and every row, from in old_records {
-        every column, to in new_records {
-          if is_candidate(from, to, old_keys, new_keys) {
-            is_link_of(possible.links[row][column], from, to, is_equal, change_cost)
-          } else {
-            possible.links[row][column] == :forbidden
-          }
-        }
+  claim if succeeds { result.pairs_only_candidates(old_keys, new_keys) } by {
+    // Any other pair is forbidden, so it's in no entry.
+    prove every row, from in old_records {
+      every column, to in new_records {
+        is_candidate(from, to, old_keys, new_keys) or permitted.links[row][column] == :forbidden
       }
-  }
-
-  // An old record is only paired with a partner on its shortlist, as an equal one always is.
-  claim if succeeds {
-    every entry in result.modified {
-      shortlists.has_place(
-        possible.links[entry.old_index][entry.new_index],
-        possible.links[entry.old_index],
-        shortlist,
-      )
     }
   }
 
-  // The rest is as for `diff`, with a table that only permits what's on the shortlists.
-  claim if not (fails TooManyCandidates) {
-    shortlists.is_restriction(permitted, possible, shortlist)
-  }
+  claim if succeeds { result.keeps_to_shortlists(possible.in_full(), shortlist) }
 
+  // These are as for `diff`.
   claim if succeeds { result.accounts_for(old_records, new_records, permitted) }
   claim if succeeds { result.is_in_order() and result.is_best_in(permitted) }
   claim if succeeds { result.has_no_dear_change(add_cost, remove_cost) }
@@ -224,94 +180,39 @@ pub fn diff_by_keys<T: Copy, K: Key + Copy + Owned>(
 
   claim if fails TotalTooLarge { least_total } { is_overflow_of(least_total, permitted) }
 
-  // An importer's proof can't name those tables, so these say two of the rules without them.
-  claim if succeeds and shortlist is none {
-    untabulated.is_unbeaten(
-      result.total_cost,
+  // These say two of those rules again without the tables, which an importer's proof can't name.
+  claim if succeeds {
+    result.is_best_by_keys(
       old_records,
       new_records,
       add_cost,
       remove_cost,
       (from, to) => link_by_keys(from, to, is_equal, change_cost, old_keys, new_keys),
+      shortlist,
+    )
+  } by {
+    untabulated.table_agrees(
+      possible.in_full(),
+      old_records,
+      new_records,
+      add_cost,
+      remove_cost,
+      (from, to) => link_by_keys(from, to, is_equal, change_cost, old_keys, new_keys),
+      result.total_cost,
+      shortlist,
     )
   }
 
-  claim if succeeds {
-    every entry in result.modified {
-      untabulated.is_shortlisted(
-        entry.old_record,
-        entry.cost,
-        new_records,
-        (from, to) => link_by_keys(from, to, is_equal, change_cost, old_keys, new_keys),
-        shortlist,
-      )
-    }
-  }
-
-  row_keys = key_sets(old_records, old_keys)
-  column_keys = key_sets(new_records, new_keys)
-  prove every row, from in old_records {
-    every column, to in new_records {
-      is_candidate(from, to, old_keys, new_keys) == share_a_key(row_keys[row], column_keys[column])
-    }
-  }
-
-  proof candidates.records_count_as_keys(
-    old_records,
-    new_records,
-    row_keys,
-    column_keys,
-    (from, to) => is_candidate(from, to, old_keys, new_keys),
-  )
-
-  found = candidates.find(row_keys, column_keys, limit) catch crowd {
-    fail TooManyCandidates {
+  table = shortlists.restrict(
+    tabulate_by_keys(
+      old_records, new_records, is_equal, add_cost, remove_cost, change_cost, old_keys, new_keys,
       limit,
-      key: crowd.key,
-      old_count: crowd.row_count,
-      new_count: crowd.column_count,
-    }
-  }
-
-  unrestricted = tabulate_candidates(
-    old_records, new_records, found, is_equal, add_cost, remove_cost, change_cost,
-  )
-  spec priced = unrestricted.in_full()
-  table = shortlists.restrict(unrestricted, shortlist)
-  spec full = table.in_full()
-  prove every row, keys in row_keys {
-    every column, others in column_keys {
-      share_a_key(keys, others) or full.links[row][column] == :forbidden
-    }
-  }
-
-  pairing = sparse_hungarian.lightest_pairing(table)
-  report = report_of(old_records, new_records, table, pairing)
-
-  prove every entry in report.modified {
-    share_a_key(row_keys[entry.old_index], column_keys[entry.new_index])
-  }
-
-  prove every entry in report.unchanged {
-    share_a_key(row_keys[entry.old_index], column_keys[entry.new_index])
-  }
-
-  prove every entry in report.modified {
-    shortlists.has_place(:changed(entry.cost), priced.links[entry.old_index], shortlist)
-  }
-
-  proof untabulated.table_agrees(
-    priced,
-    old_records,
-    new_records,
-    add_cost,
-    remove_cost,
-    (from, to) => link_by_keys(from, to, is_equal, change_cost, old_keys, new_keys),
-    report.total_cost,
+    ),
     shortlist,
   )
 
-  report
+  pairing = sparse_hungarian.lightest_pairing(table)
+  report_of(old_records, new_records, table, pairing)
 }
 
 // Whether there's nothing to add, remove or modify. A total of 0 doesn't say that, since an edit
@@ -337,6 +238,17 @@ pub fn Report.apply<T: Copy>(self, records: [T], is_equal: fn(T, T) -> Bool) -> 
   claim if fails WrongSize { expected, found } { expected == @old_size() and found == records.size }
   claim if records.size == @old_size() {
     succeeds == can_partner(records.size, @old_records(), records, is_equal)
+  }
+
+  // That follows for the old collection itself, but an importer's proof would have to guess that
+  // each record is its own partner.
+  claim if @holds_old(records) { succeeds } by {
+    prove matching.is_matching(
+      range_list(0, records.size),
+      @old_records(),
+      records,
+      (wanted, given) => are_partners(given, wanted, is_equal),
+    )
   }
 
   // It names the first old record that there's no partner left for.

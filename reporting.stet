@@ -10,8 +10,12 @@ fn report_of<T: Copy>(
 ) -> Report<T> fails TotalTooLarge {
   spec full = table.in_full()
 
-  proved require full.permits(pairing)
-  proved require full.removals.size == old_records.size, full.additions.size == new_records.size
+  proved require table.row_count() == old_records.size, table.column_count() == new_records.size
+  proved require is_pairing(pairing, old_records.size, new_records.size)
+  proved require every row, partner in pairing {
+    if partner is some(column) { table.link_at(row, column) != :forbidden }
+  }
+
   claim fails == (full.total(pairing) > Int.max_value())
   claim if fails TotalTooLarge { least_total } { least_total == full.total(pairing) }
   claim if succeeds { result.total_cost == full.total(pairing) }

@@ -32,6 +32,25 @@ pub SparseCosts is Table {
         .map(row => range_list(0, @additions.size).map(column => @link_at(row, column))),
     }
   }
+
+  spec fn row_count(self) -> Int { @removals.size }
+  spec fn column_count(self) -> Int { @additions.size }
+
+  spec fn link_at(self, row: Int, column: Int) -> Link {
+    opaque
+
+    claim if 0 <= row < @edges.size {
+      (any edge in @edges[row] { edge.column == column and edge.link == result })
+        or (result == :forbidden and every edge in @edges[row] { edge.column != column })
+    }
+
+    listed = @edges.get(row) else return :forbidden
+    if listed.find_where(edge => edge.column == column) is some(at) {
+      listed[at].link
+    } else {
+      :forbidden
+    }
+  }
 }
 
 // The same table, with its rows as columns and its columns as rows.
@@ -71,22 +90,6 @@ pub spec fn SparseCosts.is_valid(self) -> Bool {
 // No row lists a column twice.
 pub spec fn SparseCosts.has_no_repeats(self) -> Bool {
   every listed in @edges { listed.all_distinct(edge => edge.column) }
-}
-
-pub spec fn SparseCosts.link_at(self, row: Int, column: Int) -> Link {
-  opaque
-
-  claim if 0 <= row < @edges.size {
-    (any edge in @edges[row] { edge.column == column and edge.link == result })
-      or (result == :forbidden and every edge in @edges[row] { edge.column != column })
-  }
-
-  listed = @edges.get(row) else return :forbidden
-  if listed.find_where(edge => edge.column == column) is some(at) {
-    listed[at].link
-  } else {
-    :forbidden
-  }
 }
 
 // Each column's list has only true links, and has all that it has with the first few rows.

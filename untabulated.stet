@@ -4,6 +4,33 @@
 import ./costs { Cost, Costs, Link, Pairing, is_taken }
 import ./shortlists { Length, has_place, is_cheaper }
 
+// The table has what the user's functions say of each record and each pair.
+pub spec fn has_answers<T: Exact>(
+  table: Costs,
+  rows: [T],
+  columns: [T],
+  add_cost: fn(T) -> Cost,
+  remove_cost: fn(T) -> Cost,
+  link_of: fn(T, T) -> Link,
+) -> Bool {
+  has_unpaired_costs(table, rows, columns, add_cost, remove_cost) and every row, from in rows {
+    every column, to in columns { table.links[row][column] == link_of(from, to) }
+  }
+}
+
+pub spec fn has_unpaired_costs<T: Exact>(
+  table: Costs,
+  rows: [T],
+  columns: [T],
+  add_cost: fn(T) -> Cost,
+  remove_cost: fn(T) -> Cost,
+) -> Bool {
+  table.removals.size == rows.size
+    and table.additions.size == columns.size
+    and (every row, record in rows { table.removals[row] == remove_cost(record) })
+    and every column, record in columns { table.additions[column] == add_cost(record) }
+}
+
 // No permitted pairing costs less than this.
 pub spec fn is_unbeaten<T: Exact>(
   total: Int,
@@ -83,12 +110,7 @@ pub proof fn table_agrees<T: Exact>(
   total: Int,
   length: Length?,
 ) {
-  require table.removals.size == rows.size, table.additions.size == columns.size
-  require every row, from in rows { table.removals[row] == remove_cost(from) }
-  require every column, to in columns { table.additions[column] == add_cost(to) }
-  require every row, from in rows {
-    every column, to in columns { table.links[row][column] == link_of(from, to) }
-  }
+  require has_answers(table, rows, columns, add_cost, remove_cost, link_of)
 
   claim if table.is_least_total(total) {
     is_unbeaten(total, rows, columns, add_cost, remove_cost, link_of)

@@ -1,7 +1,7 @@
 // Why the Hungarian method works: a pairing whose every edit weighs exactly its prices is the best.
 // This module is only for proofs, and none of it is built.
 
-import ../costs { Cost, Costs, is_taken, scale, weight_of_edit, weight_of_link }
+import ../costs { Cost, Costs, is_pairing, is_taken, scale, weight_of_edit, weight_of_link }
 
 // No price is more than leaving its record unpaired weighs, and no link weighs less than its
 // prices.
@@ -24,7 +24,7 @@ pub spec fn is_tight(
   row_prices: [i128],
   column_prices: [i128],
 ) -> Bool {
-  costs.is_pairing(pairing)
+  is_pairing(pairing, costs.removals.size, costs.additions.size)
     and are_fair(costs, row_prices, column_prices)
     and (every row, partner in pairing {
       match partner {
