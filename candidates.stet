@@ -327,7 +327,7 @@ fn columns_with<K: Key>(keys: Set<K>, index: KeyIndex<K>, edit is_found: [Bool])
 
 // The rest of this file is for the claims, and is never built.
 
-// A `proved require` can't call `Size.largest` itself.
+// A `proved require` can't call `Size.largest` itself (proofs/IMPORTERS.md).
 const size_limit = Size.largest()
 
 pub spec fn share_a_key<K: Key>(keys: Set<K>, others: Set<K>) -> Bool {

@@ -66,7 +66,7 @@ internal trait Table {
   // The table with every link written out.
   spec in_full(self) -> Costs
 
-  // A `proved require` has to use these in place of `in_full`.
+  // A `proved require` has to use these in place of `in_full` (proofs/IMPORTERS.md).
   spec row_count(self) -> Int
   spec column_count(self) -> Int
   spec link_at(self, row: Int, column: Int) -> Link
@@ -87,8 +87,7 @@ pub Costs is Table {
 
 // The rest of this file says what a pairing is and what it costs, for the claims. It's never built.
 
-// The solvers' rules use these in place of `edit_weight` and `Link.weight`. If a `proved require`
-// calls any code, even a closure, an importer can't prove that the package doesn't panic.
+// The solvers' rules use these in place of `edit_weight` and `Link.weight` (proofs/IMPORTERS.md).
 pub spec fn weight_of_edit(cost: Cost) -> Int { cost * scale + 1 }
 
 pub spec fn weight_of_link(link: Link) -> Int {

@@ -56,6 +56,7 @@ pub fn first_unmatched<T>(rows: [T], columns: [T], can_pair: fn(T, T) -> Bool) -
 
 // Returns false if there's no way to make room for the next row.
 fn Matcher.place_next<T>(edit self, rows: [T], columns: [T], can_pair: fn(T, T) -> Bool) -> Bool {
+  // This is a condition, since a `proved require` can't call `can_pair` (proofs/IMPORTERS.md).
   spec was_matching = is_matching(old @column_of, rows, columns, can_pair)
 
   proved require @fits(rows.size, columns.size), @column_of.size < rows.size
@@ -176,6 +177,7 @@ fn Matcher.shift_along<T>(
   columns: [T],
   can_pair: fn(T, T) -> Bool,
 ) {
+  // This is a condition, since a `proved require` can't call `can_pair` (proofs/IMPORTERS.md).
   spec is_permitted = is_matching(old @column_of, rows, columns, can_pair)
     and (old self).has_real_paths(rows, columns, can_pair)
     and can_pair(rows[(old @visits)[end].row], columns[free])

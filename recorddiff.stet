@@ -103,6 +103,7 @@ pub fn diff<T: Copy>(
   remove_cost: fn(T) -> Cost,
   change_cost: fn(T, T) -> Cost?,
 ) -> Report<T> fails TotalTooLarge {
+  // definitions.stet says what the terms in these claims mean.
   spec permitted = tabulate(old_records, new_records, is_equal, add_cost, remove_cost, change_cost)
 
   claim if succeeds { result.accounts_for(old_records, new_records, permitted) }
@@ -180,7 +181,7 @@ pub fn diff_by_keys<T: Copy, K: Key + Copy + Owned>(
 
   claim if fails TotalTooLarge { least_total } { is_overflow_of(least_total, permitted) }
 
-  // These say two of those rules again without the tables, which an importer's proof can't name.
+  // This says two of those rules again, without the tables (proofs/IMPORTERS.md).
   claim if succeeds {
     result.is_best_by_keys(
       old_records,
@@ -240,8 +241,7 @@ pub fn Report.apply<T: Copy>(self, records: [T], is_equal: fn(T, T) -> Bool) -> 
     succeeds == can_partner(records.size, @old_records(), records, is_equal)
   }
 
-  // That follows for the old collection itself, but an importer's proof would have to guess that
-  // each record is its own partner.
+  // It succeeds on the old collection itself, where each record is its own partner.
   claim if @holds_old(records) { succeeds } by {
     prove matching.is_matching(
       range_list(0, records.size),

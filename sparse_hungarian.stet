@@ -426,7 +426,7 @@ fn Search.enqueue_from(edit self, costs: SparseCosts, row: Size) {
   proved require costs.is_valid(), row < costs.edges.size
   proved require @has_true_lists(costs.additions.size), @has_true_queue(), @length <= unreached
   proved require every column in 0..@ranks.size {
-    if @ranks[column] == 0 and @distances[column] < @length {
+    if @has_open(column) {
       @has_queued(column)
         or (@via[column] == row and any edge in costs.edges[row] { edge.column == column })
     }
@@ -467,7 +467,7 @@ fn Search.is_open(self, column: Size) -> Bool {
 fn Search.nearest_column(edit self) -> Size? {
   proved require @ranks.size == @distances.size, @has_true_queue()
   proved require every column in 0..@ranks.size {
-    if @ranks[column] == 0 and @distances[column] < @length { @has_queued(column) }
+    if @has_open(column) { @has_queued(column) }
   }
 
   claim @has_true_queue()

@@ -1,5 +1,5 @@
-// Says what a pairing costs in terms of the records and the user's functions, with no table. That's
-// how an importer has to word a claim. This module is only for proofs, and none of it is built.
+// Says what a pairing costs in terms of the records and the user's functions, with no table
+// (proofs/IMPORTERS.md). This module is only for proofs, and none of it is built.
 
 import ./costs { Cost, Costs, Link, Pairing, is_taken }
 import ./shortlists { Length, has_place, is_cheaper }

@@ -2,8 +2,6 @@
 
 part of matching
 
-// A `proved require` can only use the first three of these. If it called `can_pair`, an importer
-// couldn't prove that `apply` doesn't panic.
 spec fn are_distinct_columns(column_of: [Size], column_count: Int) -> Bool {
   every row, column in column_of {
     column < column_count and every earlier in 0..row { column_of[earlier] != column }

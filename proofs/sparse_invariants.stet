@@ -1,4 +1,6 @@
 // What's true of the sparse solver between rows, and of a search between its steps.
+//
+// Nothing here calls code, such as `is_placed`, `is_open` or `is_nearer` (proofs/IMPORTERS.md).
 
 part of sparse_hungarian
 
@@ -114,12 +116,17 @@ spec fn Search.has_true_lists(self, column_count: Int) -> Bool {
     }
 }
 
-// The queue is a heap, and has no column nearer than it really is. Like the rest of this file, it
-// calls no code, such as `is_nearer`, for the reason at `weight_of_edit`.
+// The queue is a heap, and has no column nearer than it really is.
 spec fn Search.has_true_queue(self) -> Bool {
   is_heap(@queue.items(), (a, b) => a.distance < b.distance) and every entry in @queue.items() {
     entry.column < @distances.size and @distances[entry.column] <= entry.distance
   }
+}
+
+spec fn Search.has_open(self, column: Int) -> Bool {
+  require 0 <= column < @ranks.size, column < @distances.size
+
+  @ranks[column] == 0 and @distances[column] < @length
 }
 
 spec fn Search.has_queued(self, column: Int) -> Bool {

@@ -1,7 +1,6 @@
 #!/bin/sh
-# A program that adds this package has to pass `stet prove` without redoing the package's proofs. It
-# has to redo them, and fails, if a `pub` function in any module has a `proved require`. So those
-# that have one are `internal`.
+# A program that adds this package has to pass `stet prove` without redoing the package's proofs.
+# proofs/IMPORTERS.md says what would stop it.
 set -eu
 
 . test/support/new_importer.sh
