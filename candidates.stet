@@ -177,7 +177,7 @@ fn empty_groups<K: Key + Copy>(key_sets: [Set<K>]) -> Map<K, Group> {
 }
 
 // Counts a row in the group of each of its keys, and returns the most columns that one of those
-// has. That's a single pass because looking up the keys is most of a comparison's time.
+// has. One pass does both, so that counting the rows takes no lookups of its own.
 fn count_row<K: Key>(keys: Set<K>, edit groups: Map<K, Group>) -> Size {
   proved require every _, group in groups { group.row_count < size_limit }
   claim every key: K {
