@@ -358,8 +358,8 @@ limit, or a shortlist below 1, panics in your own code, before the package gets 
 
 ### Where the proofs stop
 
-- The proofs use a stand-in record type, whose costs, equality and whole-number keys can be anything at
-  all (proved.stet). It has no floats, so a record that isn't equal to itself stands for a NaN.
+- The proofs use a stand-in record type, whose costs, equality and whole-number keys can be anything
+  at all (proved.stet). It has no floats, so a record that isn't equal to itself stands for a NaN.
   They're only run on your own types if you rely on them, as below.
 - They assume that your functions always give the same answer to the same question.
 - The bounds on time and memory are only tested. All that's proved of them is that `diff` makes at

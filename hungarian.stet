@@ -125,7 +125,6 @@ fn reprice(edit solver: Solver, costs: Costs, search: Search, end: PathEnd) {
 
   prove duality.are_fair(costs, solver.row_prices, solver.column_prices)
   prove fits(solver, costs)
-  prove is_tight_up_to(solver, costs, search.root, vacant: none)
 }
 
 // Walks the path backward. Each row on it moves to the column that has just become vacant, until

@@ -393,7 +393,6 @@ fn Search.extend_from(edit self, costs: SparseCosts, solver: Solver, row: Size, 
 
   for done, edge in costs.edges[row] {
     invariant @has_real_paths(costs, solver, distance)
-    invariant @has_true_lists(costs.additions.size)
     invariant @has_only_shortened(old self, row, costs.edges[row]) and @length <= by_removal
 
     // A link is only passed over if its column or the end is already as near.

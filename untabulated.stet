@@ -123,7 +123,7 @@ pub proof fn table_agrees<T: Exact>(
     }
   }
 
-  // The two totals agree row by row, and column by column.
+  // The two totals agree.
   prove every other: Pairing {
     if is_permitted(other, rows, columns, link_of) {
       table.permits(other)
@@ -134,11 +134,14 @@ pub proof fn table_agrees<T: Exact>(
               .sum(column => column_cost(other, column, columns, add_cost))
     }
   } by {
+    // They agree row by row.
     sum_same(
       range_list(0, rows.size),
       row => table.row_edit(other, row) else 0,
       row => row_cost(other, row, rows, columns, remove_cost, link_of),
     )
+
+    // They agree column by column.
     sum_same(
       range_list(0, columns.size),
       column => table.column_edit(other, column) else 0,
